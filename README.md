@@ -1,0 +1,3 @@
+# Script Against Speech Balloons
+
+`balloons` checks a manga's lettering against its script.

@@ -1,0 +1,3 @@
+import ./wording
+
+fn main() {}

@@ -1,0 +1,129 @@
+// What a piece of dialogue says, apart from how it's set on the page.
+import unicode
+
+const guide_start: Char = '《'
+const guide_end: Char = '》'
+
+// `chars` is what gets compared. `written` has the same characters as they were typed, for showing.
+pub type Wording { pub readonly chars: List<Char>, written: List<Letter> }
+  where chars.size == written.size
+
+data Letter { char: Char, gap_before: Gap }
+type Gap = nothing | space | line_break
+
+pub table GuideError | message: Str {
+  unclosed           | "a pronunciation guide has no closing 》"
+  unopened           | "there's a 》 with no 《 before it"
+  without_word       | "《…》 is a pronunciation guide, and needs a word before it (quote with 〈…〉)"
+}
+
+pub fn Wording.read(text: Str) -> Wording {
+  // This way, が is one character even if an editor saved it as か and a voicing mark.
+  of_chars(unicode.nfc(text).char_list())
+}
+
+fn of_chars(text: [Char]) -> Wording {
+  claim if succeeds { result.chars == spoken(text) }
+
+  var chars = List<Char>(), written = List<Letter>(), gap = Gap.nothing, is_in_guide = false
+  for at, char in text {
+    invariant chars == spoken(text[..at]) and is_in_guide == ends_in_guide(text[..at])
+
+    if char == guide_start {
+      if is_in_guide { fail GuideError.unclosed }
+      if chars.is_empty() { fail GuideError.without_word }
+      is_in_guide = true
+    } else if char == guide_end {
+      if not is_in_guide { fail GuideError.unopened }
+      is_in_guide = false
+    } else if is_in_guide {
+      continue
+    } else if char.is_space() {
+      gap = if char == '\n' or gap == :line_break { :line_break } else { :space }
+    } else if not is_unprinted(char) {
+      chars.push(half_width(char))
+      written.push(Letter { char, gap_before: gap })
+      gap = :nothing
+    }
+  }
+
+  if is_in_guide { fail GuideError.unclosed }
+  Wording { chars, written }
+}
+
+// A bar marks where a guide's word begins. The others are soft hyphens, zero-width spaces and such.
+fn is_unprinted(char: Char) -> Bool { char is '｜' | '|' or unicode.is_default_ignorable(char) }
+
+// Typesetters swap "！" for "!" and "２" for "2" to fit a column, which changes no words.
+fn half_width(char: Char) -> Char {
+  if char is '！'..='～' { Char(u8(Int(char) - 0xfee0)) } else { char }
+}
+
+pub fn Wording.size(self) -> Size { @chars.size }
+
+// The characters in `start..end` on one row, with their spaces and without their guides.
+pub fn Wording.show(self, start: Size, end: Size) -> Text {
+  var text = ""
+  for at in start..end {
+    if at > start and @has_space_before(at) { text.push(' ') }
+    text.push_char(@written[at].char)
+  }
+
+  text
+}
+
+pub fn Wording.show_all(self) -> Text { @show(0, @size()) }
+
+// A line break stands for a space between English words, and for nothing in Japanese.
+pub fn Wording.has_space_before(self, at: Size) -> Bool {
+  if at == 0 or at == @size() { return false }
+  match @written[at].gap_before {
+    :nothing => false
+    :space => true
+    :line_break => @written[at - 1..at + 1].all(letter => unicode.char_width(letter.char) < 2)
+  }
+}
+
+spec fn ends_in_guide(text: [Char]) -> Bool {
+  last = text.last() else return false
+  last == '《' or (last != '》' and ends_in_guide(text[..text.size - 1]))
+}
+
+spec fn spoken(text: [Char]) -> [Char] {
+  last = text.last() else return []
+  before = spoken(text[..text.size - 1])
+  is_silent = ends_in_guide(text) or last == '》' or last.is_space() or is_unprinted(last)
+  if is_silent { before } else { before + [half_width(last)] }
+}
+
+// A line break can go anywhere without changing the wording.
+pub proof fn line_breaks_never_count(before: [Char], after: [Char]) {
+  claim spoken(before + ['\n'] + after) == spoken(before + after)
+
+  same_from_here(before + ['\n'], before, after)
+}
+
+// So can a guide, whatever it says.
+pub proof fn guides_never_count(before: [Char], reading: [Char], after: [Char]) {
+  require not ends_in_guide(before), not reading.has('》')
+  claim spoken(before + ['《'] + reading + ['》'] + after) == spoken(before + after)
+
+  open_guide_is_silent(before, reading)
+  same_from_here(before + ['《'] + reading + ['》'], before, after)
+}
+
+proof fn open_guide_is_silent(before: [Char], reading: [Char]) {
+  require not reading.has('》')
+  claim ends_in_guide(before + ['《'] + reading)
+  claim spoken(before + ['《'] + reading) == spoken(before)
+
+  if reading.size > 0 { open_guide_is_silent(before, reading[..reading.size - 1]) }
+}
+
+proof fn same_from_here(a: [Char], b: [Char], rest: [Char]) {
+  require spoken(a) == spoken(b), ends_in_guide(a) == ends_in_guide(b)
+  claim spoken(a + rest) == spoken(b + rest)
+  claim ends_in_guide(a + rest) == ends_in_guide(b + rest)
+
+  if rest.size > 0 { same_from_here(a, b, rest[..rest.size - 1]) }
+}

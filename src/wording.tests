@@ -1,0 +1,37 @@
+fn is_same(a: Str, b: Str) -> Bool { Wording.read(a).chars == Wording.read(b).chars }
+
+test "line breaks, spaces and guides aren't wording" {
+  expect is_same("今日は\nいい天気", "今日はいい\r\n天気")
+  expect is_same("Wait for\nme!", "Wait\nfor me!")
+  expect is_same("え？　なに", "え？なに")
+  expect is_same("｜本気《マジ》で", "本気《ほん\nき》で")
+  expect is_same("|本《ほん》気《き》で", "本気で")
+}
+
+test "the same character may be typed in several ways" {
+  expect is_same("２人！？", "2人!?")
+  expect is_same("か\u{3099}", "が")
+  expect is_same("unbe\u{ad}\nlievable", "unbelievable")
+}
+
+test "every other difference is wording" {
+  expect not is_same("行くよ", "行くよ。")
+  expect not is_same("はし", "ばし")
+  expect not is_same("あ", "ア")
+  expect not is_same("Stop", "STOP")
+  expect not is_same("本当（うそ）", "本当")
+  expect Wording.read("Ａ漢《かん》 字!").chars == "A漢字!".char_list()
+}
+
+test "a broken guide is refused, since it could hide words" {
+  expect Wording.read("本気《マジで") fails :unclosed
+  expect Wording.read("本《ほん気《き》") fails :unclosed
+  expect Wording.read("本気マジ》で") fails :unopened
+  expect Wording.read("《聞こえるか》") fails :without_word
+}
+
+test "wording is shown on one row, as it was typed" {
+  expect Wording.read(" Wait for \n me！ ").show_all() == "Wait for me！"
+  expect Wording.read("｜今日《きょう》は\n晴れ").show_all() == "今日は晴れ"
+  expect Wording.read("Wait for me").show(4, 9) == "for me"
+}
