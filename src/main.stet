@@ -1,3 +1,3 @@
-import ./wording
+import ./script
 
 fn main() {}

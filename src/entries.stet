@@ -1,0 +1,60 @@
+// What the script and the lettering list have in common: entries that may take several rows, and
+// the way that a speaker and their words are written.
+import unicode
+import ./wording { Wording }
+
+// A row of a file, and the indented rows below it. Rows are numbered from 1.
+pub data Entry { row: Int, text: Text }
+
+// Something in a file that can't be understood.
+pub data Mistake { row: Int, message: Text }
+
+pub data Speech { speaker: Speaker, wording: Wording }
+
+// `name` is for showing, and `key` is the same for every way of typing it.
+pub type Speaker { pub readonly name: Text, pub readonly key: Text }
+
+pub fn split(file: Str) -> List<Entry> {
+  var entries = List<Entry>()
+  for index, text in file.lines() {
+    row = index + 1
+    trimmed = unicode.trim(text)
+    if trimmed.is_empty() or text.starts_with("#") { continue }
+    if text.starts_with(trimmed) {
+      entries.push(Entry { row, text: trimmed })
+    } else if entries.is_empty() {
+      fail Mistake { row, message: "an indented row continues the one above, but there is none" }
+    } else {
+      entries[entries.size - 1].text.add("\n{trimmed}")
+    }
+  }
+
+  entries
+}
+
+// Reads `NAME: words`, `NAME：words` or `NAME「words」`.
+pub fn read_speech(row: Int, text: Str) -> Speech {
+  (name, rest) = unicode.split_prefix_where(text, char => char is not ':' | '：' | '「')
+  words = rest.strip_prefix(":")
+    else rest.strip_prefix("：")
+    else quoted(rest)
+    else fail Mistake { row, message: "expected NAME: words, or NAME「words」" }
+
+  speaker = read_wording(row, name)
+  if speaker.size() == 0 {
+    fail Mistake { row, message: "the speaker's name is missing" }
+  }
+
+  var key = ""
+  for char in speaker.chars { key.push_char(char) }
+  Speech {
+    speaker: Speaker { name: speaker.show_all(), key: unicode.name_key(key) },
+    wording: read_wording(row, words),
+  }
+}
+
+fn quoted(text: Str) -> Str? { (try text.strip_prefix("「")).strip_suffix("」") }
+
+fn read_wording(row: Int, text: Str) -> Wording {
+  Wording.read(text) catch e { fail Mistake { row, message: e.message } }
+}

@@ -1,0 +1,33 @@
+fn summary(file: Str) -> List<Text> {
+  read(file).map(line => "{line.row} {line.speaker.name}/{line.wording.show_all()}")
+}
+
+test "a line can be written in three ways" {
+  expect summary("Old Man: Be here at 9:00.\nハル：はい\nミオ「「はい」って何？」")
+    == ["1 Old Man/Be here at 9:00.", "2 ハル/はい", "3 ミオ/「はい」って何？"]
+}
+
+test "comments and blank rows are skipped, and indented rows continue a line" {
+  expect summary("\u{feff}# Page 1\r\n\r\nA: We're\r\n  #1!\r\nハル「今日は\n　晴れ」\n")
+    == ["3 A/We're #1!", "5 ハル/今日は晴れ"]
+  expect summary("").is_empty()
+}
+
+test "a speaker's name is the same whatever its case, spaces and guides" {
+  lines = read("Old Man: a\nＯＬＤ　ＭＡＮ: a\n春《はる》: a\n春: a")
+  expect lines[0].speaker.key == lines[1].speaker.key
+  expect lines[2].speaker.key == lines[3].speaker.key
+  expect lines[0].speaker.key != lines[2].speaker.key
+}
+
+test "a row that isn't dialogue is refused, and never dropped" {
+  expect read("A: Hi\nShe leaves.") fails Mistake { row: 2, .. }
+  expect read("ハル「はい") fails Mistake { row: 1, .. }
+  expect read("\n: Hi") fails Mistake { row: 2, message: "the speaker's name is missing" }
+  expect read("A:") fails Mistake { row: 1, message: "this line has no words" }
+  expect read("  A: Hi") fails Mistake { row: 1, .. }
+  expect read("A: 本《ほん") fails Mistake {
+    row: 1,
+    message: "a pronunciation guide has no closing 》",
+  }
+}
