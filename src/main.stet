@@ -1,3 +1,4 @@
+import ./lettering
 import ./script
 
 fn main() {}

@@ -1,0 +1,104 @@
+// The lettering list: each page's panels and balloons, in any order.
+import unicode
+import ./entries { Mistake, Speaker }
+import ./rects { Length, Position, Rect }
+import ./wording { Wording }
+
+pub data Page { number: Int, panels: List<Panel> = [], balloons: List<Balloon> = [] }
+pub data Panel { name: Text, rect: Rect }
+pub data Balloon { name: Text, rect: Rect, speaker: Speaker, wording: Wording }
+
+// Returns the pages in the order of their numbers.
+pub fn read(file: Str) -> List<Page> {
+  var pages = List<Page>()
+  for entry in entries.split(file) {
+    var fields = Fields { row: entry.row, rest: entry.text }
+    keyword = fields.word()
+    if keyword == "page" {
+      number = fields.page_number()
+      if pages.any(page => page.number == number) {
+        fail fields.mistake("page {number} is listed twice")
+      }
+
+      pages.push(Page { number })
+      continue
+    }
+
+    if keyword is not "panel" | "balloon" { fail fields.mistake("expected page, panel or balloon") }
+    edit page = pages.last() else fail fields.mistake("a {keyword} needs a page above it")
+    if keyword == "panel" { page.add_panel(edit fields) } else { page.add_balloon(edit fields) }
+  }
+
+  pages.sort_by(page => page.number)
+  pages
+}
+
+fn Page.add_panel(edit self, edit fields: Fields) {
+  name = fields.word()
+  rect = fields.rect()
+  fields.end()
+  if @panels.any(panel => panel.name == name) {
+    fail fields.mistake("page {@number} already has a panel {name}")
+  }
+
+  @panels.push(Panel { name, rect })
+}
+
+fn Page.add_balloon(edit self, edit fields: Fields) {
+  name = fields.word()
+  rect = fields.rect()
+  speech = entries.read_speech(fields.row, fields.rest)
+  if @balloons.any(balloon => balloon.name == name) {
+    fail fields.mistake("page {@number} already has a balloon {name}")
+  }
+
+  @balloons.push(Balloon { name, rect, speaker: speech.speaker, wording: speech.wording })
+}
+
+// The part of an entry that hasn't been read yet.
+type Fields { row: Int, rest: Str }
+
+fn Fields.mistake(self, message: Str) -> Mistake { Mistake { row: @row, message } }
+
+fn Fields.word(edit self) -> Text {
+  (word, rest) = unicode.split_prefix_where(unicode.trim(@rest), char => not char.is_space())
+  @rest = rest
+  word
+}
+
+fn Fields.end(self) {
+  extra = unicode.trim(@rest)
+  if not extra.is_empty() { fail @mistake("didn't expect \"{extra}\"") }
+}
+
+// A Japanese keyboard may type full-width digits.
+fn Fields.numeral(edit self) -> Text { unicode.nfkc(@word()) }
+
+fn Fields.page_number(edit self) -> Int {
+  digits = @numeral()
+  number = digits.to_int() else fail @mistake("expected a page number")
+  if number < 0 { fail @mistake("a page number can't be negative") }
+  @end()
+  number
+}
+
+fn Fields.rect(edit self) -> Rect {
+  left = @position()
+  top = @position()
+  width = @length()
+  height = @length()
+  Rect { left, top, width, height }
+}
+
+fn Fields.position(edit self) -> Position {
+  digits = @numeral()
+  units = digits.to_float() else fail @mistake("expected a name, and then X Y WIDTH HEIGHT")
+  steps = (units * F64(rects.steps_per_unit)).round().to_int()
+  if steps is some(whole) and Position.of(whole) is some(position) { return position }
+  fail @mistake("{digits} is more than {rects.max_units.with_commas()} away from 0")
+}
+
+fn Fields.length(edit self) -> Length {
+  steps = @position()
+  Length.of(steps) else fail @mistake("a width or a height must be at least 0.001")
+}

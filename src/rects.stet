@@ -1,0 +1,16 @@
+// Rectangles on a page. x grows to the right and y grows downward.
+
+// Positions are kept in thousandths of the lettering list's unit, so that comparing them is exact.
+pub const steps_per_unit = 1000
+
+// A million pixels is far more than any page, and keeps an area within an Int.
+pub const max_units = 1_000_000
+const max_steps = max_units * steps_per_unit
+
+pub type Position = Int where -max_steps <= it <= max_steps
+pub type Length = Int where 1 <= it <= max_steps
+
+pub data Rect { left: Position, top: Position, width: Length, height: Length }
+
+pub fn Rect.right(self) -> Int { @left + @width }
+pub fn Rect.bottom(self) -> Int { @top + @height }
