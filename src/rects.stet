@@ -14,3 +14,19 @@ pub data Rect { left: Position, top: Position, width: Length, height: Length }
 
 pub fn Rect.right(self) -> Int { @left + @width }
 pub fn Rect.bottom(self) -> Int { @top + @height }
+
+// A stretch along one direction of reading, which begins at `start`.
+pub data Span { start: Int, end: Int }
+
+pub fn Rect.downward(self) -> Span { Span { start: @top, end: @bottom() } }
+pub fn Rect.leftward(self) -> Span { Span { start: -@right(), end: -@left } }
+
+pub fn Span.length(self) -> Int { @end - @start }
+
+// Twice the middle, which is always a whole number.
+pub fn Span.double_middle(self) -> Int { @start + @end }
+
+// Grows along the diagonal from the page's top right corner.
+pub fn Rect.diagonal_position(self) -> Int {
+  @downward().double_middle() + @leftward().double_middle()
+}

@@ -1,0 +1,100 @@
+// Puts rectangles in reading order by cutting along the gutters between them: into tiers from top
+// to bottom, and each tier from right to left.
+import ./rects { Rect, Span }
+
+// The positions of some of the rectangles in their list.
+pub type Group = List<Size>
+
+// A gutter may be narrower than nothing, by one part in `parts` of the smaller neighbor. That
+// allows for sloppy measuring, or for the boxes around two panels that have a slanted gutter
+// between them.
+table Gutter | parts: Int {
+  straight   | 50
+  slanted    | 5
+}
+
+// Returns every rectangle once, in reading order. Each is in a group of its own, except that those
+// with no clear order among themselves share one, where they're listed from the top right.
+pub fn reading_order(boxes: [Rect]) -> List<Group> {
+  var order = List<Group>()
+  if not boxes.is_empty() {
+    add_in_order(edit order, boxes, List.filled_by(boxes.size, at => at))
+  }
+
+  order
+}
+
+fn add_in_order(edit order: List<Group>, boxes: [Rect], group: Group) {
+  parts = divide(boxes, group)
+  if parts.size == 1 {
+    order.push(group.sorted_by(at => boxes[at].diagonal_position()))
+  } else {
+    for part in parts { add_in_order(edit order, boxes, part) }
+  }
+}
+
+// Returns the group whole if there's no clear place to cut it.
+fn divide(boxes: [Rect], group: Group) -> List<Group> {
+  straight_tiers = tiers(boxes, group, :straight)
+  if straight_tiers.size > 1 { return straight_tiers }
+
+  slanted_tiers = tiers(boxes, group, :slanted)
+  if slanted_tiers.size == 1 { return join_grids(boxes, columns(boxes, group, :slanted)) }
+
+  // Tiers that overlap a little may be staggered columns instead, which rectangles can't show.
+  if disagree(slanted_tiers, columns(boxes, group, :straight)) { [group] } else { slanted_tiers }
+}
+
+// A grid beside a tall panel is still read a tier at a time, so its columns have to stay together.
+fn join_grids(boxes: [Rect], all_columns: [Group]) -> List<Group> {
+  var blocks = List<Group>()
+  for column in all_columns {
+    if edit blocks.last() is some(block) and tiers(boxes, block + column, :slanted).size > 1 {
+      block.extend(column)
+    } else {
+      blocks.push(column)
+    }
+  }
+
+  blocks
+}
+
+// Whether some rectangle comes before another in one division, and after it in the other.
+fn disagree(first: [Group], second: [Group]) -> Bool {
+  var part_in_second = Map<Size, Size>()
+  for number, part in second {
+    for at in part { part_in_second[at] = number }
+  }
+
+  not first.flat_map(part => part.map(at => part_in_second[at]).sorted()).is_sorted()
+}
+
+fn tiers(boxes: [Rect], group: Group, gutter: Gutter) -> List<Group> {
+  cut(group, gutter, at => boxes[at].downward())
+}
+
+fn columns(boxes: [Rect], group: Group, gutter: Gutter) -> List<Group> {
+  cut(group, gutter, at => boxes[at].leftward())
+}
+
+// Cuts wherever a gutter runs all the way across the group.
+fn cut(group: Group, gutter: Gutter, span_of: fn(Size) -> Span) -> List<Group> {
+  sorted = group.sorted_by(at => span_of(at).double_middle())
+  spans = sorted.map(at => span_of(at))
+  var parts = List<Group>(), start = 0, reach = 0
+  for at, span in spans {
+    // No cut can come between this span and the last one that it isn't clear of.
+    last_touched = spans.find_last_where(other => not is_clear_before(span, other, gutter))
+    reach = max(reach, last_touched else panic("a span isn't clear of itself"))
+    if reach == at {
+      parts.push(sorted[start..at + 1])
+      start = at + 1
+    }
+  }
+
+  parts
+}
+
+fn is_clear_before(first: Span, second: Span, gutter: Gutter) -> Bool {
+  (first.end - second.start) * gutter.parts <= min(first.length(), second.length())
+}

@@ -1,0 +1,98 @@
+import random
+
+// Each letter in a picture marks the cells of one rectangle, with "a" as the first. Returns the
+// letters in reading order, with brackets around those whose order is unclear.
+fn order_of(picture: Str) -> Text {
+  var cells = Map<u8, List<(Int, Int)>>()
+  for y, row in picture.split('/').list() {
+    for x, letter in row.bytes { cells.get_or_insert(letter, []).push((x, y)) }
+  }
+
+  spell(cells.keys().sorted().map(letter => {
+    (left, top) = cells[letter][0]
+    (right, bottom) = cells[letter][cells[letter].size - 1]
+    box(left * 100, top * 100, (right - left) * 100 + 90, (bottom - top) * 100 + 90)
+  }))
+}
+
+fn spell(boxes: [Rect]) -> Text {
+  reading_order(boxes)
+    .map(group => {
+      letters = group.map(at => "{Char(u8(97 + at))}").join("")
+      if group.size == 1 { letters } else { "[{letters}]" }
+    })
+    .join("")
+}
+
+fn box(left: Int, top: Int, width: Int, height: Int) -> Rect { Rect { left, top, width, height } }
+
+test "tiers are read from the top, and each from the right" {
+  expect spell([]) == ""
+  expect order_of("a") == "a"
+  expect order_of("abc") == "cba"
+  expect order_of("ab/cd") == "badc"
+  expect order_of("aab/ccc/dee") == "baced"
+}
+
+test "a stack beside a tall panel is read to its end" {
+  expect order_of("ab/ac") == "bca"
+  expect order_of("ab/cb") == "bac"
+  expect order_of("ab/ac/dc") == "bcad"
+}
+
+test "a grid beside a tall panel is read a tier at a time" {
+  expect order_of("abc/dec") == "cbaed"
+  expect order_of("abc/ade") == "cbeda"
+}
+
+test "a pinwheel and an inset have no clear order, and the rest of their page has" {
+  expect order_of("aab/ceb/cdd/ggf") == "[baedc]fg"
+  expect spell([box(0, 0, 900, 900), box(600, 100, 200, 200), box(0, 910, 900, 90)]) == "[ba]c"
+  expect spell([box(0, 0, 9, 9), box(0, 0, 9, 9)]) == "[ab]"
+}
+
+test "boxes may overlap by a fifth across a slanted gutter" {
+  expect spell([box(0, 0, 500, 100), box(400, 0, 600, 100)]) == "ba"
+  expect spell([box(0, 0, 501, 100), box(400, 0, 600, 100)]) == "[ba]"
+  expect spell([box(0, 0, 900, 550), box(0, 450, 900, 550)]) == "ab"
+}
+
+fn grid_with_left_gutter_at(y: Int) -> Text {
+  right = [box(500, 0, 490, 490), box(500, 500, 490, 490)]
+  spell([right[0], right[1], box(0, 0, 490, y - 10), box(0, y, 490, 990 - y)])
+}
+
+test "a gutter that nearly lines up could be read across or down" {
+  expect grid_with_left_gutter_at(515) == "acbd"
+  expect grid_with_left_gutter_at(560) == "[abcd]"
+  expect grid_with_left_gutter_at(700) == "abcd"
+}
+
+type Cell = Int where 0 <= it <= 9
+data Cells { left: Cell, top: Cell, extra_width: Cell, extra_height: Cell }
+
+test "any rectangles are each read once, and never against both directions" (
+  drawn: List<Cells>,
+  seed: u8,
+) {
+  boxes = drawn.map(it => box(it.left * 3, it.top * 3, it.extra_width + 1, it.extra_height + 1))
+  groups = reading_order(boxes)
+  expect groups.flat_map(group => group).sorted() == List.filled_by<Size>(boxes.size, at => at)
+
+  for turn, group in groups {
+    for earlier in group.map(at => boxes[at]) {
+      for later in groups[turn + 1..].flat_map(rest => rest.map(at => boxes[at])) {
+        expect earlier.top < later.top or earlier.left > later.left
+      }
+    }
+  }
+
+  // The order of the list makes no difference.
+  var shuffled = copy boxes, rng = random.new(seed)
+  rng.shuffle(edit shuffled)
+  again = reading_order(shuffled)
+  expect again.size == groups.size
+  for turn, group in groups {
+    expect group.all(at => again[turn].any(to => shuffled[to] == boxes[at]))
+  }
+}
