@@ -30,3 +30,17 @@ pub fn Span.double_middle(self) -> Int { @start + @end }
 pub fn Rect.diagonal_position(self) -> Int {
   @downward().double_middle() + @leftward().double_middle()
 }
+
+pub fn Rect.area(self) -> Int { @width * @height }
+
+pub fn Rect.shared_area(self, other: Rect) -> Int {
+  max(@leftward().overlap(other.leftward()), 0) * max(@downward().overlap(other.downward()), 0)
+}
+
+// The gap across plus the gap down.
+pub fn Rect.distance(self, other: Rect) -> Int {
+  max(-@leftward().overlap(other.leftward()), 0) + max(-@downward().overlap(other.downward()), 0)
+}
+
+// Negative if there's a gap between them.
+fn Span.overlap(self, other: Span) -> Int { min(@end, other.end) - max(@start, other.start) }

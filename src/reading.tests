@@ -1,0 +1,59 @@
+const two_panels = "page 1\npanel L 0 0 490 600\npanel R 510 0 490 600"
+
+// Each balloon is given as its name and its rectangle.
+fn read_page(panels: Str, balloons: [Str]) -> Reading {
+  follow(lettering.read(panels + balloons.map(balloon => "\nballoon {balloon} A: Hi").join("")))
+}
+
+fn Reading.names(self) -> Text { @stops.map(stop => stop.balloon.name).join(" ") }
+
+test "a panel's balloons are all read before the next panel's" {
+  reading = read_page(two_panels, [
+    "d 300 0 90 200", "c 800 380 90 200", "b 550 0 90 200", "a 850 90 90 200",
+  ])
+  expect reading.names() == "a b c d"
+  expect reading.stops.map(stop => stop.turn) == [0, 1, 2, 4]
+  expect reading.stops[2].placement == :inside("R")
+  expect reading.tangles.is_empty()
+}
+
+test "overlapping balloons are read from the top right" {
+  expect read_page(two_panels, ["b 700 60 150 200", "a 780 0 150 200"]).names() == "a b"
+}
+
+test "pages are read in the order of their numbers" {
+  reading =
+    read_page("page 2\npanel A 0 0 9 9\nballoon b 0 0 9 9 A: Hi\n{two_panels}", ["a 0 0 9 9"])
+  expect reading.names() == "a b"
+  expect reading.stops.map(stop => stop.page) == [0, 1]
+  expect reading.stops[0].turn < reading.stops[1].turn
+}
+
+test "the balloons in a tangle share a turn" {
+  reading = read_page("{two_panels}\npanel inset 600 300 200 200", [
+    "a 900 0 50 50", "b 650 350 50 50", "c 0 0 50 50",
+  ])
+  expect reading.tangles == [Tangle { page: 0, panels: ["R", "inset"], turn: 0 }]
+  expect reading.stops.map(stop => stop.turn) == [0, 0, 1]
+  expect reading.stops[1].placement == :inside("inset")
+}
+
+fn placement_at(rect: Str) -> Placement {
+  reading = read_page(two_panels, ["a 900 250 50 100", "b 0 250 50 100", "x {rect}"])
+  (reading.stops.first_where(stop => stop.balloon.name == "x") else panic("x is read")).placement
+}
+
+test "a balloon across a gutter is flagged if that makes its order unclear" {
+  expect placement_at("445 0 120 100") == :astride("R", "L")
+  expect placement_at("450 0 120 100") == :inside("R")
+  expect placement_at("445 250 120 100") == :inside("R")
+}
+
+test "a balloon that touches no panel is outside" {
+  expect placement_at("0 600 50 50") == :outside
+  expect placement_at("0 599 50 50") == :inside("L")
+
+  reading = read_page("page 1", ["b 0 0 9 9", "a 20 0 9 9"])
+  expect reading.names() == "a b"
+  expect reading.stops.all(stop => stop.placement == :outside)
+}
