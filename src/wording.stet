@@ -84,6 +84,14 @@ pub fn Wording.has_space_before(self, at: Size) -> Bool {
   }
 }
 
+// Whether a new balloon could begin at `at` without breaking into a phrase.
+pub fn Wording.is_pause(self, at: Size) -> Bool {
+  if at == 0 or at == @size() { return false }
+  @has_space_before(at)
+    or (@chars[at - 1] is '、' | '。' | ',' | '.' | '!' | '?' | '…'
+      and unicode.is_letter(@chars[at]))
+}
+
 spec fn ends_in_guide(text: [Char]) -> Bool {
   last = text.last() else return false
   last == '《' or (last != '》' and ends_in_guide(text[..text.size - 1]))

@@ -1,0 +1,31 @@
+// A slash separates the balloons, both in `lettered` and in the result.
+fn divide(line: Str, lettered: Str) -> Text {
+  wanted = Wording.read(line)
+  found = cuts(wanted, lettered.split('/').map(piece => Wording.read(piece).chars))
+  List.filled_by(found.size - 1, at => wanted.show(found[at], found[at + 1])).join("/")
+}
+
+test "a line that's lettered exactly is cut where the letterer cut it" {
+  expect divide("今日は、いい天気", "今日/は、い/い天気") == "今日/は、い/い天気"
+}
+
+test "a change stays in the balloon that it's in" {
+  expect divide("明日は、いい天気", "今日/は、い/い天気") == "明日/は、い/い天気"
+  expect divide("Wait. Stop it.", "Wait./Come back.") == "Wait./Stop it."
+  expect divide("Forget it. Come back.", "No way./Come back.") == "Forget it./Come back."
+}
+
+test "missing words between two balloons go to just one of them" {
+  expect divide("Hello there! How are you?", "Hello there/How are you?")
+    == "Hello there!/How are you?"
+  expect divide("待って、ねえ、お願い、行かないで", "待って、/行かないで")
+    == "待って、ねえ、お願い、/行かないで"
+}
+
+test "a line that's wholly rewritten is cut at a pause" {
+  expect divide("そうか、わかった", "あ/い") == "そうか、/わかった"
+}
+
+test "a balloon whose words were dropped gets nothing" {
+  expect divide("待って、行かないで", "待って、/ねえ/行かないで") == "待って、//行かないで"
+}
