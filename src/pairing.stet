@@ -1,0 +1,69 @@
+// Which balloons letter which script line. Lines and balloons are known by their positions in the
+// script and in the reading order.
+
+pub type Pairing {
+  pub readonly pieces: List<List<Size>>,  // For each line, its balloons in the order of its words.
+  pub readonly line_of: List<Size?>,      // For each balloon, its line.
+}
+  // A balloon is listed only under its own line, so it's never paired with two.
+  claim every line, balloons in @pieces {
+    every balloon in balloons { balloon < @line_of.size and @line_of[balloon] == some(line) }
+  }
+
+  // And it's listed there just once.
+  claim every balloon, owner in @line_of {
+    if owner is some(line) { line < @pieces.size and @pieces[line].count_of(balloon) == 1 }
+  }
+
+pub fn Pairing.new(line_count: Size, balloon_count: Size) -> Pairing {
+  Pairing {
+    pieces: List.filled(line_count, List<Size>()),
+    line_of: List.filled<Size?>(balloon_count, none),
+  }
+}
+
+pub fn Pairing.is_free(self, balloon: Size) -> Bool { @line_of[balloon] is none }
+
+pub fn Pairing.insert(edit self, line: Size, position: Size, balloon: Size) {
+  require @is_free(balloon)
+
+  @pieces[line].insert(position, balloon)
+  @line_of[balloon] = line
+}
+
+pub fn Pairing.append(edit self, line: Size, balloons: [Size]) {
+  for balloon in balloons { @insert(line, @pieces[line].size, balloon) }
+}
+
+// Frees all of a line's balloons.
+pub fn Pairing.release(edit self, line: Size) {
+  for at, balloon in @pieces[line] {
+    invariant @line_of.size == (old @line_of).size
+    invariant every other, owner in @line_of {
+      owner == if @pieces[line][..at].has(other) { none } else { (old @line_of)[other] }
+    }
+
+    @line_of[balloon] = none
+  }
+
+  @pieces[line] = []
+}
+
+// For each paired balloon, how many others should be read before it.
+pub fn Pairing.script_ranks(self) -> List<Int?> {
+  var ranks = List.filled<Int?>(@line_of.size, none)
+  for rank, balloon in @pieces.flat_map(balloons => balloons) { ranks[balloon] = rank }
+  ranks
+}
+
+test "a balloon that's released from one line can go to another" {
+  var pairing = Pairing(2, 4)
+  pairing.append(0, [3, 1])
+  pairing.release(0)
+  pairing.append(0, [1])
+  pairing.insert(0, 0, 0)
+  pairing.append(1, [3])
+  expect pairing.pieces == [[0, 1], [3]]
+  expect pairing.line_of == [0, 0, none, 1]
+  expect pairing.script_ranks() == [0, 1, none, 2]
+}
