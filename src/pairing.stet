@@ -1,5 +1,6 @@
 // Which balloons letter which script line. Lines and balloons are known by their positions in the
 // script and in the reading order.
+import ./rising
 
 pub type Pairing {
   pub readonly pieces: List<List<Size>>,  // For each line, its balloons in the order of its words.
@@ -56,6 +57,13 @@ pub fn Pairing.script_ranks(self) -> List<Int?> {
   ranks
 }
 
+// As many of these balloons as can be read in the order given without departing from the script.
+pub fn Pairing.most_in_order(self, balloons: [Size]) -> List<Size> {
+  ranks = @script_ranks()
+  paired = balloons.filter(balloon => not @is_free(balloon))
+  rising.longest(paired.filter_map(balloon => ranks[balloon])).map(at => paired[at])
+}
+
 test "a balloon that's released from one line can go to another" {
   var pairing = Pairing(2, 4)
   pairing.append(0, [3, 1])
@@ -66,4 +74,5 @@ test "a balloon that's released from one line can go to another" {
   expect pairing.pieces == [[0, 1], [3]]
   expect pairing.line_of == [0, 0, none, 1]
   expect pairing.script_ranks() == [0, 1, none, 2]
+  expect pairing.most_in_order([3, 0, 2, 1]) == [0, 1]
 }

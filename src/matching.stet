@@ -1,0 +1,33 @@
+// Works out which balloons letter which script line. Each pass pairs some of what the passes before
+// it left, so the surest evidence goes first.
+part runs, in_order
+
+import ./likeness { Comparison, Likeness }
+import ./pairing { Pairing }
+import ./reading { Stop }
+import ./script { Line }
+
+pub fn pair(lines: [Line], stops: [Stop]) -> Pairing {
+  var matcher = Matcher { lines, stops, pairing: Pairing(lines.size, stops.size) }
+  matcher.pair_in_order(:close)
+  matcher.pair_in_order(:rewritten)
+  take matcher.pairing
+}
+
+type Matcher { lines: [Line], stops: [Stop], pairing: Pairing }
+
+fn Matcher.is_unpaired(self, line: Size) -> Bool { @pairing.pieces[line].is_empty() }
+
+fn Matcher.chars(self, balloon: Size) -> [Char] { @stops[balloon].balloon.wording.chars }
+
+fn Matcher.has_speaker(self, line: Size, balloon: Size) -> Bool {
+  @lines[line].speaker.key == @stops[balloon].balloon.speaker.key
+}
+
+fn Matcher.likeness(self, line: Size, balloons: [Size]) -> Likeness {
+  var comparison = Comparison(@lines[line].wording.chars)
+  for balloon in balloons { comparison.add(@chars(balloon)) }
+  comparison.likeness()
+}
+
+fn numbers(start: Size, end: Size) -> List<Size> { List.filled_by(end - start, n => start + n) }

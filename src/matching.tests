@@ -1,0 +1,50 @@
+import ./lettering
+import ./samples
+
+// For each line, the names of its balloons, or a dash if it has none.
+fn paired(script_lines: Str, pages: Str) -> Text {
+  stops = reading.follow(lettering.read(samples.lettering_file(pages))).stops
+  pairing = pair(script.read(samples.script_file(script_lines)), stops)
+  pairing.pieces
+    .map(balloons => {
+      if balloons.is_empty() { "-" } else { balloons.map(at => stops[at].balloon.name).join("+") }
+    })
+    .join(" ")
+}
+
+test "a line may span balloons and pages" {
+  expect paired("A:おはよう、元気？/B:うん", "A:おはよう、//A:元気？/B:うん") == "1+2 3"
+  expect paired("A:はい/A:はいはい/A:はい", "A:はい/A:はい/A:はい/A:はい") == "1 2+3 4"
+}
+
+test "a lost line and an extra balloon stay unpaired" {
+  expect paired("A:おはよう/B:遅いよ/A:ごめん", "A:おはよう/A:ごめん/C:にゃあ") == "1 - 2"
+  expect paired("A:おはよう", "") == "-"
+  expect paired("", "A:おはよう") == ""
+}
+
+test "the speaker settles which of two equal lines is lost" {
+  expect paired("A:え？/B:え？", "B:え？") == "- 1"
+  expect paired("A:え？/B:え？", "A:え？") == "1 -"
+}
+
+test "a line is found despite small changes or a wrong speaker" {
+  expect paired("A:明日は晴れるといいね/B:そうだね", "B:今日は/A:晴れるといいね/C:そうだね")
+    == "1+2 3"
+  expect paired("A:明日は晴れるといいね", "A:明日も/A:晴れると良いね") == "1+2"
+}
+
+test "a rewritten line or a blank balloon is found by its place and its speaker" {
+  expect paired("A:おはよう/B:遅いよ/A:ごめん", "A:おはよう/B:待ったぞ/A:ごめん") == "1 2 3"
+  expect paired("A:おはよう/B:遅いよ/A:ごめん", "A:おはよう/B:/A:ごめん") == "1 2 3"
+  expect paired("A:おはよう/B:遅いよ/A:ごめん", "A:おはよう/C:待ったぞ/A:ごめん") == "1 - 3"
+  expect paired("B:遅いよ/A:ごめん", "A:ごめん/B:待ったぞ") == "- 1"
+}
+
+test "a balloon with two lines in it pairs with one" {
+  expect paired("A:おはようございます/A:元気？", "A:おはようございます元気？") == "1 -"
+}
+
+test "a balloon that interrupts a line isn't part of it" {
+  expect paired("A:ずっと前から、好きでした", "A:ずっと前から、/B:え/A:好きでした") == "1+3"
+}

@@ -1,0 +1,20 @@
+// Short ways to write the two files in a test.
+
+// A slash separates the lines.
+pub fn script_file(lines: Str) -> Text { lines.replace("/", "\n") }
+
+// A slash separates the balloons, and two separate the pages. Each page has one panel, with its
+// balloons in a row. They're named 1, 2, 3 and so on, through the whole book.
+pub fn lettering_file(pages: Str) -> Text {
+  var file = "", count = 0
+  for at, page in pages.split_text("//").list() {
+    file.add("page {at + 1}\npanel A 0 0 100000 100\n")
+    for balloon in page.split('/') {
+      if balloon.is_empty() { continue }
+      count += 1
+      file.add("balloon {count} {100_000 - 10 * count} 0 9 50 {balloon}\n")
+    }
+  }
+
+  file
+}
