@@ -1,6 +1,6 @@
 // Works out which balloons letter which script line. Each pass pairs some of what the passes before
 // it left, so the surest evidence goes first.
-part runs, in_order
+part runs, in_order, moves
 
 import ./likeness { Comparison, Likeness }
 import ./pairing { Pairing }
@@ -9,8 +9,11 @@ import ./script { Line }
 
 pub fn pair(lines: [Line], stops: [Stop]) -> Pairing {
   var matcher = Matcher { lines, stops, pairing: Pairing(lines.size, stops.size) }
+  matcher.pair_unique()
   matcher.pair_in_order(:close)
+  matcher.pair_moved()
   matcher.pair_in_order(:rewritten)
+  matcher.uncross_repeats()
   take matcher.pairing
 }
 

@@ -48,3 +48,33 @@ test "a balloon with two lines in it pairs with one" {
 test "a balloon that interrupts a line isn't part of it" {
   expect paired("A:ずっと前から、好きでした", "A:ずっと前から、/B:え/A:好きでした") == "1+3"
 }
+
+test "swapped lines are found, even if they're nearly the same" {
+  expect paired("A:右へ行け/A:左へ行け", "A:左へ行け/A:右へ行け") == "2 1"
+  expect paired(
+    "A:次の角を右へ曲がれ/A:次の角を左へ曲がれ",
+    "A:次の角を左へ曲がれ/A:次の角を右へ曲がれ",
+  ) == "2 1"
+}
+
+const middle = "C:むかしむかしあるところに/C:おじいさんが住んでいた/C:ある日のことでした"
+const middle_pages = "C:むかしむかしあるところに//C:おじいさんが住んでいた//C:ある日のことでした"
+
+test "a long line is found pages away, even if it's changed and split" {
+  expect paired("A:明日は晴れるといいね/{middle}", "{middle_pages}/A:明日も/A:晴れるといいね")
+    == "4+5 1 2 3"
+}
+
+test "a short line is only looked for within a page of its place" {
+  expect paired("A:はい/{middle}", "{middle_pages}/A:はい") == "- 1 2 3"
+  expect paired("A:はい/{middle}", middle_pages.replace("いた", "いた/A:はい")) == "3 1 2 4"
+}
+
+test "a lost line doesn't take a piece of a longer one" {
+  expect paired("A:ずっと前から/A:ずっと前から好きでした", "A:ずっと前から/A:好きでした") == "- 1+2"
+}
+
+test "repeated lines get their balloons in order" {
+  expect paired("A:え/B:おじいさんが住んでいた/A:え", "B:おじいさんが住んでいた/A:え/A:え")
+    == "2 1 3"
+}

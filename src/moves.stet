@@ -1,0 +1,126 @@
+// Pairs lines with balloons wherever those are, so that a line in the wrong place isn't taken for a
+// lost one.
+part of matching
+
+// Six Japanese characters or about four English words. Anything shorter may well be said twice.
+const distinctive_bytes = 18
+
+fn is_distinctive(chars: [Char]) -> Bool {
+  chars.sum(char => char.utf8_size()) >= distinctive_bytes
+}
+
+// Pairs each distinctive line that's in the script once and lettered exactly once. That's most
+// lines, which leaves only small gaps for the slower passes.
+fn Matcher.pair_unique(edit self) {
+  var lines_with = Map<List<Char>, List<Size>>(), sizes = Set<Int>(), longest = 0
+  for at, line in @lines {
+    if not is_distinctive(line.wording.chars) { continue }
+    lines_with.get_or_insert(line.wording.chars, []).push(at)
+    _ = sizes.add(line.wording.size())
+    longest = max(longest, line.wording.size())
+  }
+
+  var runs_of = List.filled(@lines.size, List<List<Size>>())
+  for first in 0..@stops.size {
+    var text = List<Char>()
+    for last in first..@stops.size {
+      text.extend(@chars(last))
+      if @chars(last).is_empty() or text.size > longest { break }
+      if sizes.has(text.size) and lines_with.get(text) is some([line]) {
+        runs_of[line].push(numbers(first, last + 1))
+      }
+    }
+  }
+
+  // A lost line may happen to equal a piece of a longer one, so the longer has first choice.
+  for line in numbers(0, @lines.size).sorted_by(line => -@lines[line].wording.size()) {
+    if runs_of[line] is [run] and run.all(balloon => @pairing.is_free(balloon)) {
+      @pairing.append(line, run)
+    }
+  }
+}
+
+// Pairs the lines that are left with close runs anywhere, the best match first.
+fn Matcher.pair_moved(edit self) {
+  homes = @homes()
+  var candidates = List<(Size, Move)>()
+  for line in 0..@lines.size {
+    if @is_unpaired(line) and @best_move(line, homes[line]) is some(move) {
+      candidates.push((line, move))
+    }
+  }
+
+  for (line, _) in candidates.sorted_by(((_, move)) => move.demerits) {
+    // A better match may have taken its balloons since.
+    if @best_move(line, homes[line]) is some(move) { @pair_run(line, move.balloons) }
+  }
+}
+
+// The lower the demerits, the better the match.
+data Move { balloons: List<Size>, demerits: (Int, Int) }
+
+fn Matcher.best_move(self, line: Size, home: Home) -> Move? {
+  wanted = @lines[line].wording.chars
+  may_be_far = is_distinctive(wanted)
+  var comparison = Comparison(wanted), best: Move? = none
+  for first in 0..@stops.size {
+    if not may_be_far and not @is_near(home, first) { continue }
+    @each_run(line, edit comparison, first, run => {
+      if Standard.close.score(run) is some(score) {
+        demerits = (-score, home.distance(first))
+        if best is not some(rival) or demerits < rival.demerits {
+          best = Move { balloons: numbers(first, first + run.count), demerits }
+        }
+      }
+    })
+  }
+
+  best
+}
+
+// Where a line is expected: from one balloon to another, by their positions in the reading order.
+data Home { first: Size, last: Size }
+
+fn Home.distance(self, balloon: Size) -> Int { max(max(@first - balloon, balloon - @last), 0) }
+
+// A paired line is at home with its balloons, and any other between those of its neighbors.
+fn Matcher.homes(self) -> List<Home> {
+  last_balloon = max(@stops.size - 1, 0)
+  var homes = @pairing.pieces.map(balloons => {
+    Home { first: balloons.min() else 0, last: balloons.max() else last_balloon }
+  })
+
+  for gap in @gaps() {
+    between = Home {
+      first: max(gap.first_balloon - 1, 0),
+      last: min(gap.end_balloon, last_balloon),
+    }
+
+    for line in gap.first_line..gap.end_line {
+      if @is_unpaired(line) { homes[line] = between }
+    }
+  }
+
+  homes
+}
+
+// On the home's pages, or the page on either side.
+fn Matcher.is_near(self, home: Home, balloon: Size) -> Bool {
+  @stops[home.first].page - 1 <= @stops[balloon].page <= @stops[home.last].page + 1
+}
+
+// Lines with the same speaker and words can trade balloons. They're handed out in reading order, so
+// that none looks out of order just because of which pass found it.
+fn Matcher.uncross_repeats(edit self) {
+  var repeats = Map<(Text, List<Char>), List<Size>>()
+  for at, line in @lines {
+    if @is_unpaired(at) { continue }
+    repeats.get_or_insert((line.speaker.key, line.wording.chars), []).push(at)
+  }
+
+  for _, lines in repeats {
+    in_order = lines.map(line => @pairing.pieces[line]).sorted()
+    for line in lines { @pairing.release(line) }
+    for at, line in lines { @pairing.append(line, in_order[at]) }
+  }
+}
