@@ -1,18 +1,21 @@
 // Works out which balloons letter which script line. Each pass pairs some of what the passes before
 // it left, so the surest evidence goes first.
-part runs, in_order, moves
+part runs, in_order, moves, pieces
 
 import ./likeness { Comparison, Likeness }
 import ./pairing { Pairing }
 import ./reading { Stop }
 import ./script { Line }
+import ./shares
 
 pub fn pair(lines: [Line], stops: [Stop]) -> Pairing {
   var matcher = Matcher { lines, stops, pairing: Pairing(lines.size, stops.size) }
   matcher.pair_unique()
   matcher.pair_in_order(:close)
   matcher.pair_moved()
+  matcher.gather_pieces(:close)
   matcher.pair_in_order(:rewritten)
+  matcher.gather_pieces(:rewritten)
   matcher.uncross_repeats()
   take matcher.pairing
 }
@@ -27,8 +30,9 @@ fn Matcher.has_speaker(self, line: Size, balloon: Size) -> Bool {
   @lines[line].speaker.key == @stops[balloon].balloon.speaker.key
 }
 
-fn Matcher.likeness(self, line: Size, balloons: [Size]) -> Likeness {
-  var comparison = Comparison(@lines[line].wording.chars)
+// How like these balloons the comparison's line is.
+fn Matcher.compare(self, edit comparison: Comparison, balloons: [Size]) -> Likeness {
+  comparison.restart()
   for balloon in balloons { comparison.add(@chars(balloon)) }
   comparison.likeness()
 }

@@ -78,3 +78,24 @@ test "repeated lines get their balloons in order" {
   expect paired("A:え/B:おじいさんが住んでいた/A:え", "B:おじいさんが住んでいた/A:え/A:え")
     == "2 1 3"
 }
+
+test "a line's pieces are gathered when they're interrupted or swapped" {
+  line = "A:ずっと前から、好きでした"
+  expect paired("{line}/B:なんだって急に", "A:ずっと前から、/B:なんだって急に/A:好きでした")
+    == "1+3 2"
+  expect paired(line, "A:好きでした/A:ずっと前から、") == "2+1"
+  expect paired(line, "A:でした/A:前から、好き/A:ずっと") == "3+2+1"
+  expect paired(line, "A:好きでしたよ/A:ずっと前から、") == "2+1"
+}
+
+test "a piece may be rewritten or blank" {
+  line = "A:ずっと前から、好きでした"
+  expect paired(line, "A:ずっと前から、/A:愛してる") == "1+2"
+  expect paired(line, "A:/A:好きでした") == "1+2"
+}
+
+test "an extra balloon beside a line isn't taken for a piece of it" {
+  expect paired("A:おはようございます！", "A:おはようございます/A:いい天気だ") == "1"
+  expect paired("A:ずっと前から、好きでした", "A:ずっと前から、/B:愛してる") == "1"
+  expect paired("A:I never said that I would come along.", "A:I never said that/B:No.") == "1"
+}

@@ -48,9 +48,10 @@ fn Matcher.each_run(self, line: Size, edit comparison: Comparison, first: Size, 
 
 // A run may have swallowed a balloon that interrupts the line. It's left out, for another to claim.
 fn Matcher.pair_run(edit self, line: Size, take run: List<Size>) {
-  var kept = run, alike = @likeness(line, kept), at = 0
+  var comparison = Comparison(@lines[line].wording.chars)
+  var kept = run, alike = @compare(edit comparison, kept), at = 0
   while at < kept.size and kept.size > 1 and not alike.is_exact() {
-    without = @likeness(line, kept[..at] + kept[at + 1..])
+    without = @compare(edit comparison, kept[..at] + kept[at + 1..])
     if surplus(without) > surplus(alike) {
       _ = kept.remove(at)
       alike = without

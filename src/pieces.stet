@@ -1,0 +1,86 @@
+// Gathers the pieces of a line that aren't in one run, because another balloon interrupts them,
+// they're swapped, or one of them was rewritten.
+part of matching
+
+// A free balloon, and where it would go among a line's pieces. Lower demerits are better.
+data Piece { balloon: Size, position: Size, demerits: (Int, Int, Int) }
+
+fn Matcher.gather_pieces(edit self, standard: Standard) {
+  homes = @homes()
+  free = numbers(0, @stops.size).filter(balloon => @pairing.is_free(balloon))
+  for line in 0..@lines.size {
+    while @best_piece(line, homes[line], free, standard) is some(piece) {
+      @pairing.insert(line, piece.position, piece.balloon)
+    }
+  }
+}
+
+fn Matcher.best_piece(self, line: Size, home: Home, free: [Size], standard: Standard) -> Piece? {
+  pieces = @pairing.pieces[line]
+  var comparison = Comparison(@lines[line].wording.chars), best: Piece? = none
+  so_far = @compare(edit comparison, pieces)
+  if so_far.common == so_far.line_size { return none }
+
+  for balloon in free {
+    if not @pairing.is_free(balloon) or not @may_be_piece(line, home, balloon) { continue }
+    for position in 0..=pieces.size {
+      extended = pieces[..position] + [balloon] + pieces[position..]
+      gain = @compare(edit comparison, extended).common - so_far.common
+      fits = @adds_words(line, extended, position, gain)
+        or (standard == :rewritten and @fills_room(line, extended, position, so_far))
+      if not fits { continue }
+
+      inversions = pieces[..position].count(other => other > balloon)
+        + pieces[position..].count(other => other < balloon)
+      demerits = (-gain, inversions, home.distance(balloon))
+      if best is not some(rival) or demerits < rival.demerits {
+        best = Piece { balloon, position, demerits }
+      }
+    }
+  }
+
+  best
+}
+
+// A few characters prove little, unless the balloon's place or its speaker backs them up.
+fn Matcher.may_be_piece(self, line: Size, home: Home, balloon: Size) -> Bool {
+  is_distinctive(@chars(balloon))
+    or (@has_speaker(line, balloon) and @is_near(home, balloon))
+    or @pairing.pieces[line].any(piece => (piece - balloon).abs() == 1)
+}
+
+// Whether the new piece at `position`, which adds `gain` common characters, has words that the line
+// was missing.
+fn Matcher.adds_words(self, line: Size, pieces: [Size], position: Size, gain: Int) -> Bool {
+  wanted = @lines[line].wording
+  chars = @chars(pieces[position])
+  if gain == 0 or 2 * gain < chars.size { return false }
+
+  is_quoted = gain == chars.size and has_part(wanted.chars, chars)
+  if pieces.size == 1 {
+    return is_quoted and (3 * gain >= wanted.size() or is_distinctive(chars))
+  }
+
+  if is_quoted { return true }
+
+  cuts = shares.cuts(wanted, pieces.map(piece => copy @chars(piece)))
+  likeness.of(wanted.chars[cuts[position]..cuts[position + 1]], chars).percent() >= close_percent
+}
+
+// Whether the new piece could be an outdated part of the line: the same speaker says it right
+// beside another piece, and the line is longer than its other pieces by about that much.
+fn Matcher.fills_room(self, line: Size, pieces: [Size], position: Size, others: Likeness) -> Bool {
+  balloon = pieces[position]
+  is_beside = (position > 0 and pieces[position - 1] == balloon - 1)
+    or (position + 1 < pieces.size and pieces[position + 1] == balloon + 1)
+  room = others.line_size - others.lettered_size
+  is_beside and @has_speaker(line, balloon) and room > 0 and 2 * room >= @chars(balloon).size
+}
+
+fn has_part(text: [Char], part: [Char]) -> Bool {
+  for end in part.size..=text.size {
+    if text[end - part.size..end] == part { return true }
+  }
+
+  false
+}
