@@ -12,17 +12,14 @@ pub fn cuts(line: Wording, pieces: [List<Char>]) -> List<Size> {
   claim every at in 0..pieces.size { result[at] <= result[at + 1] <= line.chars.size }
 
   lettered = pieces.flat_map(piece => piece)
-  is_exact = lettered == line.chars
   var found: List<Size> = [0], done = 0
   for at in 0..pieces.size - 1 {
     invariant found.size == at + 1 and found[0] == 0 and found[at] <= line.chars.size
     invariant every earlier in 0..at { found[earlier] <= found[earlier + 1] <= line.chars.size }
-    invariant done == pieces[..at].flat_map(piece => piece).size
-    invariant if is_exact { found[at] == done }
 
     piece = pieces[at]
     done += piece.size
-    found.push(if is_exact { done } else { best_cut(line, found[at], piece, lettered[done..]) })
+    found.push(best_cut(line, found[at], piece, lettered[done..]))
   }
 
   found.push(line.chars.size)

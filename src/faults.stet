@@ -1,0 +1,73 @@
+// Compares a script line with the balloons that it's paired with.
+import ./lettering { Balloon }
+import ./script { Line }
+import ./shares
+
+// `piece` is a position among the line's balloons.
+pub type Fault =
+  | lost
+  | wrong_speaker(piece: Size)
+  | outdated(piece: Size, start: Size, end: Size)  // It should say this stretch of the line.
+
+// `balloons` are in the order of the line's words.
+pub fn of_line(line: Line, balloons: [Balloon]) -> List<Fault> {
+  // A line is reported lost just when it has no balloon.
+  claim result.has(:lost) == balloons.is_empty()
+
+  // Every balloon with another speaker is reported, and no other.
+  claim every piece, balloon in balloons {
+    result.has(:wrong_speaker(piece)) == (balloon.speaker.key != line.speaker.key)
+  }
+
+  // Wording is corrected just when the balloons, read one after another, don't spell the line.
+  claim if not balloons.is_empty() {
+    result.any(fault => fault is :outdated(_, _, _))
+      == (balloons.map(balloon => balloon.wording.chars).flat_map(chars => chars)
+        != line.wording.chars)
+  }
+
+  if balloons.is_empty() { return [:lost] }
+  speaker_faults(line, balloons)
+    + wording_faults(line, balloons.map(balloon => balloon.wording.chars))
+}
+
+fn speaker_faults(line: Line, balloons: [Balloon]) -> List<Fault> {
+  claim every fault in result {
+    fault is :wrong_speaker(piece)
+      and piece < balloons.size
+      and balloons[piece].speaker.key != line.speaker.key
+  }
+
+  claim every piece, balloon in balloons {
+    if balloon.speaker.key != line.speaker.key { result.has(:wrong_speaker(piece)) }
+  }
+
+  var faults = List<Fault>()
+  for piece, balloon in balloons {
+    if balloon.speaker.key != line.speaker.key { faults.push(:wrong_speaker(piece)) }
+  }
+
+  faults
+}
+
+fn wording_faults(line: Line, pieces: [List<Char>]) -> List<Fault> {
+  require pieces.size > 0
+  claim every fault in result { fault is :outdated(_, _, _) }
+  claim result.is_empty() == (pieces.flat_map(piece => piece) == line.wording.chars)
+
+  var faults = List<Fault>()
+  if pieces.flat_map(piece => piece) == line.wording.chars { return faults }
+
+  cuts = shares.cuts(line.wording, pieces)
+  for piece, chars in pieces {
+    invariant if faults.is_empty() {
+      pieces[..piece].flat_map(each => each) == line.wording.chars[..cuts[piece]]
+    }
+
+    start = cuts[piece]
+    end = cuts[piece + 1]
+    if chars != line.wording.chars[start..end] { faults.push(:outdated(piece, start, end)) }
+  }
+
+  faults
+}
