@@ -2,9 +2,21 @@
 
 // Returns the positions of a longest subsequence whose values strictly rise.
 pub fn longest(values: [Int]) -> List<Size> {
+  claim every at in result { at < values.size }
+  claim every later in 0..result.size {
+    every earlier in 0..later {
+      result[earlier] < result[later] and values[result[earlier]] < values[result[later]]
+    }
+  }
+
   // `ends[n]` is where the subsequence of n + 1 items with the lowest last value ends.
   var ends = List<Size>(), previous = List<Size?>()
   for at, value in values {
+    invariant previous.size == at and every end in ends { end < at }
+    invariant every later, link in previous {
+      if link is some(earlier) { earlier < later and values[earlier] < values[later] }
+    }
+
     size = ends.partition_point(end => values[end] < value)
     previous.push(if size == 0 { none } else { ends[size - 1] })
     if size == ends.size { ends.push(at) } else { ends[size] = at }
@@ -12,6 +24,18 @@ pub fn longest(values: [Int]) -> List<Size> {
 
   var positions = List<Size>(), next: Size? = ends.last()
   while next is some(at) {
+    invariant every later in positions { later < values.size }
+    invariant if next is some(earlier) {
+      earlier < values.size
+        and every later in positions { earlier < later and values[earlier] < values[later] }
+    }
+
+    invariant every j in 0..positions.size {
+      every i in 0..j {
+        positions[j] < positions[i] and values[positions[j]] < values[positions[i]]
+      }
+    }
+
     positions.push(at)
     next = previous[at]
   }
