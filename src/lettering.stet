@@ -29,6 +29,7 @@ pub fn read(file: Str) -> List<Page> {
     if keyword == "panel" { page.add_panel(edit fields) } else { page.add_balloon(edit fields) }
   }
 
+  if pages.is_empty() { fail Mistake { row: 1, message: "there are no pages" } }
   pages.sort_by(page => page.number)
   pages
 }

@@ -1,0 +1,58 @@
+import ./samples
+
+// Each correction's page number and problem.
+fn problems(script_lines: Str, lettering_file: Str) -> List<(Int, Problem)> {
+  lines = script.read(samples.script_file(script_lines))
+  pages = lettering.read(lettering_file)
+  check(lines, pages).corrections.map(each => (pages[each.page].number, each.problem))
+}
+
+test "corrections come by page, in reading order" {
+  expect problems(
+    "A:おはよう/B:遅いよ/A:ごめんね/B:行こうか",
+    samples.lettering_file("C:にゃあ/B:おはよう//A:ごめんな/B:行こうか"),
+  )
+    == [
+      (1, :extra(0)),
+      (1, :wrong_speaker(1, 0)),
+      (1, :lost(1, Neighbors { previous: 1, next: 2 })),
+      (2, :outdated(2, 2, 0, 4)),
+    ]
+}
+
+test "a lost line is placed by the balloons that stay" {
+  found = problems("A:一/A:二/A:三/A:四", samples.lettering_file("A:三/A:一/A:二"))
+  expect found
+    is [(1, :out_of_order(_)), (1, :lost(3, Neighbors { previous: some(2), next: none }))]
+
+  expect problems("A:一/B:二", samples.lettering_file("//B:二"))
+    == [(2, :lost(0, Neighbors { previous: none, next: 0 }))]
+  expect problems("A:一", "page 7") == [(7, :lost(0, Neighbors { previous: none, next: none }))]
+}
+
+const inset_page = """
+  page 1
+  panel top 0 0 900 90
+  panel big 0 100 900 800
+  panel inset 100 600 200 200
+  balloon a 800 0 50 50 A:一
+  balloon b 700 0 50 50 A:二
+  balloon c 800 200 50 50 A:三
+  balloon d 150 650 50 50 A:四
+  """
+
+test "either order of an unclear layout gets only the flag" {
+  for script_lines in ["A:一/A:二/A:三/A:四", "A:一/A:二/A:四/A:三"] {
+    expect problems(script_lines, inset_page) is [(1, :unclear_layout(_))]
+  }
+}
+
+test "dialogue that's misplaced however the layout is read comes after the flag" {
+  expect problems("A:四/A:一/A:二/A:三", inset_page)
+    is [(1, :unclear_layout(_)), (1, :out_of_order(:too_late(Mark { balloon: 3, .. }, _)))]
+}
+
+test "a balloon outside the panels is flagged, and makes no other look out of order" {
+  file = samples.lettering_file("A:一") + "balloon stray 0 500 9 9 A:二"
+  expect problems("A:二/A:一", file) == [(1, :unclear_placement(1))]
+}
