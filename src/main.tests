@@ -1,0 +1,100 @@
+// These tests run the real main on a simulated machine.
+import server/scenarios { CommandResult, run_command, write_file }
+import ./samples
+
+const example_script: [u8] = embed "../example/script.txt"
+const example_lettering: [u8] = embed "../example/lettering.txt"
+const example_corrections: [u8] = embed "../example/corrections.txt"
+
+fn with_tool(scene: fn()) { scenarios.run(main, autostart: false, scene) }
+
+fn check_files(script_file: [u8], lettering_file: [u8]) -> CommandResult {
+  write_file("script", script_file)
+  write_file("pages", lettering_file)
+  run_command("script pages")
+}
+
+test "the example in the README" with scenarios {
+  with_tool(() => {
+    expect check_files(example_script, example_lettering)
+      == CommandResult { exit_code: 1, stdout: example_corrections.utf8_lossy() }
+  })
+}
+
+test "lettering that follows the script exits with 0" with scenarios {
+  with_tool(() => {
+    expect check_files("A: Wait for me!", samples.lettering_file("A: Wait\n for/A: me!"))
+      == CommandResult { stdout: "1 script line: 1 lettered, 0 lost. No corrections.\n" }
+  })
+}
+
+test "the corrections that the example doesn't show" with scenarios {
+  pages = """
+    page 4
+    panel R 510 0 490 600
+    panel L 0 0 490 600
+    balloon a 900 250 50 100 A: Two
+    balloon b 445 0 120 100 A: Three
+    balloon c 0 250 50 100 A: Four
+    balloon d 0 700 50 100 B:
+    page 5
+    panel A 0 0 900 900
+    balloon e 0 0 50 100 A: One
+    """
+  expected = """
+    Page 4
+      placement  balloon b could be read as part of panel R or panel L
+                   A: Three
+      placement  balloon d isn't in any panel
+                   B: (blank)
+      extra      balloon d pairs with no script line
+                   B: (blank)
+
+    Page 5
+      order      balloon e is read too late, and belongs before balloon a on page 4
+                   A: One
+
+    4 script lines: 4 lettered, 0 lost. 4 corrections.
+
+    """
+  with_tool(() => {
+    expect check_files("A: One\nA: Two\nA: Three\nA: Four", pages)
+      == CommandResult { exit_code: 1, stdout: expected }
+  })
+}
+
+test "dialogue can't control the terminal" with scenarios {
+  with_tool(() => {
+    expect check_files("A: \u{1b}[2J", "page 1").stdout.contains("A: \u{fffd}[2J")
+  })
+}
+
+fn refused(message: Str) -> CommandResult {
+  CommandResult { exit_code: 2, stderr: "balloons: {message}\n" }
+}
+
+test "a file that can't be read or understood exits with 2" with scenarios {
+  with_tool(() => {
+    expect run_command("x y") == refused("x: no such file or folder")
+    expect check_files("A: Hi\nB:", "page 1") == refused("script:2: this line has no words")
+    expect check_files("A: Hi", "\npage") == refused("pages:2: expected a page number")
+    expect check_files([0x82, 0xa0], "page 1").stderr.contains("UTF-8")
+    expect run_command("script").exit_code == 2
+  })
+}
+
+test "a damaged file is checked or refused" (position: u16, new_byte: u8?, is_script: Bool)
+    with scenarios {
+  var files = [copy example_script, copy example_lettering]
+  edit file = files[if is_script { 0 } else { 1 }]
+  at = Int(position) % file.size
+  if new_byte is some(byte) { file[at] = byte } else { file.truncate(at) }
+  with_tool(() => {
+    outcome = check_files(files[0], files[1])
+    expect (outcome.exit_code, outcome.stdout.is_empty(), outcome.stderr.is_empty()) is (
+      1,
+      false,
+      true,
+    ) | (2, true, false)
+  })
+}
