@@ -4,11 +4,11 @@ import ./lettering { Balloon, Page }
 
 pub data Reading { stops: List<Stop> = [], tangles: List<Tangle> = [] }
 
-// A balloon, at its place in the reading order. `page` is a position in the list of pages.
+// A balloon, at its place in the reading order. `page` and `panel` are positions in their lists.
 //
 // One balloon is surely read before another if its `turn` is lower. Those in a tangle share a turn,
 // and their order among the stops is a guess.
-pub data Stop { page: Size, balloon: Balloon, placement: Placement, turn: Int }
+pub data Stop { page: Size, panel: Size?, balloon: Balloon, placement: Placement, turn: Int }
 
 pub type Placement =
   | inside(panel: Text)
@@ -32,7 +32,14 @@ pub fn follow(pages: [Page]) -> Reading {
 
       for at in step.balloons {
         placement = placement_of(page, panel_order, homes, at)
-        reading.stops.push(Stop { page: page_at, balloon: page.balloons[at], placement, turn })
+        reading.stops.push(Stop {
+          page: page_at,
+          panel: homes[at],
+          balloon: page.balloons[at],
+          placement,
+          turn,
+        })
+
         if not is_tangle { turn += 1 }
       }
 

@@ -6,6 +6,7 @@ import ./misplacement { Mark, Misplaced }
 import ./pairing { Pairing }
 import ./reading { Stop, Tangle }
 import ./script { Line }
+import ./untangle
 
 // Lines, pages and balloons are known by their positions in `lines`, `pages` and `stops`.
 pub data Review {
@@ -35,7 +36,7 @@ pub fn check(lines: [Line], pages: [Page]) -> Review {
   require pages.size > 0
 
   followed = reading.follow(pages)
-  stops = followed.stops
+  stops = untangle.by_script(lines, followed.stops)
   pairing = matching.pair(lines, stops)
   misplaced = misplacement.find(marks(stops, pairing))
 

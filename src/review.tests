@@ -47,6 +47,12 @@ test "either order of an unclear layout gets only the flag" {
   }
 }
 
+test "a line that's said twice isn't paired crosswise because of an unclear layout" {
+  pages = inset_page.replace("A:三", "A:え").replace("A:四", "A:え？")
+    + "\npage 2\npanel A 0 0 900 900\nballoon e 0 0 50 50 A:？"
+  expect problems("A:一/A:二/A:え？/A:え？", pages) is [(1, :unclear_layout(_))]
+}
+
 test "dialogue that's misplaced however the layout is read comes after the flag" {
   expect problems("A:四/A:一/A:二/A:三", inset_page)
     is [(1, :unclear_layout(_)), (1, :out_of_order(:too_late(Mark { balloon: 3, .. }, _)))]

@@ -1,0 +1,32 @@
+import ./lettering
+import ./samples
+
+// Each balloon gets a panel of its own, and the panels all overlap. They're named 0, 1, 2 and so
+// on.
+fn order(script_lines: Str, balloons: [Str]) -> Text {
+  var file = "page 1\npanel behind 0 0 9000 9\n"
+  for at, balloon in balloons {
+    rect = "{8000 - 10 * at} 0 9 9"
+    file.add("panel {at} {rect}\nballoon {at} {rect} {balloon}\n")
+  }
+
+  stops = reading.follow(lettering.read(file)).stops
+  by_script(script.read(samples.script_file(script_lines)), stops)
+    .map(stop => stop.balloon.name)
+    .join(" ")
+}
+
+test "panels are put in the order of the script's words and speakers" {
+  expect order("A:え？/B:え？/A:おはよう", ["A:よう", "B:え？", "A:おは", "A:え？"]) == "3 1 2 0"
+  expect order("C:前の頁/A:あいあ", ["A:あ", "A:あい"]) == "1 0"
+}
+
+test "the guess stands if no order fits" {
+  expect order("A:一/A:二", ["A:二", "A:壱"]) == "0 1"
+  expect order("", ["A:二", "A:一"]) == "0 1"
+}
+
+test "many equal panels don't keep the search going" {
+  balloons = List.filled<Str>(30, "A:あ") + ["A:ん"]
+  expect order("A:{"あ".repeat(40)}", balloons).ends_with("29 30")
+}
