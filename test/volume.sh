@@ -1,0 +1,44 @@
+#!/bin/sh
+# Runs the built program, $PROGRAM, on a whole volume: 250 pages, with 2,000 lines in 3,000 balloons.
+set -eu
+
+# Writes a script and its lettering, where every other line spans two balloons.
+awk 'BEGIN {
+  for (n = 0; n < 2000; n++) {
+    if (n % 8 == 0) print "page " (n / 8 + 1) > "lettering"
+    y = n % 8 * 100
+    head = n "番目の台詞《せりふ》は、"
+    tail = "これで" n "回目です"
+    print "ハル「" head tail "」" > "script"
+    print "panel p" n, 0, y, 1000, 90 > "lettering"
+    if (n % 2 == 0) {
+      print "balloon a" n, 800, y, 100, 80, "ハル: " head "\n  " tail > "lettering"
+    } else {
+      print "balloon a" n, 800, y, 100, 80, "ハル: " head > "lettering"
+      print "balloon b" n, 100, y, 100, 80, "ハル: " tail > "lettering"
+    }
+  }
+}'
+
+# Checks a lettering list against the script, and then the exit code and the last row.
+expect() {
+  code=0
+  "$PROGRAM" script "$1" > out || code=$?
+  if [ "$code" != "$2" ] || [ "$(tail -n 1 out)" != "2,000 script lines: $3" ]; then
+    echo "$1: expected $2 and '$3', but got $code and '$(tail -n 1 out)'"
+    exit 1
+  fi
+}
+
+expect lettering 0 "2,000 lettered, 0 lost. No corrections."
+
+sed -e '/^balloon [ab]1001 /d' -e '/^balloon a1500 /s/ハル/ミオ/' -e '/^balloon b1999 /s/ 100 / 900 /' \
+  lettering > slips
+expect slips 1 "1,999 lettered, 1 lost. 3 corrections."
+grep -q 'lost  *script row 1002 ' out
+grep -q 'speaker  *balloon a1500 should be spoken by ハル' out
+grep -q 'order  *balloon b1999 is read too early, and belongs after balloon a1999' out
+
+# When every line has changed, nothing narrows the search.
+sed 's/です$/だ/' lettering > outdated
+expect outdated 1 "2,000 lettered, 0 lost. 2,000 corrections."
