@@ -35,6 +35,11 @@ pub data Neighbors { previous: Size?, next: Size? }
 pub fn check(lines: [Line], pages: [Page]) -> Review {
   require pages.size > 0
 
+  // Every line of the script has a balloon, or is among the corrections as lost.
+  claim every line in 0..lines.size {
+    not result.pairing.pieces[line].is_empty() or reports_lost(result.corrections, line)
+  }
+
   followed = reading.follow(pages)
   stops = untangle.by_script(lines, followed.stops)
   pairing = matching.pair(lines, stops)
@@ -56,14 +61,23 @@ pub fn check(lines: [Line], pages: [Page]) -> Review {
     found.push(at(stops, each.mark().balloon, :out_of_order(each)))
   }
 
-  for line, around in neighbors(pairing, misplaced) {
-    pieces = pairing.pieces[line]
-    for fault in faults.of_line(lines[line], pieces.map(balloon => stops[balloon].balloon)) {
-      found.push(locate(stops, line, pieces, around, fault))
+  around = neighbors(pairing, misplaced)
+  for line in 0..lines.size {
+    invariant every done in 0..line {
+      done < pairing.pieces.size
+        and (not pairing.pieces[done].is_empty() or reports_lost(found, done))
     }
+
+    pieces = pairing.pieces[line]
+    of_line = faults.of_line(lines[line], pieces.map(balloon => stops[balloon].balloon))
+    found.append(of_line.map(fault => locate(stops, line, pieces, around[line], fault)))
   }
 
   Review { lines, pages, stops, pairing, corrections: by_page(found) }
+}
+
+spec fn reports_lost(corrections: [Correction], line: Int) -> Bool {
+  corrections.any(each => each.problem is :lost(lost, _) and lost == line)
 }
 
 // A balloon that isn't clearly in a panel has no clear turn, so its order isn't judged.
