@@ -24,3 +24,36 @@
    two balloons that are, at least one is reported.
 6. A panel layout with no clear reading order is flagged before any dialogue there is called misplaced.
 7. Lettering that follows the script gets no corrections, however its lines are split among balloons.
+
+## Other rules
+
+Wording
+- Full-width and half-width letters, digits and signs are the same. Invisible characters and bars
+  (`｜`, `|`) are ignored. Every other difference counts, such as case, or `…` against `...`.
+- Speakers' names are compared in the same way, except that their case doesn't count.
+- A guide that isn't closed, or has no word before it, is refused, since it could hide dialogue.
+- A balloon may be blank, and a script line may not.
+
+Reading order
+- Pages are read in the order of their numbers. A list with no pages is refused, and so is a page
+  number that's used twice, or a panel's or a balloon's name that's used twice on a page.
+- Positions and sizes are rounded to 0.001, and may be up to 1,000,000 from 0.
+- Across a slanted gutter, two rectangles may overlap by a fifth of the smaller.
+- Panels are unclear if no gutter divides them, or if a gutter that misses by between a fiftieth and
+  a fifth leaves them readable as either tiers or columns.
+- Balloons with no clear order in their panel aren't flagged. The one nearer the top right goes first.
+- A balloon belongs to the panel that holds most of it. It's flagged if it's split more evenly than
+  60 to 40 and the other panel would change the order.
+- The order of a balloon that's flagged for its placement isn't judged.
+- As few balloons as possible are called out of order.
+
+Pairing
+- A line pairs with balloons that have 70% of its characters in common with it. In the line's own
+  place, 50% will do, or just the same speaker.
+- A line under about six Japanese characters or four English words is only looked for within a page
+  of its place. Farther off, it's reported as lost, and its balloon as extra.
+- A balloon that holds two lines pairs with one and gets a wording correction. The other line is lost.
+- If one of a line's balloons is missing, its words are a wording correction to a balloon beside it.
+- A lost line is listed under the page of the dialogue before it.
+- Unclear panels are paired in the order that spells the script. If none does, they're paired as
+  though their lines had moved.
