@@ -1,6 +1,5 @@
 // Marks what differs between a balloon and its share of the line, character by character.
 import diff
-import unicode
 import ./wording { Wording }
 
 pub data Highlighted { lettered: Text, wanted: Text }
@@ -53,16 +52,10 @@ fn common_stretches(lettered: Wording, line: Wording, start: Size, end: Size) ->
 // "le[f]t" is harder to take in than "[left]", so a change in a spelled word covers all of it.
 fn whole_words(common: Common, lettered: Wording, line: Wording) -> Common? {
   edges = List.filled_by(common.size + 1, offset => offset).filter(offset => {
-    not is_inside_word(lettered, common.lettered + offset)
-      and not is_inside_word(line, common.wanted + offset)
+    not lettered.is_inside_word(common.lettered + offset)
+      and not line.is_inside_word(common.wanted + offset)
   })
 
   [first, .., last] = edges else return none
   Common { lettered: common.lettered + first, wanted: common.wanted + first, size: last - first }
-}
-
-fn is_inside_word(text: Wording, at: Size) -> Bool {
-  0 < at < text.size()
-    and not text.has_space_before(at)
-    and text.chars[at - 1..at + 1].all(char => unicode.is_upper(char) or unicode.is_lower(char))
 }

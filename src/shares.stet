@@ -3,7 +3,8 @@ import ./likeness
 import ./wording { Wording }
 
 // Returns one more cut than there are pieces. Piece n should say the characters of the line from
-// cut n to cut n + 1. The cuts keep as many of the lettered characters as can be kept.
+// cut n to cut n + 1. The cuts keep as many of the lettered characters as can be kept without
+// breaking a word that the letterer left whole.
 pub fn cuts(line: Wording, pieces: [List<Char>]) -> List<Size> {
   require pieces.size > 0
 
@@ -38,7 +39,14 @@ fn best_cut(line: Wording, start: Size, piece: [Char], rest: [Char]) -> Size {
   // one side as it is, then one at a pause, and then the latest.
   size = List.filled_by(remaining.size + 1, size => size).find_max_by(size => {
     leaves_one_side = remaining[..size] == piece or remaining[size..] == rest
-    (kept_before[size] + kept_after[size], leaves_one_side, line.is_pause(start + size), size)
+    breaks_word = line.is_inside_word(start + size) and not leaves_one_side
+    (
+      not breaks_word,
+      kept_before[size] + kept_after[size],
+      leaves_one_side,
+      line.is_pause(start + size),
+      size,
+    )
   })
 
   start + (size else panic("there's always a cut to choose"))

@@ -29,3 +29,9 @@ test "a line that's wholly rewritten is cut at a pause" {
 test "a balloon whose words were dropped gets nothing" {
   expect divide("待って、行かないで", "待って、/ねえ/行かないで") == "待って、//行かないで"
 }
+
+test "a word is only broken where the letterer broke it" {
+  expect divide("Ink before the sun comes up.", "Ink by dawn./Where's my script?")
+    == "Ink before/the sun comes up."
+  expect divide("Unbelievable?", "Unbe/lievable!") == "Unbe/lievable?"
+}
