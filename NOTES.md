@@ -28,8 +28,8 @@
 ## Other rules
 
 Wording
-- Full-width and half-width letters, digits and signs are the same. Invisible characters and bars
-  (`｜`, `|`) are ignored. Every other difference counts, such as case, or `…` against `...`.
+- Full-width and half-width Latin letters, digits and signs are the same. Invisible characters and
+  bars (`｜`, `|`) are ignored. Every other difference counts, such as case, or `…` against `...`.
 - Speakers' names are compared in the same way, except that their case doesn't count.
 - A guide that isn't closed, or has no word before it, is refused, since it could hide dialogue.
 - A balloon may be blank, and a script line may not.
@@ -49,7 +49,7 @@ Reading order
 
 Pairing
 - A line pairs with balloons that have 70% of its characters in common with it. In the line's own
-  place, 50% will do, or just the same speaker.
+  place, 50% will do, or just the same speaker. Each of its balloons is held to that for its own share.
 - A line under about six Japanese characters or four English words is only looked for within a page
   of its place. Farther off, it's reported as lost, and its balloon as extra.
 - A balloon that holds two lines pairs with one and gets a wording correction. The other line is lost.

@@ -6,7 +6,7 @@ data Gap { first_line: Size, end_line: Size, first_balloon: Size, end_balloon: S
 
 fn Matcher.pair_in_order(edit self, standard: Standard) {
   for gap in @gaps() {
-    for (line, run) in @best_alignment(gap, standard) { @pair_run(line, run) }
+    for (line, run) in @best_alignment(gap, standard) { @pair_run(line, run, standard) }
   }
 }
 

@@ -99,3 +99,17 @@ test "an extra balloon beside a line isn't taken for a piece of it" {
   expect paired("A:ずっと前から、好きでした", "A:ずっと前から、/B:愛してる") == "1"
   expect paired("A:I never said that I would come along.", "A:I never said that/B:No.") == "1"
 }
+
+test "an interruption isn't taken for a reworded piece, though English shares many letters" {
+  expect paired(
+    "A:You'll never make it in time. Nobody ever has, not in forty years./B:Watch me.",
+    "A:You'll never make it./B:Watch me./A:Nobody has, not in thirty years.",
+  ) == "1+3 2"
+}
+
+test "a reworded piece is found beyond an interruption" {
+  expect paired(
+    "A:I said, watch me! I'll ink all twenty pages before the sun comes up./B:Huh?",
+    "A:I said, watch me!/B:Huh?/A:I'll finish all twenty pages by dawn.",
+  ) == "1+3 2"
+}

@@ -52,7 +52,7 @@ fn Matcher.pair_moved(edit self) {
 
   for (line, _) in candidates.sorted_by(((_, move)) => move.demerits) {
     // A better match may have taken its balloons since.
-    if @best_move(line, homes[line]) is some(move) { @pair_run(line, move.balloons) }
+    if @best_move(line, homes[line]) is some(move) { @pair_run(line, move.balloons, :close) }
   }
 }
 

@@ -22,11 +22,20 @@ fn Matcher.best_piece(self, line: Size, home: Home, free: [Size], standard: Stan
   if so_far.common == so_far.line_size { return none }
 
   for balloon in free {
-    if not @pairing.is_free(balloon) or not @may_be_piece(line, home, balloon) { continue }
+    if not @pairing.is_free(balloon) { continue }
+    is_likely = @is_likely_piece(line, home, balloon)
+    if not is_likely and not is_distinctive(@chars(balloon)) { continue }
+
+    needed_percent = if is_likely and standard == :rewritten {
+      rewritten_percent
+    } else {
+      close_percent
+    }
+
     for position in 0..=pieces.size {
       extended = pieces[..position] + [balloon] + pieces[position..]
       gain = @compare(edit comparison, extended).common - so_far.common
-      fits = @adds_words(line, extended, position, gain)
+      fits = @adds_words(line, extended, position, gain, needed_percent)
         or (standard == :rewritten and @fills_room(line, extended, position, so_far))
       if not fits { continue }
 
@@ -43,15 +52,21 @@ fn Matcher.best_piece(self, line: Size, home: Home, free: [Size], standard: Stan
 }
 
 // A few characters prove little, unless the balloon's place or its speaker backs them up.
-fn Matcher.may_be_piece(self, line: Size, home: Home, balloon: Size) -> Bool {
-  is_distinctive(@chars(balloon))
-    or (@has_speaker(line, balloon) and @is_near(home, balloon))
+fn Matcher.is_likely_piece(self, line: Size, home: Home, balloon: Size) -> Bool {
+  (@has_speaker(line, balloon) and @is_near(home, balloon))
     or @pairing.pieces[line].any(piece => (piece - balloon).abs() == 1)
 }
 
 // Whether the new piece at `position`, which adds `gain` common characters, has words that the line
 // was missing.
-fn Matcher.adds_words(self, line: Size, pieces: [Size], position: Size, gain: Int) -> Bool {
+fn Matcher.adds_words(
+  self,
+  line: Size,
+  pieces: [Size],
+  position: Size,
+  gain: Int,
+  needed_percent: Int,
+) -> Bool {
   wanted = @lines[line].wording
   chars = @chars(pieces[position])
   if gain == 0 or 2 * gain < chars.size { return false }
@@ -63,8 +78,7 @@ fn Matcher.adds_words(self, line: Size, pieces: [Size], position: Size, gain: In
 
   if is_quoted { return true }
 
-  cuts = shares.cuts(wanted, pieces.map(piece => copy @chars(piece)))
-  likeness.of(wanted.chars[cuts[position]..cuts[position + 1]], chars).percent() >= close_percent
+  likeness.of(@shares_of(line, pieces)[position], chars).percent() >= needed_percent
 }
 
 // Whether the new piece could be an outdated part of the line: the same speaker says it right
@@ -75,12 +89,4 @@ fn Matcher.fills_room(self, line: Size, pieces: [Size], position: Size, others: 
     or (position + 1 < pieces.size and pieces[position + 1] == balloon + 1)
   room = others.line_size - others.lettered_size
   is_beside and @has_speaker(line, balloon) and room > 0 and 2 * room >= @chars(balloon).size
-}
-
-fn has_part(text: [Char], part: [Char]) -> Bool {
-  for end in part.size..=text.size {
-    if text[end - part.size..end] == part { return true }
-  }
-
-  false
 }

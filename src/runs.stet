@@ -46,19 +46,38 @@ fn Matcher.each_run(self, line: Size, edit comparison: Comparison, first: Size, 
   }
 }
 
-// A run may have swallowed a balloon that interrupts the line. It's left out, for another to claim.
-fn Matcher.pair_run(edit self, line: Size, take run: List<Size>) {
-  var comparison = Comparison(@lines[line].wording.chars)
-  var kept = run, alike = @compare(edit comparison, kept), at = 0
-  while at < kept.size and kept.size > 1 and not alike.is_exact() {
-    without = @compare(edit comparison, kept[..at] + kept[at + 1..])
-    if surplus(without) > surplus(alike) {
-      _ = kept.remove(at)
-      alike = without
-    } else {
-      at += 1
+// A run may have swallowed a balloon that interrupts the line, since any two texts have some
+// letters in common. So each balloon has to meet the standard for its own share, or it's left for
+// another.
+fn Matcher.pair_run(edit self, line: Size, run: [Size], standard: Standard) {
+  for at, share in @shares_of(line, run) {
+    balloon = run[at]
+    chars = @chars(balloon)
+    alone = Run {
+      first: balloon,
+      count: 1,
+      likeness: likeness.of(share, chars),
+      has_speaker: @has_speaker(line, balloon),
+    }
+
+    is_quoted = not chars.is_empty() and has_part(share, chars)
+    if is_quoted or (not share.is_empty() and standard.score(alone) is not none) {
+      @pairing.append(line, [balloon])
     }
   }
+}
 
-  @pairing.append(line, kept)
+// What each balloon should say, if they letter the line between them.
+fn Matcher.shares_of(self, line: Size, balloons: [Size]) -> List<List<Char>> {
+  wanted = @lines[line].wording
+  cuts = shares.cuts(wanted, balloons.map(balloon => copy @chars(balloon)))
+  List.filled_by(balloons.size, at => copy wanted.chars[cuts[at]..cuts[at + 1]])
+}
+
+fn has_part(text: [Char], part: [Char]) -> Bool {
+  for end in part.size..=text.size {
+    if text[end - part.size..end] == part { return true }
+  }
+
+  false
 }
