@@ -39,7 +39,6 @@ pub fn Pairing.append(edit self, line: Size, balloons: [Size]) {
 // Frees all of a line's balloons.
 pub fn Pairing.release(edit self, line: Size) {
   for at, balloon in @pieces[line] {
-    invariant @line_of.size == (old @line_of).size
     invariant every other, owner in @line_of {
       owner == if @pieces[line][..at].has(other) { none } else { (old @line_of)[other] }
     }

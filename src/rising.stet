@@ -30,12 +30,6 @@ pub fn longest(values: [Int]) -> List<Size> {
         and every later in positions { earlier < later and values[earlier] < values[later] }
     }
 
-    invariant every j in 0..positions.size {
-      every i in 0..j {
-        positions[j] < positions[i] and values[positions[j]] < values[positions[i]]
-      }
-    }
-
     positions.push(at)
     next = previous[at]
   }

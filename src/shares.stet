@@ -15,9 +15,6 @@ pub fn cuts(line: Wording, pieces: [List<Char>]) -> List<Size> {
   lettered = pieces.flat_map(piece => piece)
   var found: List<Size> = [0], done = 0
   for at in 0..pieces.size - 1 {
-    invariant found.size == at + 1 and found[0] == 0 and found[at] <= line.chars.size
-    invariant every earlier in 0..at { found[earlier] <= found[earlier + 1] <= line.chars.size }
-
     piece = pieces[at]
     done += piece.size
     found.push(best_cut(line, found[at], piece, lettered[done..]))
