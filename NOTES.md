@@ -55,5 +55,6 @@ Pairing
 - A balloon that holds two lines pairs with one and gets a wording correction. The other line is lost.
 - If one of a line's balloons is missing, its words are a wording correction to a balloon beside it.
 - A lost line is listed under the page of the dialogue before it.
-- Unclear panels are paired in the order that spells the script. If none does, they're paired as
-  though their lines had moved.
+- Unclear panels are paired in the order that spells the script, or else in the order that comes
+  closest. If they hold too much dialogue to compare (about 900 characters in two panels, or less
+  in more), they're paired as though their lines had moved.

@@ -1,6 +1,7 @@
 // Whole books, made up from a seed, and checked from their files to their corrections.
 import random { Rng }
 import ./lettering
+import ./report
 import ./review { Problem }
 import ./script
 
@@ -58,13 +59,20 @@ fn typed(edit rng: Rng, said: Said) -> Text {
   text + "\n"
 }
 
+// Which pages are tangled.
+type Layout = clear | tangled | mixed
+
+fn Layout.is_tangled(self, page: Size) -> Bool {
+  self == :tangled or (self == :mixed and page % 2 == 1)
+}
+
 // A page has two tiers of two panels, each with two balloons, and lists them all in any order. On a
 // tangled page, the panels overlap so much that they have no clear order, and are filled in any.
-fn lettering_file(edit rng: Rng, balloons: [Said], is_tangled: Bool) -> Text {
+fn lettering_file(edit rng: Rng, balloons: [Said], layout: Layout) -> Text {
   var file = "page 0\n"
   for number, on_page in balloons.chunks(8).list() {
     var rows = List<Text>(), corners = [(500, 0), (0, 0), (500, 500), (0, 500)]
-    if is_tangled {
+    if layout.is_tangled(number) {
       rng.shuffle(edit corners)
       rows.push("panel behind 0 0 990 990\n")
     }
@@ -83,13 +91,59 @@ fn lettering_file(edit rng: Rng, balloons: [Said], is_tangled: Bool) -> Text {
   file
 }
 
-data Outcome { problems: List<Problem>, pieces: List<List<Size>> }
+// `listed` has each balloon's position among those that were given to `check`, since unclear panels
+// may be read in another order.
+data Outcome {
+  problems: List<Problem>,
+  pieces: List<List<Size>>,
+  listed: List<Size>,
+  printed: Text,
+}
 
-fn check(edit rng: Rng, lines: [Said], balloons: [Said], is_tangled: Bool = false) -> Outcome {
+fn check(edit rng: Rng, lines: [Said], balloons: [Said], layout: Layout = :clear) -> Outcome {
   script_lines = script.read(lines.map(line => typed(edit rng, line)).join(""))
-  pages = lettering.read(lettering_file(edit rng, balloons, is_tangled))
+  pages = lettering.read(lettering_file(edit rng, balloons, layout))
   book = review.check(script_lines, pages)
-  Outcome { problems: book.corrections.map(each => each.problem), pieces: book.pairing.pieces }
+  Outcome {
+    problems: book.corrections.map(each => each.problem),
+    pieces: book.pairing.pieces,
+    listed: book.stops.map(stop => position(stop.balloon.name)),
+    printed: report.corrections(book),
+  }
+}
+
+fn position(name: Str) -> Size { name.to_int() else panic("balloons are named by position") }
+
+// The order that each layout flag advises, for the pages that have two paired balloons or more.
+fn Outcome.advice(self) -> List<List<Size>> {
+  @printed.lines().filter_map(row => {
+    names = try row.trim().strip_prefix("check by eye that their balloons read as ")
+    names.split_text(", ").map(name => position(name))
+  })
+}
+
+// What a reader hears from these balloons, however the words are split among them.
+fn heard(balloons: [Said], order: [Size]) -> List<(Text, Char)> {
+  order.flat_map(at => balloons[at].words.map(char => (balloons[at].speaker, char)))
+}
+
+// Each flag has to advise an order that a reader can follow, a panel at a time, and that says what
+// the intended order does. `extra` is a balloon that isn't in the script.
+fn expect_good_advice(outcome: Outcome, balloons: [Said], layout: Layout, extra: Size? = none) {
+  intended = List.filled_by<Size>(balloons.size, at => at).filter(at => some(at) != extra)
+  pages = intended
+    .chunks_by(at => at / 8)
+    .filter(page => page.size > 1 and layout.is_tangled(page[0] / 8))
+  advice = outcome.advice()
+  expect advice.size == pages.size
+  for number, order in advice {
+    expect order.sorted() == pages[number]
+    expect heard(balloons, order) == heard(balloons, pages[number])
+
+    panels = order.chunks_by(at => at / 2)
+    expect panels.size == pages[number].chunks_by(at => at / 2).size
+    expect panels.all(panel => panel.is_sorted())
+  }
 }
 
 test "lettering that follows the script gets no corrections" (seed: u32) {
@@ -103,18 +157,20 @@ test "on pages with no clear order, it gets only their flags" (seed: u32, is_mud
   var rng = random.new(seed)
   lines = if is_muddled { muddled_lines(edit rng) } else { natural_lines(edit rng) }
   balloons = lines.flat_map(line => split(edit rng, line))
-  problems = check(edit rng, lines, balloons, is_tangled: true).problems
-  expect problems.filter(problem => problem is not :unclear_layout(_)) == []
-  expect problems.size == balloons.size.ceil_div(8)
+  outcome = check(edit rng, lines, balloons, :tangled)
+  expect outcome.problems.filter(problem => problem is not :unclear_layout(_)) == []
+  expect outcome.problems.size == balloons.size.ceil_div(8)
+  expect_good_advice(outcome, balloons, :tangled)
 }
 
 type Slip = lose_line | add_balloon | change_speaker | change_word | swap_balloons
 
-test "one slip gets one correction, of its own kind" (seed: u32, slip: Slip) {
-  var rng = random.new(seed)
-  lines = natural_lines(edit rng)
+// Lettering with one slip, in the line `victim` and at the balloon `at`.
+data Slipped { balloons: List<Said>, victim: Size, at: Size }
+
+fn letter_with(edit rng: Rng, lines: [Said], slip: Slip) -> Slipped? {
   var by_line = lines.map(line => split(edit rng, line))
-  victim = lines.find_where(line => line.words.size > 2 and rng.chance(0.3)) else return
+  victim = try lines.find_where(line => line.words.size > 2 and rng.chance(0.3))
   first = by_line[..victim].sum(pieces => pieces.size)
   at = first + rng.below(by_line[victim].size)
   if slip == :lose_line { by_line[victim].clear() }
@@ -128,16 +184,60 @@ test "one slip gets one correction, of its own kind" (seed: u32, slip: Slip) {
     :swap_balloons => balloons.swap(at, if at == 0 { 1 } else { at - 1 })
   }
 
-  problems = check(edit rng, lines, balloons).problems
-  expect problems.size == 1
-  expect match (slip, problems[0]) {
-    (:lose_line, :lost(line, _)) => line == victim
-    (:add_balloon, :extra(balloon)) => balloon == at
-    (:change_speaker, :wrong_speaker(balloon, line)) => balloon == at and line == victim
-    (:change_word, :outdated(balloon, line, _, _)) => balloon == at and line == victim
-    (:swap_balloons, :out_of_order(misplaced)) => (misplaced.mark().balloon - at).abs() <= 1
+  Slipped { balloons, victim, at }
+}
+
+fn Outcome.corrects(self, problem: Problem, slip: Slip, slipped: Slipped) -> Bool {
+  at = slipped.at
+  match (slip, problem) {
+    (:lose_line, :lost(line, _)) => line == slipped.victim
+    (:add_balloon, :extra(balloon)) => @listed[balloon] == at
+    (:change_speaker, :wrong_speaker(balloon, line))
+      | (:change_word, :outdated(balloon, line, _, _)) =>
+        @listed[balloon] == at and line == slipped.victim
+    (:swap_balloons, :out_of_order(misplaced)) =>
+      (@listed[misplaced.mark().balloon] - at).abs() <= 1
     else => false
   }
+}
+
+test "one slip gets one correction, of its own kind" (seed: u32, slip: Slip) {
+  var rng = random.new(seed)
+  lines = natural_lines(edit rng)
+  slipped = letter_with(edit rng, lines, slip) else return
+  outcome = check(edit rng, lines, slipped.balloons)
+  expect outcome.problems.size == 1
+  expect outcome.corrects(outcome.problems[0], slip, slipped)
+}
+
+fn expect_one_slip_on_unclear_pages(seed: u32, slip: Slip, layout: Layout) {
+  var rng = random.new(seed)
+  lines = natural_lines(edit rng)
+  slipped = letter_with(edit rng, lines, slip) else return
+  outcome = check(edit rng, lines, slipped.balloons, layout)
+  problems = outcome.problems.filter(problem => problem is not :unclear_layout(_))
+  expect problems.size == 1
+  expect outcome.corrects(problems[0], slip, slipped)
+
+  extra: Size? = if slip == :add_balloon { slipped.at } else { none }
+  expect_good_advice(outcome, slipped.balloons, layout, extra)
+}
+
+const slips_in_place: List<Slip> = [:lose_line, :add_balloon, :change_speaker, :change_word]
+
+test "on pages with no clear order, a slip gets one correction and changes no advice" (seed: u32) {
+  for slip in slips_in_place {
+    expect_one_slip_on_unclear_pages(seed, slip, :tangled)
+    expect_one_slip_on_unclear_pages(seed, slip, :mixed)
+  }
+}
+
+test "so it does in the books that once misled the search for the closest order" {
+  expect_one_slip_on_unclear_pages(
+    each(1, 2041, 2433, 2614, 14524, 19160, 61255),
+    each(slips_in_place),
+    :tangled,
+  )
 }
 
 test "whatever was lettered, making the corrections gives the script" (seed: u32) {

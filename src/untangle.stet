@@ -1,35 +1,42 @@
 // The panels of a tangle can be read in any order, so this picks the one that the script has in
 // mind. With a wrong guess, a line that's said twice could be paired with the other's balloons, and
 // lettering that's right would get corrections.
+import ./closest { Fit, Sound }
+import ./entries { Speaker }
 import ./lettering { Balloon }
 import ./reading { Stop }
 import ./script { Line }
+import ./wording { Wording }
 
 // Panels with nearly the same text can fit in very many orders. After trying this many panels, the
-// search leaves the tangle as it was guessed, and matching looks for its lines as for any that
-// moved.
+// search for an exact fit gives up.
 const max_tries = 100_000
 
-// Reorders the panels of each tangle whose balloons can be read as a stretch of the script. No
-// balloon's turn changes.
+// How many balloons before a tangle are compared along with it, to show where it begins.
+const lead_in_balloons = 4
+
+// Reorders the panels of each tangle so that they're read as a stretch of the script, or as nearly
+// as they can be. No balloon's turn changes.
 pub fn by_script(lines: [Line], stops: [Stop]) -> List<Stop> {
   spots = lines_as_spots(lines)
   var ordered = List<Stop>(), expected = 0
   for in_turn in stops.chunks_by(stop => stop.turn) {
     panels = in_turn.chunks_by(stop => stop.panel).map(panel => copy panel)
     var search = Search { lines, spots, panels }
-    if panels.size > 1 and search.nearest_start(expected) is some(start) {
-      for panel in search.order { ordered.extend(panels[panel]) }
-      expected = start
+    if panels.size > 1
+        and search.best_fit(expected, ordered.last_items(lead_in_balloons)) is some(fit) {
+      for panel in fit.order { ordered.extend(panels[panel]) }
+      expected = fit.end
     } else {
       ordered.extend(in_turn)
+      expected += char_count(in_turn)
     }
-
-    expected += in_turn.sum(stop => stop.balloon.wording.size())
   }
 
   ordered
 }
+
+fn char_count(stops: [Stop]) -> Size { stops.sum(stop => stop.balloon.wording.size()) }
 
 // One character of the script.
 data Spot { line: Size, offset: Size }
@@ -49,6 +56,57 @@ type Search {
   panels: [List<Stop>],
   order: List<Size> = [],
   tries: Int = 0,
+}
+
+fn Search.best_fit(edit self, expected: Int, lead_in: [Stop]) -> Fit? {
+  start =
+    @nearest_start(expected) else return @closest_fit(@landmark(expected) else expected, lead_in)
+  exact = Fit { order: @order, end: start + @char_count(), cost: 0 }
+
+  // An exact fit may be a coincidence, unless it carries on from the dialogue before it.
+  if @leads_to(lead_in, start) { exact } else { @closest_fit(start, lead_in) else exact }
+}
+
+fn Search.leads_to(self, lead_in: [Stop], start: Int) -> Bool {
+  if lead_in.is_empty() { return start == 0 }
+  Size.of(start - char_count(lead_in)) is some(lead_start)
+    and @end_of(lead_in, lead_start) is not none
+}
+
+fn Search.char_count(self) -> Size { @panels.sum(panel => char_count(panel)) }
+
+// The dialogue may be on either side of `middle`, and lost lines make it longer in the script.
+fn Search.closest_fit(self, middle: Int, lead_in: [Stop]) -> Fit? {
+  reach = 2 * @char_count() + char_count(lead_in) + 100
+  start = max(middle - reach, 0)
+  first = try @spots.get(start)
+  last = @spots[min(middle + reach, @spots.size - 1)]
+  script = @lines[first.line..last.line + 1].map(line => sounds(line.speaker, line.wording))
+  fit = try closest.fit(script, sounds_of(lead_in), @panels.map(panel => sounds_of(panel)))
+  Fit { ..fit, end: start - first.offset + fit.end }
+}
+
+fn sounds(speaker: Speaker, wording: Wording) -> List<Sound> {
+  var found = List<Sound>()
+  for char in wording.chars { found.push(Sound { char, speaker: speaker.key }) }
+  found
+}
+
+fn sounds_of(stops: [Stop]) -> List<Sound> {
+  stops.flat_map(stop => sounds(stop.balloon.speaker, stop.balloon.wording))
+}
+
+// Where the script has the longest balloon that it has at all. Slips on earlier pages may have put
+// `expected` far out.
+fn Search.landmark(self, expected: Int) -> Int? {
+  stops = @panels.flat_map(panel => panel)
+  for stop in stops.sorted_by(stop => -stop.balloon.wording.size()) {
+    panels: List<List<Stop>> = [[stop]]
+    var alone = Search { lines: @lines, spots: @spots, panels }
+    if alone.nearest_start(expected) is some(start) { return start }
+  }
+
+  none
 }
 
 // The spot nearest to `expected` from which all the panels can be read. Leaves their order in

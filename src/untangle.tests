@@ -21,12 +21,28 @@ test "panels are put in the order of the script's words and speakers" {
   expect order("C:前の頁/A:あいあ", ["A:あ", "A:あい"]) == "1 0"
 }
 
-test "the guess stands if no order fits" {
-  expect order("A:一/A:二", ["A:二", "A:壱"]) == "0 1"
+test "if no order fits, the closest is taken" {
+  expect order("A:一/A:二", ["A:二", "A:壱"]) == "1 0"
+  expect order("A:え？/A:おはよう/B:え？", ["B:え？", "A:おはよお", "A:え？"]) == "2 1 0"
+  expect order("A:え？/C:この行は抜けている/B:え？", ["B:え？", "A:え？"]) == "1 0"
+}
+
+test "the closest order is found far from where the tangle was expected" {
+  lost = "C:この場面は抜けている/".repeat(100)
+  expect order("{lost}A:え？/A:おはよう/B:元気？", ["B:元気！", "A:おはよう", "A:え？"]) == "2 1 0"
+}
+
+test "the guess stands if no order is closer" {
+  expect order("A:一/A:二", ["A:弐", "A:壱"]) == "0 1"
   expect order("", ["A:二", "A:一"]) == "0 1"
 }
 
 test "many equal panels don't keep the search going" {
   balloons = List.filled<Str>(30, "A:あ") + ["A:ん"]
   expect order("A:{"あ".repeat(40)}", balloons).ends_with("29 30")
+}
+
+test "nor do panels that are too long to compare" {
+  long = "あ".repeat(2000)
+  expect order("A:一{long}/A:二{long}", ["A:弐{long}", "A:一{long}"]) == "0 1"
 }

@@ -1,0 +1,111 @@
+// Finds the order of some panels that departs least from the script, for when a slip in them means
+// that no order spells it. It's an edit distance, in which a wrong speaker counts too.
+
+// One character of dialogue, and its speaker's key.
+pub data Sound { char: Char, speaker: Str }
+
+// `order` has positions in the list of panels, and `end` is where their dialogue ends in the
+// script.
+pub data Fit { order: List<Size>, end: Size, cost: Int }
+
+// A lost line is one slip however long it is, so no short balloon should be made to stand for it.
+// Nor should an extra balloon stand for missing words, so a change costs more than an addition.
+const lost_line_cost = 2
+const speaker_cost = 3
+const gap_cost = 4  // for a character that only one side has
+const change_cost = 5
+
+// After comparing this many pairs of characters, the search settles for the best order so far.
+// It takes about a hundredth of a second, and a page with a slip or two needs far fewer.
+const max_comparisons = 5_000_000
+
+// `script` is some lines, with room to spare on both sides, and `lead_in` is the dialogue that's
+// read just before the panels. There's no fit if they're too many or too long to try even one
+// order.
+pub fn fit(script: [List<Sound>], lead_in: [Sound], panels: [List<Sound>]) -> Fit? {
+  var search = Search { script, panels }
+  search.try_orders(try search.read_on(starting_costs(script, lead_in), lead_in))
+  take search.best
+}
+
+// A lead-in may begin anywhere. Without one, the panels open the book, so any line that comes
+// before them is lost.
+fn starting_costs(script: [List<Sound>], lead_in: [Sound]) -> Costs {
+  if not lead_in.is_empty() { return List.filled(script.sum(line => line.size) + 1, 0) }
+
+  var costs = Costs()
+  for lost, line in script {
+    for offset in 0..line.size { costs.push(lost * lost_line_cost + offset * gap_cost) }
+  }
+
+  costs + [script.size * lost_line_cost]
+}
+
+type Search {
+  script: [List<Sound>],
+  panels: [List<Sound>],
+  order: List<Size> = [],
+  best: Fit? = none,
+  comparisons: Int = 0,
+}
+
+// Item n is the least cost of the dialogue so far, if it ends after n characters of the script.
+type Costs = List<Int>
+
+fn least(costs: Costs) -> Int {
+  costs.min() else panic("there's a cost for the script's start")
+}
+
+// Tries the ways to go on from `order`, the likeliest first.
+fn Search.try_orders(edit self, costs: Costs) {
+  cost = least(costs)
+  if @best is some(best) and best.cost <= cost { return }
+  if @order.size == @panels.size {
+    end = costs.find(cost) else panic("the least cost is one of them")
+    @best = Fit { order: @order, end, cost }
+    return
+  }
+
+  var choices = List<(Size, Costs)>()
+  for panel in 0..@panels.size {
+    if @order.has(panel) { continue }
+    next = @read_on(costs, @panels[panel]) else return
+    choices.push((panel, next))
+  }
+
+  choices.sort_by(((_, next)) => least(next))
+  for (panel, next) in choices {
+    @order.push(panel)
+    @try_orders(next)
+    _ = @order.pop()
+  }
+}
+
+// The costs once `dialogue` is read as well, or none if the search has to stop.
+fn Search.read_on(edit self, before: Costs, dialogue: [Sound]) -> Costs? {
+  @comparisons += (dialogue.size + 1) * before.size
+  if @comparisons > max_comparisons { return none }
+
+  var costs = copy before
+  for sound in dialogue {
+    var diagonal = costs[0], at = 0
+    costs[0] += gap_cost
+    for line in @script {
+      for wanted in line {
+        at += 1
+        paired = diagonal + difference(sound, wanted)
+        diagonal = costs[at]
+        costs[at] = min(paired, min(diagonal, costs[at - 1]) + gap_cost)
+      }
+
+      costs[at] = min(costs[at], costs[at - line.size] + lost_line_cost)
+    }
+  }
+
+  costs
+}
+
+fn difference(sound: Sound, wanted: Sound) -> Int {
+  if sound.char != wanted.char { return change_cost }
+  if sound.speaker != wanted.speaker { speaker_cost } else { 0 }
+}
