@@ -9,9 +9,10 @@
 - **Is a space wording?** No. A line break stands for a space in English and for nothing in Japanese,
   so the two can't be told apart, and "no where" passes for "nowhere". A hyphen is wording, even at
   the end of a row.
-- **Does "flagged before" mean "first" or "instead"?** Both. The flag comes first on its page, and the
-  balloons in those panels are never called out of order against each other. One that's out of order
-  however the panels are read is still reported, below the flag.
+- **Does "flagged before" mean "first" or "instead"?** Both. The flag comes first on its page, and
+  balloons in different panels of an unclear group are never called out of order against each other.
+  One that's out of order however the panels are read is still reported, below the flag. That
+  includes two that are swapped inside one of those panels, since rule 5 asks for it.
 - **Is an even grid of panels unclear?** No. It's read a row at a time.
 
 ## Rules that must always hold
@@ -44,7 +45,9 @@ Reading order
 - Balloons with no clear order in their panel aren't flagged. The one nearer the top right goes first.
 - A balloon belongs to the panel that holds most of it. It's flagged if it's split more evenly than
   60 to 40 and the other panel would change the order.
-- The order of a balloon that's flagged for its placement isn't judged.
+- A balloon that's flagged for its placement is only judged against those on other pages.
+- One that's split in that way between two panels of an unclear group has only the group's flag, and
+  isn't judged against the group's other balloons. An inset's own balloons don't count as split.
 - As few balloons as possible are called out of order.
 
 Pairing
@@ -56,5 +59,5 @@ Pairing
 - If one of a line's balloons is missing, its words are a wording correction to a balloon beside it.
 - A lost line is listed under the page of the dialogue before it.
 - Unclear panels are paired in the order that spells the script, or else in the order that comes
-  closest. If they hold too much dialogue to compare (about 900 characters in two panels, or less
-  in more), they're paired as though their lines had moved.
+  closest. If they hold too much dialogue to compare (roughly 1,000 characters, or fewer in many
+  panels), they're paired as though their lines had moved.

@@ -55,7 +55,7 @@ two-page spread as one page.
 
 | Label | Meaning |
 |-|-|
-| layout | These panels have no clear reading order, as with an inset or a pinwheel. Their balloons aren't judged against one another. |
+| layout | These panels have no clear reading order, as with an inset or a pinwheel. A balloon in one of them isn't judged against those in the others. |
 | placement | The balloon is in no panel, or is split between two in a way that changes when it's read. |
 | order | The balloon will be read before or after its turn in the script. |
 | lost | The line has no balloon. |

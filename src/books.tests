@@ -240,6 +240,30 @@ test "so it does in the books that once misled the search for the closest order"
   )
 }
 
+fn expect_swap_in_unclear_panel(seed: u32) {
+  var rng = random.new(seed)
+  lines = natural_lines(edit rng)
+  var balloons = lines.flat_map(line => split(edit rng, line))
+  first = 2 * rng.below(balloons.size / 2)
+  balloons.swap(first, first + 1)
+
+  // An interjection could be another one, from a panel that's read at some other time.
+  if balloons[first..first + 2].any(balloon => balloon.words[0] is 'え' | '？') { return }
+
+  outcome = check(edit rng, lines, balloons, :tangled)
+  problems = outcome.problems.filter(problem => problem is not :unclear_layout(_))
+  expect problems is [:out_of_order(misplaced)]
+    and outcome.listed[misplaced.mark().balloon] / 2 == first / 2
+}
+
+test "two balloons that are swapped in an unclear panel get one correction" (seed: u32) {
+  expect_swap_in_unclear_panel(seed)
+}
+
+test "so they do in the books where another order of the panels once looked closer" {
+  expect_swap_in_unclear_panel(each(9088, 12232, 12540, 645413197))
+}
+
 test "whatever was lettered, making the corrections gives the script" (seed: u32) {
   var rng = random.new(seed)
   lines = muddled_lines(edit rng)

@@ -1,8 +1,12 @@
 // Finds the order of some panels that departs least from the script, for when a slip in them means
-// that no order spells it. It's an edit distance, in which a wrong speaker counts too.
+// that no order spells it. It's an edit distance, which also knows of lost lines, wrong speakers
+// and swapped balloons.
 
 // One character of dialogue, and its speaker's key.
 pub data Sound { char: Char, speaker: Str }
+
+// A script line or a balloon.
+pub type Speech = List<Sound>
 
 // `order` has positions in the list of panels, and `end` is where their dialogue ends in the
 // script.
@@ -11,18 +15,19 @@ pub data Fit { order: List<Size>, end: Size, cost: Int }
 // A lost line is one slip however long it is, so no short balloon should be made to stand for it.
 // Nor should an extra balloon stand for missing words, so a change costs more than an addition.
 const lost_line_cost = 2
+const swap_cost = 3
 const speaker_cost = 3
 const gap_cost = 4  // for a character that only one side has
 const change_cost = 5
 
 // After comparing this many pairs of characters, the search settles for the best order so far.
-// It takes about a hundredth of a second, and a page with a slip or two needs far fewer.
-const max_comparisons = 5_000_000
+// It takes a few hundredths of a second, and a page with a slip or two needs far fewer.
+const max_comparisons = 10_000_000
 
 // `script` is some lines, with room to spare on both sides, and `lead_in` is the dialogue that's
 // read just before the panels. There's no fit if they're too many or too long to try even one
 // order.
-pub fn fit(script: [List<Sound>], lead_in: [Sound], panels: [List<Sound>]) -> Fit? {
+pub fn fit(script: [Speech], lead_in: [Speech], panels: [List<Speech>]) -> Fit? {
   var search = Search { script, panels }
   search.try_orders(try search.read_on(starting_costs(script, lead_in), lead_in))
   take search.best
@@ -30,7 +35,7 @@ pub fn fit(script: [List<Sound>], lead_in: [Sound], panels: [List<Sound>]) -> Fi
 
 // A lead-in may begin anywhere. Without one, the panels open the book, so any line that comes
 // before them is lost.
-fn starting_costs(script: [List<Sound>], lead_in: [Sound]) -> Costs {
+fn starting_costs(script: [Speech], lead_in: [Speech]) -> Costs {
   if not lead_in.is_empty() { return List.filled(script.sum(line => line.size) + 1, 0) }
 
   var costs = Costs()
@@ -42,8 +47,8 @@ fn starting_costs(script: [List<Sound>], lead_in: [Sound]) -> Costs {
 }
 
 type Search {
-  script: [List<Sound>],
-  panels: [List<Sound>],
+  script: [Speech],
+  panels: [List<Speech>],
   order: List<Size> = [],
   best: Fit? = none,
   comparisons: Int = 0,
@@ -81,13 +86,28 @@ fn Search.try_orders(edit self, costs: Costs) {
   }
 }
 
-// The costs once `dialogue` is read as well, or none if the search has to stop.
-fn Search.read_on(edit self, before: Costs, dialogue: [Sound]) -> Costs? {
-  @comparisons += (dialogue.size + 1) * before.size
+// The costs once `balloons` are read as well, or none if the search has to stop.
+fn Search.read_on(edit self, before: Costs, balloons: [Speech]) -> Costs? {
+  var after: List<Costs> = [before]
+  for at, balloon in balloons {
+    var costs = try @read_balloon(after[at], balloon)
+    if at > 0 {
+      swapped = try @read_balloon(try @read_balloon(after[at - 1], balloon), balloons[at - 1])
+      for end, cost in swapped { costs[end] = min(costs[end], cost + swap_cost) }
+    }
+
+    after.push(costs)
+  }
+
+  after.pop()
+}
+
+fn Search.read_balloon(edit self, before: Costs, balloon: Speech) -> Costs? {
+  @comparisons += (balloon.size + 1) * before.size
   if @comparisons > max_comparisons { return none }
 
   var costs = copy before
-  for sound in dialogue {
+  for sound in balloon {
     var diagonal = costs[0], at = 0
     costs[0] += gap_cost
     for line in @script {

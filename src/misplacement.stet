@@ -1,8 +1,9 @@
 // Finds the balloons that will be read out of order.
-import ./rising
+import ./staying
+import ./turns { Turn }
 
 // A paired balloon, with its turn in the reading and its rank in the script.
-pub data Mark { balloon: Size, turn: Int, rank: Int }
+pub data Mark { balloon: Size, turn: Turn, rank: Int }
 
 // Each case holds the balloon to move, and the one to move it past.
 pub type Misplaced = too_early(balloon: Mark, after: Mark) | too_late(balloon: Mark, before: Mark)
@@ -15,7 +16,7 @@ pub fn Misplaced.mark(self) -> Mark {
 
 // Blames as few balloons as it can, so that one stray balloon doesn't make a whole page wrong.
 pub fn find(marks: [Mark]) -> List<Misplaced> {
-  // Every report is true, however the panels that share a turn are read.
+  // Every report is true, however the unclear panels are read.
   claim every each in result {
     match each {
       :too_early(mark, after) => marks.has(mark) and marks.has(after) and jumps_ahead(mark, after)
@@ -32,20 +33,18 @@ pub fn find(marks: [Mark]) -> List<Misplaced> {
     }
   }
 
-  staying = most_in_order(marks)
-  stays = Set.of(staying)
+  kept = most_in_order(marks)
+  stays = Set.of(kept)
   var found = List<Misplaced>()
   for at, mark in marks {
-    invariant every done in marks[..at] {
-      staying.has(done) or found.any(each => each.mark() == done)
-    }
+    invariant every done in marks[..at] { kept.has(done) or found.any(each => each.mark() == done) }
 
     if stays.has(mark) { continue }
-    if staying.last_where(other => other.turn > mark.turn and other.rank < mark.rank)
+    if kept.last_where(other => other.rank < mark.rank and mark.turn.is_before(other.turn))
         is some(after) {
       found.push(:too_early(mark, after))
     } else {
-      before = staying.first_where(other => other.turn < mark.turn and other.rank > mark.rank)
+      before = kept.first_where(other => other.rank > mark.rank and other.turn.is_before(mark.turn))
         else panic("a balloon that's in order with all that stay would stay too")
       found.push(:too_late(mark, before))
     }
@@ -55,16 +54,23 @@ pub fn find(marks: [Mark]) -> List<Misplaced> {
 }
 
 spec fn jumps_ahead(first: Mark, second: Mark) -> Bool {
-  first.turn < second.turn and first.rank > second.rank
+  first.turn.is_before(second.turn) and first.rank > second.rank
 }
 
-// Balloons that share a turn get the benefit of the doubt, and are taken in the script's order.
+// Returns them in the script's order. The search only proposes, so a slip in it couldn't hide a
+// balloon that's out of order.
 fn most_in_order(marks: [Mark]) -> List<Mark> {
   claim every mark in result { marks.has(mark) }
   claim every first in result {
     every second in result { not jumps_ahead(first, second) }
   }
 
-  sorted = marks.sorted_by(mark => (mark.turn, mark.rank))
-  rising.longest(sorted.map(mark => mark.rank)).map(at => sorted[at])
+  proposed = Set.of(staying.most(marks).map(mark => mark.balloon))
+  var kept = List<Mark>()
+  for mark in marks.filter(mark => proposed.has(mark.balloon)).sorted_by(mark => mark.rank) {
+    earlier_pages = kept.find_last_where(other => other.turn.page < mark.turn.page) else 0
+    if not kept[earlier_pages..].any(other => mark.turn.is_before(other.turn)) { kept.push(mark) }
+  }
+
+  kept
 }

@@ -1,7 +1,15 @@
+import random { Rng }
+
 // The balloons are given by their turns, in the script's order.
-fn reports(turns: [Int]) -> List<Text> {
-  marks = List.filled_by(turns.size, at => Mark { balloon: at, turn: turns[at], rank: at })
-  find(marks).map(each => match each {
+fn marks_at(turns: [Turn]) -> List<Mark> {
+  List.filled_by(turns.size, at => Mark { balloon: at, turn: turns[at], rank: at })
+}
+
+// Each balloon is in a panel of its own, and is given by that panel's group.
+fn reports(groups: [Size]) -> List<Text> {
+  turns =
+    List.filled_by(groups.size, at => Turn { page: 0, group: groups[at], panel: at, position: 0 })
+  find(marks_at(turns)).map(each => match each {
     :too_early(mark, after) => "{mark.balloon} after {after.balloon}"
     :too_late(mark, before) => "{mark.balloon} before {before.balloon}"
   })
@@ -12,13 +20,40 @@ test "only the stray balloon is blamed, and it's sent to its place" {
   expect reports([0, 4, 1, 2, 3]) == ["1 before 2"]
 }
 
-test "balloons that share a turn are only out of order against others" {
+test "the panels of a tangle are only out of order against others" {
   expect reports([0, 1, 1, 1, 2]).is_empty()
   expect reports([0, 2, 1, 1, 2]) == ["1 before 2"]
 }
 
-type Turn = Int where 0 <= it <= 5
+type GroupNumber = Int where 0 <= it <= 5
 
-test "any turns can be judged" (turns: List<Turn>) {
-  expect reports(turns.map(turn => Int(turn))).is_empty() == turns.is_sorted()
+test "any groups can be judged" (groups: List<GroupNumber>) {
+  expect reports(groups.map(group => Size(group))).is_empty() == groups.is_sorted()
+}
+
+// Up to ten balloons, on two pages of two tangles of two panels.
+fn random_marks(edit rng: Rng) -> List<Mark> {
+  var positions = List.filled_by<Size>(rng.below(11), at => at)
+  rng.shuffle(edit positions)
+  page_count = rng.between(1, 2)
+  marks_at(positions.map(position => {
+    group: Size? = if rng.chance(0.15) { none } else { rng.below(2) }
+    panel: Size? = if group is none or rng.chance(0.15) { none } else { rng.below(2) }
+    Turn { page: rng.below(page_count), group, panel, position }
+  }))
+}
+
+// Tries it with and without each balloon.
+fn most_that_can_stay(marks: [Mark]) -> Int {
+  first = marks.first() else return 0
+  compatible = marks[1..].filter(later => not later.turn.is_before(first.turn))
+  max(most_that_can_stay(marks[1..]), 1 + most_that_can_stay(compatible))
+}
+
+test "no fewer balloons could be blamed" (seed: u32) {
+  var rng = random.new(seed)
+  for _ in 0..20 {
+    marks = random_marks(edit rng)
+    expect find(marks).size == marks.size - most_that_can_stay(marks)
+  }
 }

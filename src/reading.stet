@@ -1,49 +1,64 @@
 // Follows a reader's eye through the lettered pages, from balloon to balloon.
 import ./gutters { Group }
 import ./lettering { Balloon, Page }
+import ./rects { Rect }
+import ./turns { Turn }
 
 pub data Reading { stops: List<Stop> = [], tangles: List<Tangle> = [] }
 
-// A balloon, at its place in the reading order. `page` and `panel` are positions in their lists.
-//
-// One balloon is surely read before another if its `turn` is lower. Those in a tangle share a turn,
-// and their order among the stops is a guess.
-pub data Stop { page: Size, panel: Size?, balloon: Balloon, placement: Placement, turn: Int }
+// A balloon, at its place in the reading order. `page` and `panel` are positions in their lists,
+// `group` is a position in the page's order of panels, and `position` is one among the group's
+// balloons. In a tangle, the order of the panels is a guess.
+pub data Stop {
+  page: Size,
+  group: Size,
+  panel: Size?,
+  position: Size,
+  balloon: Balloon,
+  placement: Placement,
+}
 
 pub type Placement =
   | inside(panel: Text)
+  | in_tangle                          // split between two of its panels, so its flag covers this
   | astride(panel: Text, other: Text)  // and its place in the order depends on which
   | outside
 
-// Panels that have no clear reading order among themselves.
-pub data Tangle { page: Size, panels: List<Text>, turn: Int }
+pub fn Placement.is_misleading(self) -> Bool { self is :astride(_, _) | :outside }
+
+pub fn Stop.turn(self) -> Turn {
+  Turn {
+    page: @page,
+    group: if @placement.is_misleading() { none } else { @group },
+    panel: if @placement is :inside(_) { @panel } else { none },
+    position: @position,
+  }
+}
+
+// A group of panels that have no clear reading order among themselves.
+pub data Tangle { page: Size, group: Size, panels: List<Text> }
 
 pub fn follow(pages: [Page]) -> Reading {
-  var reading = Reading {}, turn = 0
+  var reading = Reading {}
   for page_at, page in pages {
     panel_order = gutters.reading_order(page.panels.map(panel => panel.rect))
     homes = page.balloons.map(balloon => home_of(page, balloon))
-    for step in steps(page, panel_order, homes) {
-      is_tangle = step.panels.size > 1
-      if is_tangle {
+    for group, step in steps(page, panel_order, homes) {
+      if step.panels.size > 1 {
         panels = step.panels.map(at => page.panels[at].name)
-        reading.tangles.push(Tangle { page: page_at, panels, turn })
+        reading.tangles.push(Tangle { page: page_at, group, panels })
       }
 
-      for at in step.balloons {
-        placement = placement_of(page, panel_order, homes, at)
+      for position, at in step.balloons {
         reading.stops.push(Stop {
           page: page_at,
+          group,
           panel: homes[at],
+          position,
           balloon: page.balloons[at],
-          placement,
-          turn,
+          placement: placement_of(page, panel_order, homes, at),
         })
-
-        if not is_tangle { turn += 1 }
       }
-
-      turn += 1
     }
   }
 
@@ -89,17 +104,25 @@ fn placement_of(page: Page, panel_order: [Group], homes: [Size?], balloon: Size)
   held = page.panels[home].rect.shared_area(rect)
   if held == 0 { return :outside }
 
-  for group in panel_order.filter(group => not group.has(home)) {
+  // Readers may take a balloon for either panel's when it's split more evenly than 60 to 40.
+  var placement = Placement.inside(page.panels[home].name)
+  for group in panel_order {
     for rival in group {
-      // Readers may take a balloon for either panel's when it's split more evenly than 60 to 40.
-      is_split = 3 * page.panels[rival].rect.shared_area(rect) > 2 * held
-      if is_split and changes_order(page, panel_order, homes, balloon, rival) {
+      if rival == home or 3 * page.panels[rival].rect.shared_area(rect) <= 2 * held { continue }
+      if group.has(home) {
+        if not is_inset(page.panels[home].rect, page.panels[rival].rect) { placement = :in_tangle }
+      } else if changes_order(page, panel_order, homes, balloon, rival) {
         return :astride(page.panels[home].name, page.panels[rival].name)
       }
     }
   }
 
-  :inside(page.panels[home].name)
+  placement
+}
+
+// An inset is drawn over the larger panel, so that one has no claim on its balloons.
+fn is_inset(panel: Rect, around: Rect) -> Bool {
+  panel.area() < around.area() and 2 * panel.shared_area(around) > panel.area()
 }
 
 // A balloon that bridges two panels, as the last of one and the first of the next, misleads nobody.

@@ -7,12 +7,22 @@ fn read_page(panels: Str, balloons: [Str]) -> Reading {
 
 fn Reading.names(self) -> Text { @stops.map(stop => stop.balloon.name).join(" ") }
 
+// Each two balloons of which the first is surely read before the second.
+fn Reading.sure_pairs(self) -> Text {
+  @stops
+    .flat_map(first => {
+      later = @stops.filter(second => first.turn().is_before(second.turn()))
+      later.map(second => first.balloon.name + second.balloon.name)
+    })
+    .join(" ")
+}
+
 test "a panel's balloons are all read before the next panel's" {
   reading = read_page(two_panels, [
     "d 300 0 90 200", "c 800 380 90 200", "b 550 0 90 200", "a 850 90 90 200",
   ])
   expect reading.names() == "a b c d"
-  expect reading.stops.map(stop => stop.turn) == [0, 1, 2, 4]
+  expect reading.sure_pairs() == "ab ac ad bc bd cd"
   expect reading.stops[2].placement == :inside("R")
   expect reading.tangles.is_empty()
 }
@@ -26,16 +36,33 @@ test "pages are read in the order of their numbers" {
     read_page("page 2\npanel A 0 0 9 9\nballoon b 0 0 9 9 A: Hi\n{two_panels}", ["a 0 0 9 9"])
   expect reading.names() == "a b"
   expect reading.stops.map(stop => stop.page) == [0, 1]
-  expect reading.stops[0].turn < reading.stops[1].turn
+  expect reading.sure_pairs() == "ab"
 }
 
-test "the balloons in a tangle share a turn" {
-  reading = read_page("{two_panels}\npanel inset 600 300 200 200", [
-    "a 900 0 50 50", "b 650 350 50 50", "c 0 0 50 50",
-  ])
-  expect reading.tangles == [Tangle { page: 0, panels: ["R", "inset"], turn: 0 }]
-  expect reading.stops.map(stop => stop.turn) == [0, 0, 1]
+const with_inset = two_panels + "\npanel inset 600 300 200 200"
+
+test "the balloons in a tangle have a sure order only within each panel" {
+  reading = read_page(with_inset, ["a 900 0 50 50", "b 650 350 50 50", "c 0 0 50 50"])
+  expect reading.tangles == [Tangle { page: 0, group: 0, panels: ["R", "inset"] }]
+  expect reading.sure_pairs() == "ac bc"
   expect reading.stops[1].placement == :inside("inset")
+
+  two_each = ["a 900 0 50 50", "b 600 0 50 50", "c 740 350 50 50", "d 610 350 50 50"]
+  expect read_page(with_inset, two_each).sure_pairs() == "ab cd"
+}
+
+test "a balloon that's split between two panels of a tangle is only sure to be in the tangle" {
+  expect read_page(with_inset, ["a 900 0 50 50", "b 650 290 50 50", "c 0 0 50 50"]).sure_pairs()
+    == "ac bc"
+  expect read_page(with_inset, ["a 900 0 50 50", "b 650 260 50 50"]).sure_pairs() == "ab"
+
+  overlapping = "page 1\npanel R 350 0 650 600\npanel L 0 0 600 600"
+  expect read_page(overlapping, ["a 400 0 50 50", "b 0 0 50 50"]).sure_pairs() == ""
+}
+
+test "a balloon outside the panels is only sure of its page" {
+  pages = "page 2\npanel A 0 0 9 9\nballoon c 0 0 9 9 A: Hi\n{two_panels}"
+  expect read_page(pages, ["a 900 0 50 50", "b 0 700 50 50"]).sure_pairs() == "ac bc"
 }
 
 fn placement_at(rect: Str) -> Placement {

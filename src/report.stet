@@ -59,7 +59,7 @@ fn layout_note(book: Review, tangle: Tangle) -> Note {
   var wanted = List<Text>()
   for balloon in book.pairing.pieces.flat_map(pieces => pieces) {
     stop = book.stops[balloon]
-    if stop.turn == tangle.turn { wanted.push(stop.balloon.name) }
+    if stop.page == tangle.page and stop.group == tangle.group { wanted.push(stop.balloon.name) }
   }
 
   Note {
@@ -77,7 +77,7 @@ fn placement_note(book: Review, balloon: Size) -> Note {
   problem: Text = match book.stops[balloon].placement {
     :astride(panel, other) => "could be read as part of panel {panel} or panel {other}"
     :outside => "isn't in any panel"
-    :inside(_) => panic("a balloon inside its panel needs no correction")
+    :inside(_) | :in_tangle => panic("only a misleading placement is corrected")
   }
 
   Note {

@@ -50,7 +50,7 @@ pub fn check(lines: [Line], pages: [Page]) -> Review {
   })
 
   for balloon, stop in stops {
-    if stop.placement is not :inside(_) {
+    if stop.placement.is_misleading() {
       found.push(at(stops, balloon, :unclear_placement(balloon)))
     }
 
@@ -80,12 +80,11 @@ spec fn reports_lost(corrections: [Correction], line: Int) -> Bool {
   corrections.any(each => each.problem is :lost(lost, _) and lost == line)
 }
 
-// A balloon that isn't clearly in a panel has no clear turn, so its order isn't judged.
 fn marks(stops: [Stop], pairing: Pairing) -> List<Mark> {
   var found = List<Mark>()
   for balloon, script_rank in pairing.script_ranks() {
-    if script_rank is some(rank) and stops[balloon].placement is :inside(_) {
-      found.push(Mark { balloon, turn: stops[balloon].turn, rank })
+    if script_rank is some(rank) {
+      found.push(Mark { balloon, turn: stops[balloon].turn(), rank })
     }
   }
 

@@ -58,6 +58,21 @@ test "dialogue that's misplaced however the layout is read comes after the flag"
     is [(1, :unclear_layout(_)), (1, :out_of_order(:too_late(Mark { balloon: 3, .. }, _)))]
 }
 
+test "so does a swap inside one of the unclear panels" {
+  pages = inset_page + "\nballoon e 600 200 50 50 A:五"
+  for script_lines in ["A:一/A:二/A:五/A:三/A:四", "A:一/A:二/A:四/A:五/A:三"] {
+    expect problems(script_lines, pages) is [(1, :unclear_layout(_)), (1, :out_of_order(_))]
+  }
+}
+
+test "a balloon outside the panels is out of order if it's on the wrong page" {
+  file = samples.lettering_file("A:二/A:三//A:四") + "balloon stray 0 500 9 9 A:一"
+  expect problems("A:一/A:二/A:三/A:四", file) is [
+    (2, :unclear_placement(3)),
+    (2, :out_of_order(:too_late(Mark { balloon: 3, .. }, Mark { balloon: 0, .. }))),
+  ]
+}
+
 test "a balloon outside the panels is flagged, and makes no other look out of order" {
   file = samples.lettering_file("A:一") + "balloon stray 0 500 9 9 A:二"
   expect problems("A:二/A:一", file) == [(1, :unclear_placement(1))]

@@ -1,7 +1,7 @@
 // The panels of a tangle can be read in any order, so this picks the one that the script has in
 // mind. With a wrong guess, a line that's said twice could be paired with the other's balloons, and
 // lettering that's right would get corrections.
-import ./closest { Fit, Sound }
+import ./closest { Fit, Sound, Speech }
 import ./entries { Speaker }
 import ./lettering { Balloon }
 import ./reading { Stop }
@@ -16,20 +16,20 @@ const max_tries = 100_000
 const lead_in_balloons = 4
 
 // Reorders the panels of each tangle so that they're read as a stretch of the script, or as nearly
-// as they can be. No balloon's turn changes.
+// as they can be. Each panel's balloons stay in their order.
 pub fn by_script(lines: [Line], stops: [Stop]) -> List<Stop> {
   spots = lines_as_spots(lines)
   var ordered = List<Stop>(), expected = 0
-  for in_turn in stops.chunks_by(stop => stop.turn) {
-    panels = in_turn.chunks_by(stop => stop.panel).map(panel => copy panel)
+  for in_group in stops.chunks_by(stop => (stop.page, stop.group)) {
+    panels = in_group.chunks_by(stop => stop.panel).map(panel => copy panel)
     var search = Search { lines, spots, panels }
     if panels.size > 1
         and search.best_fit(expected, ordered.last_items(lead_in_balloons)) is some(fit) {
       for panel in fit.order { ordered.extend(panels[panel]) }
       expected = fit.end
     } else {
-      ordered.extend(in_turn)
-      expected += char_count(in_turn)
+      ordered.extend(in_group)
+      expected += char_count(in_group)
     }
   }
 
@@ -86,14 +86,14 @@ fn Search.closest_fit(self, middle: Int, lead_in: [Stop]) -> Fit? {
   Fit { ..fit, end: start - first.offset + fit.end }
 }
 
-fn sounds(speaker: Speaker, wording: Wording) -> List<Sound> {
-  var found = List<Sound>()
+fn sounds(speaker: Speaker, wording: Wording) -> Speech {
+  var found = Speech()
   for char in wording.chars { found.push(Sound { char, speaker: speaker.key }) }
   found
 }
 
-fn sounds_of(stops: [Stop]) -> List<Sound> {
-  stops.flat_map(stop => sounds(stop.balloon.speaker, stop.balloon.wording))
+fn sounds_of(stops: [Stop]) -> List<Speech> {
+  stops.map(stop => sounds(stop.balloon.speaker, stop.balloon.wording))
 }
 
 // Where the script has the longest balloon that it has at all. Slips on earlier pages may have put
