@@ -44,7 +44,7 @@ Reading order
   a fifth leaves them readable as either tiers or columns.
 - Balloons with no clear order in their panel aren't flagged. The one nearer the top right goes first.
 - A balloon belongs to the panel that holds most of it. It's flagged if it's split more evenly than
-  60 to 40 and the other panel would change the order.
+  60 to 40 and the other panel could change the order.
 - A balloon that's flagged for its placement is only judged against those on other pages.
 - One that's split in that way between two panels of an unclear group has only the group's flag, and
   isn't judged against the group's other balloons. An inset's own balloons don't count as split.

@@ -111,7 +111,8 @@ fn placement_of(page: Page, panel_order: [Group], homes: [Size?], balloon: Size)
       if rival == home or 3 * page.panels[rival].rect.shared_area(rect) <= 2 * held { continue }
       if group.has(home) {
         if not is_inset(page.panels[home].rect, page.panels[rival].rect) { placement = :in_tangle }
-      } else if changes_order(page, panel_order, homes, balloon, rival) {
+      } else if shares_tangle(group, homes, rival)
+          or changes_order(page, panel_order, homes, balloon, rival) {
         return :astride(page.panels[home].name, page.panels[rival].name)
       }
     }
@@ -123,6 +124,11 @@ fn placement_of(page: Page, panel_order: [Group], homes: [Size?], balloon: Size)
 // An inset is drawn over the larger panel, so that one has no claim on its balloons.
 fn is_inset(panel: Rect, around: Rect) -> Bool {
   panel.area() < around.area() and 2 * panel.shared_area(around) > panel.area()
+}
+
+// Whether another panel in the group has balloons, which may be read before this one's or after.
+fn shares_tangle(group: Group, homes: [Size?], panel: Size) -> Bool {
+  group.any(other => other != panel and homes.has(other))
 }
 
 // A balloon that bridges two panels, as the last of one and the first of the next, misleads nobody.

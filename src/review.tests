@@ -65,6 +65,19 @@ test "so does a swap inside one of the unclear panels" {
   }
 }
 
+test "a balloon that may be in an unclear panel isn't called out of order against the others" {
+  // b is read with the inset, which may come first, or with panel L, which comes last.
+  page = """
+    page 1
+    panel R 600 0 400 600
+    panel inset 510 300 200 200
+    panel L 0 0 490 600
+    balloon a 900 0 50 50 A:一
+    balloon b 435 400 120 50 A:二
+    """
+  expect problems("A:二/A:一", page) is [(1, :unclear_layout(_)), (1, :unclear_placement(_))]
+}
+
 test "a balloon outside the panels is out of order if it's on the wrong page" {
   file = samples.lettering_file("A:二/A:三//A:四") + "balloon stray 0 500 9 9 A:一"
   expect problems("A:一/A:二/A:三/A:四", file) is [
