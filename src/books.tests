@@ -66,6 +66,12 @@ fn Layout.is_tangled(self, page: Size) -> Bool {
   self == :tangled or (self == :mixed and page % 2 == 1)
 }
 
+// Whether one balloon is read before another, however the tangled pages are read.
+fn Layout.surely_reads(self, first: Size, second: Size) -> Bool {
+  is_open = first / 8 == second / 8 and first / 2 != second / 2 and @is_tangled(first / 8)
+  first < second and not is_open
+}
+
 // A page has two tiers of two panels, each with two balloons, and lists them all in any order. On a
 // tangled page, the panels overlap so much that they have no clear order, and are filled in any.
 fn lettering_file(edit rng: Rng, balloons: [Said], layout: Layout) -> Text {
@@ -264,7 +270,7 @@ test "so they do in the books where another order of the panels once looked clos
   expect_swap_in_unclear_panel(each(9088, 12232, 12540, 645413197))
 }
 
-test "whatever was lettered, making the corrections gives the script" (seed: u32) {
+test "whatever was lettered, making the corrections gives the script" (seed: u32, layout: Layout) {
   var rng = random.new(seed)
   lines = muddled_lines(edit rng)
   var balloons =
@@ -279,28 +285,39 @@ test "whatever was lettered, making the corrections gives the script" (seed: u32
     }
   }
 
-  outcome = check(edit rng, lines, balloons)
+  outcome = check(edit rng, lines, balloons, layout)
+  listed = outcome.listed
   var lost = Set<Size>(), removed = List<Size>(), moved = Set<Size>()
   for problem in outcome.problems {
     match problem {
       :lost(line, _) => _ = lost.add(line)
-      :extra(balloon) => removed.push(balloon)
-      :out_of_order(misplaced) => _ = moved.add(misplaced.mark().balloon)
-      :wrong_speaker(balloon, line) => balloons[balloon].speaker = lines[line].speaker
+      :extra(balloon) => removed.push(listed[balloon])
+      :out_of_order(misplaced) => _ = moved.add(listed[misplaced.mark().balloon])
+      :wrong_speaker(balloon, line) => balloons[listed[balloon]].speaker = lines[line].speaker
       :outdated(balloon, line, start, end) =>
-        balloons[balloon].words = lines[line].words[start..end]
-      :unclear_layout(_) | :unclear_placement(_) => panic("these pages are clear")
+        balloons[listed[balloon]].words = lines[line].words[start..end]
+      :unclear_layout(tangle) => expect layout.is_tangled(tangle.page - 1)
+      :unclear_placement(_) => panic("every balloon is inside its panel")
     }
   }
 
   for at, line in lines {
-    pieces = outcome.pieces[at].map(piece => balloons[piece])
+    pieces = outcome.pieces[at].map(piece => balloons[listed[piece]])
     expect lost.has(at) == pieces.is_empty()
     expect lost.has(at) or pieces.flat_map(piece => piece.words) == line.words
     expect pieces.all(piece => piece.speaker == line.speaker)
   }
 
-  in_script_order = outcome.pieces.flat_map(pieces => pieces)
+  in_script_order = outcome.pieces.flat_map(pieces => pieces.map(piece => listed[piece]))
   expect (in_script_order + removed).sorted() == List.filled_by<Size>(balloons.size, at => at)
-  expect in_script_order.filter(balloon => not moved.has(balloon)).is_sorted()
+  staying = in_script_order.filter(balloon => not moved.has(balloon))
+  for at, balloon in in_script_order {
+    is_reversed = in_script_order[..at].any(
+      other => staying.has(other) and layout.surely_reads(balloon, other)
+    )
+      or in_script_order[at..].any(
+        other => staying.has(other) and layout.surely_reads(other, balloon)
+      )
+    expect moved.has(balloon) == is_reversed
+  }
 }
