@@ -16,6 +16,8 @@ table Gutter | parts: Int {
 // Returns every rectangle once, in reading order. Each is in a group of its own, except that those
 // with no clear order among themselves share one, where they're listed from the top right.
 pub fn reading_order(boxes: [Rect]) -> List<Group> {
+  claim is_permutation(members(result), range_list(0, boxes.size))
+
   var order = List<Group>()
   if not boxes.is_empty() {
     add_in_order(edit order, boxes, List.filled_by(boxes.size, at => at))
@@ -24,17 +26,27 @@ pub fn reading_order(boxes: [Rect]) -> List<Group> {
   order
 }
 
+pub spec fn members(groups: [Group]) -> [Size] { groups.flat_map(group => group) }
+
 fn add_in_order(edit order: List<Group>, boxes: [Rect], group: Group) {
+  claim is_permutation(members(order), members(old order) + group)
+
   parts = divide(boxes, group)
   if parts.size == 1 {
     order.push(group.sorted_by(at => boxes[at].diagonal_position()))
   } else {
-    for part in parts { add_in_order(edit order, boxes, part) }
+    for at, part in parts {
+      invariant is_permutation(members(order), members(old order) + members(parts[..at]))
+
+      add_in_order(edit order, boxes, part)
+    }
   }
 }
 
 // Returns the group whole if there's no clear place to cut it.
 fn divide(boxes: [Rect], group: Group) -> List<Group> {
+  claim is_permutation(members(result), group)
+
   straight_tiers = tiers(boxes, group, :straight)
   if straight_tiers.size > 1 { return straight_tiers }
 
@@ -47,8 +59,12 @@ fn divide(boxes: [Rect], group: Group) -> List<Group> {
 
 // A grid beside a tall panel is still read a tier at a time, so its columns have to stay together.
 fn join_grids(boxes: [Rect], all_columns: [Group]) -> List<Group> {
+  claim members(result) == members(all_columns)
+
   var blocks = List<Group>()
-  for column in all_columns {
+  for at, column in all_columns {
+    invariant members(blocks) == members(all_columns[..at])
+
     if edit blocks.last() is some(block) and tiers(boxes, block + column, :slanted).size > 1 {
       block.extend(column)
     } else {
@@ -79,10 +95,15 @@ fn columns(boxes: [Rect], group: Group, gutter: Gutter) -> List<Group> {
 
 // Cuts wherever a gutter runs all the way across the group.
 fn cut(group: Group, gutter: Gutter, span_of: fn(Size) -> Span) -> List<Group> {
+  claim is_permutation(members(result), group)
+
   sorted = group.sorted_by(at => span_of(at).double_middle())
   spans = sorted.map(at => span_of(at))
   var parts = List<Group>(), start = 0, reach = 0
   for at, span in spans {
+    invariant start <= at and members(parts) == sorted[..start]
+    invariant reach <= max(spans.size - 1, 0) and (start == at or reach >= at)
+
     // No cut can come between this span and the last one that it isn't clear of.
     last_touched = spans.find_last_where(other => not is_clear_before(span, other, gutter))
     reach = max(reach, last_touched else panic("a span isn't clear of itself"))
