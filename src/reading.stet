@@ -1,6 +1,7 @@
 // Follows a reader's eye through the lettered pages, from balloon to balloon.
-import ./gutters { Group }
+import ./gutters { Group, members }
 import ./lettering { Balloon, Page }
+import ./orders
 import ./rects { Rect }
 import ./turns { Turn }
 
@@ -39,30 +40,94 @@ pub fn Stop.turn(self) -> Turn {
 pub data Tangle { page: Size, group: Size, panels: List<Text> }
 
 pub fn follow(pages: [Page]) -> Reading {
+  claim reads_each_once(pages, result.stops)
+
   var reading = Reading {}
   for page_at, page in pages {
-    panel_order = gutters.reading_order(page.panels.map(panel => panel.rect))
-    homes = page.balloons.map(balloon => home_of(page, balloon))
-    for group, step in steps(page, panel_order, homes) {
-      if step.panels.size > 1 {
-        panels = step.panels.map(at => page.panels[at].name)
-        reading.tangles.push(Tangle { page: page_at, group, panels })
-      }
+    invariant every stop in reading.stops { stop.page < page_at }
+    invariant every done in 0..page_at {
+      is_permutation(balloons_on(reading.stops, done), pages[done].balloons)
+    }
 
-      for position, at in step.balloons {
-        reading.stops.push(Stop {
+    panel_order = gutters.reading_order(page.panels.map(panel => panel.rect))
+    reading.stops.append(stops_on(page_at, page, panel_order))
+    for group, panels in panel_order {
+      if panels.size > 1 {
+        reading.tangles.push(Tangle {
           page: page_at,
           group,
-          panel: homes[at],
-          position,
-          balloon: page.balloons[at],
-          placement: placement_of(page, panel_order, homes, at),
+          panels: panels.map(at => page.panels[at].name),
         })
       }
     }
   }
 
   reading
+}
+
+// Each balloon in the lettering list has exactly one stop, on its own page, and there are no
+// others.
+pub spec fn reads_each_once(pages: [Page], stops: [Stop]) -> Bool {
+  (every stop in stops { stop.page < pages.size })
+    and every at, page in pages { is_permutation(balloons_on(stops, at), page.balloons) }
+}
+
+pub spec fn balloons_on(stops: [Stop], page: Int) -> [Balloon] {
+  stops.filter(stop => stop.page == page).map(stop => stop.balloon)
+}
+
+pub proof fn reordering_reads_each_once(pages: [Page], stops: [Stop], reordered: [Stop]) {
+  require reads_each_once(pages, stops), is_permutation(reordered, stops)
+  claim reads_each_once(pages, reordered)
+
+  prove every at, page in pages { is_permutation(balloons_on(reordered, at), page.balloons) } by {
+    permutation_filter(reordered, stops, stop => stop.page == at)
+    permutation_map(
+      reordered.filter(stop => stop.page == at),
+      stops.filter(stop => stop.page == at),
+      stop => stop.balloon,
+    )
+    permutation_transitive(balloons_on(reordered, at), balloons_on(stops, at), page.balloons)
+  }
+}
+
+fn stops_on(page_at: Size, page: Page, panel_order: [Group]) -> List<Stop> {
+  proved require is_permutation(members(panel_order), range_list(0, page.panels.size))
+  claim every stop in result { stop.page == page_at }
+  claim is_permutation(result.map(stop => stop.balloon), page.balloons)
+
+  homes = page.balloons.map(balloon => home_of(page, balloon))
+  groups = balloons_by_group(page, panel_order, homes)
+  proof orders.range_has_each_once(page.panels.size)
+  prove every home in homes {
+    if home is some(panel) { panel < page.panels.size } else { page.panels.is_empty() }
+  }
+
+  prove every panel in 0..page.panels.size { members(panel_order).count_of(panel) == 1 }
+  proof orders.has_each_once(members(groups), page.balloons.size)
+  proof orders.keeps_items(page.balloons, members(groups))
+
+  var stops = List<Stop>()
+  for group, balloons in groups {
+    invariant stops.map(stop => stop.balloon)
+      == members(groups[..group]).map(at => page.balloons[at])
+
+    for position, at in balloons {
+      invariant stops.map(stop => stop.balloon)
+        == (members(groups[..group]) + balloons[..position]).map(each => page.balloons[each])
+
+      stops.push(Stop {
+        page: page_at,
+        group,
+        panel: homes[at],
+        position,
+        balloon: page.balloons[at],
+        placement: placement_of(page, panel_order, homes, at),
+      })
+    }
+  }
+
+  stops
 }
 
 // A balloon belongs to the panel that holds most of it, or else to the nearest. If an inset holds
@@ -74,28 +139,68 @@ fn home_of(page: Page, balloon: Balloon) -> Size? {
   })
 }
 
-// A panel or a tangle of them, with its balloons in order.
-data Step { panels: Group, balloons: Group }
-
-fn steps(page: Page, panel_order: [Group], homes: [Size?]) -> List<Step> {
-  if panel_order.is_empty() {
-    return [Step { panels: [], balloons: balloons_in(page, homes, none) }]
+// The balloons of each panel or tangle, in order. A page without panels has one group.
+fn balloons_by_group(page: Page, panel_order: [Group], homes: [Size?]) -> List<Group> {
+  claim every at in members(result) { at < homes.size }
+  claim every at, home in homes {
+    members(result).count_of(at) == match home {
+      some(panel) => if page.panels.is_empty() { 0 } else { members(panel_order).count_of(panel) }
+      none => if page.panels.is_empty() { 1 } else { 0 }
+    }
   }
 
-  panel_order.map(panels => {
-    Step { panels, balloons: panels.flat_map(panel => balloons_in(page, homes, panel)) }
-  })
+  if page.panels.is_empty() { return [balloons_in(page, homes, none)] }
+
+  var groups = List<Group>()
+  for done, panels in panel_order {
+    invariant lists_balloons_of(members(groups), members(panel_order[..done]), homes)
+
+    groups.push(balloons_of(page, homes, panels))
+  }
+
+  groups
+}
+
+fn balloons_of(page: Page, homes: [Size?], panels: Group) -> Group {
+  claim lists_balloons_of(result, panels, homes)
+
+  var balloons = Group()
+  for done, panel in panels {
+    invariant lists_balloons_of(balloons, panels[..done], homes)
+
+    balloons.append(balloons_in(page, homes, panel))
+  }
+
+  balloons
+}
+
+// Each balloon is listed as often as its panel is.
+spec fn lists_balloons_of(balloons: [Size], panels: [Size], homes: [Size?]) -> Bool {
+  (every at in balloons { at < homes.size }) and every at, home in homes {
+    balloons.count_of(at) == if home is some(panel) { panels.count_of(panel) } else { 0 }
+  }
 }
 
 // Balloons often overlap, so where no gutter divides them, the one nearer the top right goes first.
 fn balloons_in(page: Page, homes: [Size?], home: Size?) -> Group {
-  var members = Group()
-  for at, each_home in homes {
-    if each_home == home { members.push(at) }
+  claim every at in result { at < homes.size }
+  claim every at in 0..homes.size {
+    result.count_of(at) == if homes[at] == home { 1 } else { 0 }
   }
 
-  order = gutters.reading_order(members.map(at => page.balloons[at].rect))
-  order.flat_map(group => group.map(member => members[member]))
+  var held = Group()
+  for at, each_home in homes {
+    invariant every each in held { each < at }
+    invariant every each in 0..homes.size {
+      held.count_of(each) == if each < at and homes[each] == home { 1 } else { 0 }
+    }
+
+    if each_home == home { held.push(at) }
+  }
+
+  order = gutters.reading_order(held.map(at => page.balloons[at].rect))
+  proof orders.keeps_items(held, members(order))
+  order.flat_map(group => group).map(at => held[at])
 }
 
 fn placement_of(page: Page, panel_order: [Group], homes: [Size?], balloon: Size) -> Placement {
@@ -141,6 +246,6 @@ fn changes_order(
 ) -> Bool {
   var other_homes = copy homes
   other_homes[balloon] = rival
-  steps(page, panel_order, homes).flat_map(step => step.balloons)
-    != steps(page, panel_order, other_homes).flat_map(step => step.balloons)
+  balloons_by_group(page, panel_order, homes).flat_map(group => group)
+    != balloons_by_group(page, panel_order, other_homes).flat_map(group => group)
 }

@@ -35,6 +35,9 @@ pub data Neighbors { previous: Size?, next: Size? }
 pub fn check(lines: [Line], pages: [Page]) -> Review {
   require pages.size > 0
 
+  // Every balloon in the lettering list is read exactly once, on its own page.
+  claim reading.reads_each_once(pages, result.stops)
+
   // Every line of the script has a balloon, or is among the corrections as lost.
   claim every line in 0..lines.size {
     not result.pairing.pieces[line].is_empty() or reports_lost(result.corrections, line)
@@ -42,6 +45,7 @@ pub fn check(lines: [Line], pages: [Page]) -> Review {
 
   followed = reading.follow(pages)
   stops = untangle.by_script(lines, followed.stops)
+  proof reading.reordering_reads_each_once(pages, followed.stops, stops)
   pairing = matching.pair(lines, stops)
   misplaced = misplacement.find(marks(stops, pairing))
 

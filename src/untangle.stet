@@ -18,14 +18,22 @@ const lead_in_balloons = 4
 // Reorders the panels of each tangle so that they're read as a stretch of the script, or as nearly
 // as they can be. Each panel's balloons stay in their order.
 pub fn by_script(lines: [Line], stops: [Stop]) -> List<Stop> {
+  claim is_permutation(result, stops)
+
   spots = lines_as_spots(lines)
+  groups = stops.chunks_by(stop => (stop.page, stop.group))
   var ordered = List<Stop>(), expected = 0
-  for in_group in stops.chunks_by(stop => (stop.page, stop.group)) {
+  for done, in_group in groups {
+    invariant is_permutation(ordered, groups[..done].flat_map(group => group))
+
     panels = in_group.chunks_by(stop => stop.panel).map(panel => copy panel)
     var search = Search { lines, spots, panels }
     if panels.size > 1
         and search.best_fit(expected, ordered.last_items(lead_in_balloons)) is some(fit) {
-      for panel in fit.order { ordered.extend(panels[panel]) }
+      order = fit.order.map(at => panels[at][0].panel)
+      ordered.append(
+        in_group.sorted_by(stop => order.find(stop.panel) else panic("a fit has every panel"))
+      )
       expected = fit.end
     } else {
       ordered.extend(in_group)
