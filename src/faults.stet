@@ -26,9 +26,23 @@ pub fn of_line(line: Line, balloons: [Balloon]) -> List<Fault> {
         != line.wording.chars)
   }
 
+  // A fault is in one of the balloons, and never asks it to say what it says already.
+  claim every fault in result {
+    match fault {
+      :lost => true
+      :wrong_speaker(piece) => piece < balloons.size
+      :outdated(piece, start, end) =>
+        piece < balloons.size and differs(line, start, end, balloons[piece].wording.chars)
+    }
+  }
+
   if balloons.is_empty() { return [:lost] }
   speaker_faults(line, balloons)
     + wording_faults(line, balloons.map(balloon => balloon.wording.chars))
+}
+
+spec fn differs(line: Line, start: Size, end: Size, lettered: [Char]) -> Bool {
+  start <= end <= line.wording.chars.size and lettered != line.wording.chars[start..end]
 }
 
 fn speaker_faults(line: Line, balloons: [Balloon]) -> List<Fault> {
@@ -52,7 +66,12 @@ fn speaker_faults(line: Line, balloons: [Balloon]) -> List<Fault> {
 
 fn wording_faults(line: Line, pieces: [List<Char>]) -> List<Fault> {
   require pieces.size > 0
-  claim every fault in result { fault is :outdated(_, _, _) }
+  claim every fault in result {
+    fault is :outdated(piece, start, end)
+      and piece < pieces.size
+      and differs(line, start, end, pieces[piece])
+  }
+
   claim result.is_empty() == (pieces.flat_map(piece => piece) == line.wording.chars)
 
   var faults = List<Fault>()

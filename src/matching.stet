@@ -9,6 +9,8 @@ import ./script { Line }
 import ./shares
 
 pub fn pair(lines: [Line], stops: [Stop]) -> Pairing {
+  claim result.pieces.size == lines.size and result.line_of.size == stops.size
+
   var matcher = Matcher { lines, stops, pairing: Pairing(lines.size, stops.size) }
   matcher.pair_unique()
   matcher.pair_in_order(:close)

@@ -5,6 +5,7 @@ import ./matching
 import ./misplacement { Mark, Misplaced }
 import ./pairing { Pairing }
 import ./reading { Stop, Tangle }
+import ./rules
 import ./script { Line }
 import ./untangle
 
@@ -38,50 +39,119 @@ pub fn check(lines: [Line], pages: [Page]) -> Review {
   // Every balloon in the lettering list is read exactly once, on its own page.
   claim reading.reads_each_once(pages, result.stops)
 
-  // Every line of the script has a balloon, or is among the corrections as lost.
-  claim every line in 0..lines.size {
-    not result.pairing.pieces[line].is_empty() or reports_lost(result.corrections, line)
+  claim result.pairing.pieces.size == lines.size
+    and result.pairing.line_of.size == result.stops.size
+
+  // Every correction is true, and is under the page of its balloon.
+  claim every each in result.corrections {
+    rules.is_true(lines, result.stops, result.pairing, each)
+  }
+
+  // A line passes without a correction only if it has balloons, with its words and its speaker.
+  claim every at, line in lines {
+    rules.covers_line(result.corrections, result.stops, at, line, result.pairing.pieces[at])
+  }
+
+  // A balloon passes only if it's paired and clearly placed.
+  claim every at, stop in result.stops {
+    rules.covers_balloon(result.corrections, at, stop, result.pairing.line_of[at])
   }
 
   followed = reading.follow(pages)
   stops = untangle.by_script(lines, followed.stops)
   proof reading.reordering_reads_each_once(pages, followed.stops, stops)
   pairing = matching.pair(lines, stops)
-  misplaced = misplacement.find(marks(stops, pairing))
+  corrections = gather(lines, stops, pairing, followed.tangles)
+  Review { lines, pages, stops, pairing, corrections }
+}
 
-  var found = followed.tangles.map(tangle => {
+fn gather(lines: [Line], stops: [Stop], pairing: Pairing, tangles: [Tangle]) -> List<Correction> {
+  proved require pairing.pieces.size == lines.size and pairing.line_of.size == stops.size
+  claim every each in result { rules.is_true(lines, stops, pairing, each) }
+  claim every at, line in lines {
+    rules.covers_line(result, stops, at, line, pairing.pieces[at])
+  }
+
+  claim every at, stop in stops { rules.covers_balloon(result, at, stop, pairing.line_of[at]) }
+
+  misplaced = misplacement.find(marks(stops, pairing))
+  layouts = tangles.map(tangle => {
     Correction { page: tangle.page, after: 0, problem: :unclear_layout(tangle) }
   })
 
-  for balloon, stop in stops {
-    if stop.placement.is_misleading() {
-      found.push(at(stops, balloon, :unclear_placement(balloon)))
-    }
-
-    if pairing.is_free(balloon) { found.push(at(stops, balloon, :extra(balloon))) }
-  }
-
-  for each in misplaced {
-    found.push(at(stops, each.mark().balloon, :out_of_order(each)))
-  }
-
-  around = neighbors(pairing, misplaced)
-  for line in 0..lines.size {
-    invariant every done in 0..line {
-      done < pairing.pieces.size
-        and (not pairing.pieces[done].is_empty() or reports_lost(found, done))
-    }
-
-    pieces = pairing.pieces[line]
-    of_line = faults.of_line(lines[line], pieces.map(balloon => stops[balloon].balloon))
-    found.append(of_line.map(fault => locate(stops, line, pieces, around[line], fault)))
-  }
-
-  Review { lines, pages, stops, pairing, corrections: by_page(found) }
+  orders = misplaced.map(each => at_balloon(stops, each.mark().balloon, :out_of_order(each)))
+  by_page(
+    layouts
+      + of_balloons(lines, stops, pairing)
+      + orders
+      + of_lines(lines, stops, pairing, neighbors(pairing, misplaced))
+  )
 }
 
-spec fn reports_lost(corrections: [Correction], line: Int) -> Bool {
-  corrections.any(each => each.problem is :lost(lost, _) and lost == line)
+fn of_balloons(lines: [Line], stops: [Stop], pairing: Pairing) -> List<Correction> {
+  proved require pairing.line_of.size == stops.size
+  claim every each in result { rules.is_true(lines, stops, pairing, each) }
+  claim every at, stop in stops { rules.covers_balloon(result, at, stop, pairing.line_of[at]) }
+
+  var found = List<Correction>()
+  for balloon, stop in stops {
+    invariant every each in found { rules.is_true(lines, stops, pairing, each) }
+    invariant every done in 0..balloon {
+      rules.covers_balloon(found, done, stops[done], pairing.line_of[done])
+    }
+
+    if stop.placement.is_misleading() {
+      found.push(at_balloon(stops, balloon, :unclear_placement(balloon)))
+    }
+
+    if pairing.is_free(balloon) { found.push(at_balloon(stops, balloon, :extra(balloon))) }
+  }
+
+  found
+}
+
+fn of_lines(
+  lines: [Line],
+  stops: [Stop],
+  pairing: Pairing,
+  around: [Neighbors],
+) -> List<Correction> {
+  proved require pairing.pieces.size == lines.size and pairing.line_of.size == stops.size
+  claim every each in result { rules.is_true(lines, stops, pairing, each) }
+  claim every at, line in lines {
+    rules.covers_line(result, stops, at, line, pairing.pieces[at])
+  }
+
+  var found = List<Correction>()
+  for line in 0..lines.size {
+    invariant every each in found { rules.is_true(lines, stops, pairing, each) }
+    invariant every done in 0..line {
+      rules.covers_line(found, stops, done, lines[done], pairing.pieces[done])
+    }
+
+    found.append(of_line(lines, stops, pairing, line, around[line]))
+  }
+
+  found
+}
+
+fn of_line(
+  lines: [Line],
+  stops: [Stop],
+  pairing: Pairing,
+  line: Size,
+  around: Neighbors,
+) -> List<Correction> {
+  proved require line < lines.size
+    and pairing.pieces.size == lines.size
+    and pairing.line_of.size == stops.size
+  claim every each in result { rules.is_true(lines, stops, pairing, each) }
+  claim rules.covers_line(result, stops, line, lines[line], pairing.pieces[line])
+
+  pieces = pairing.pieces[line]
+  balloons = pieces.map(balloon => stops[balloon].balloon)
+  prove balloons.map(balloon => balloon.wording.chars) == pieces.map(at => rules.words(stops, at))
+  faults.of_line(lines[line], balloons).map(fault => locate(stops, line, pieces, around, fault))
 }
 
 fn marks(stops: [Stop], pairing: Pairing) -> List<Mark> {
@@ -120,22 +190,22 @@ fn locate(
   fault: Fault,
 ) -> Correction {
   match fault {
-    :wrong_speaker(piece) => at(stops, pieces[piece], :wrong_speaker(pieces[piece], line))
+    :wrong_speaker(piece) => at_balloon(stops, pieces[piece], :wrong_speaker(pieces[piece], line))
     :outdated(piece, start, end) =>
-      at(stops, pieces[piece], :outdated(pieces[piece], line, start, end))
+      at_balloon(stops, pieces[piece], :outdated(pieces[piece], line, start, end))
     :lost => match (around.previous, around.next) {
       (some(previous), _) => Correction {
         page: stops[previous].page,
         after: previous + 1,
         problem: :lost(line, around),
       }
-      (none, some(next)) => at(stops, next, :lost(line, around))
+      (none, some(next)) => at_balloon(stops, next, :lost(line, around))
       (none, none) => Correction { page: 0, after: 0, problem: :lost(line, around) }
     }
   }
 }
 
-fn at(stops: [Stop], balloon: Size, take problem: Problem) -> Correction {
+fn at_balloon(stops: [Stop], balloon: Size, take problem: Problem) -> Correction {
   Correction { page: stops[balloon].page, after: balloon, problem }
 }
 

@@ -1,0 +1,79 @@
+// What a review's corrections have to say, in the terms that the claims on review.check use. This
+// is written apart from the code that finds them, and is never built.
+import ./pairing { Pairing }
+import ./reading { Stop }
+import ./review { Correction }
+import ./script { Line }
+
+// Whether a correction says something that's so, under the right page.
+pub spec fn is_true(
+  lines: [Line],
+  stops: [Stop],
+  pairing: Pairing,
+  correction: Correction,
+) -> Bool {
+  page = correction.page
+  match correction.problem {
+    :unclear_layout(_) | :out_of_order(_) => true
+    :unclear_placement(balloon) => is_on(stops, balloon, page) and is_astray(stops[balloon])
+    :extra(balloon) => is_on(stops, balloon, page) and pairing.line_of.get(balloon) is some(none)
+    :lost(line, _) => line < pairing.pieces.size and pairing.pieces[line].is_empty()
+    :wrong_speaker(balloon, line) => is_on(stops, balloon, page)
+      and letters(lines, pairing, balloon, line)
+      and stops[balloon].balloon.speaker.key != lines[line].speaker.key
+    :outdated(balloon, line, start, end) => is_on(stops, balloon, page)
+      and letters(lines, pairing, balloon, line)
+      and not spells(stops, pairing.pieces[line], lines[line])
+      and start <= end <= lines[line].wording.chars.size
+      and stops[balloon].balloon.wording.chars != lines[line].wording.chars[start..end]
+  }
+}
+
+// Whether all that's wrong with a line and its balloons is among the corrections.
+pub spec fn covers_line(
+  corrections: [Correction],
+  stops: [Stop],
+  at: Int,
+  line: Line,
+  balloons: [Size],
+) -> Bool {
+  if balloons.is_empty() {
+    return corrections.any(each => each.problem is :lost(lost, _) and lost == at)
+  }
+
+  speakers_are_covered = every balloon in balloons {
+    balloon < stops.size
+      and (stops[balloon].balloon.speaker.key == line.speaker.key
+        or corrections.any(each => each.problem is :wrong_speaker(wrong, _) and wrong == balloon))
+  }
+
+  speakers_are_covered
+    and (spells(stops, balloons, line)
+      or corrections.any(each => each.problem is :outdated(_, outdated, _, _) and outdated == at))
+}
+
+// Whether a balloon is among the corrections if it's unpaired, and if it's astray.
+pub spec fn covers_balloon(corrections: [Correction], at: Int, stop: Stop, line: Size?) -> Bool {
+  (line is not none or corrections.any(each => each.problem is :extra(balloon) and balloon == at))
+    and (not is_astray(stop)
+      or corrections.any(each => each.problem is :unclear_placement(balloon) and balloon == at))
+}
+
+spec fn is_on(stops: [Stop], balloon: Size, page: Size) -> Bool {
+  balloon < stops.size and stops[balloon].page == page
+}
+
+spec fn is_astray(stop: Stop) -> Bool { stop.placement is :outside | :astride(_, _) }
+
+spec fn letters(lines: [Line], pairing: Pairing, balloon: Size, line: Size) -> Bool {
+  line < lines.size and line < pairing.pieces.size and pairing.pieces[line].has(balloon)
+}
+
+// Whether these balloons, one after another, have just the line's words.
+pub spec fn spells(stops: [Stop], balloons: [Size], line: Line) -> Bool {
+  balloons.map(at => words(stops, at)).flat_map(chars => chars) == line.wording.chars
+}
+
+pub spec fn words(stops: [Stop], balloon: Size) -> [Char] {
+  if balloon < stops.size { stops[balloon].balloon.wording.chars } else { [] }
+}
