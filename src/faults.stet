@@ -36,6 +36,13 @@ pub fn of_line(line: Line, balloons: [Balloon]) -> List<Fault> {
     }
   }
 
+  // Each balloon that doesn't say its share of the line is told to say just that.
+  claim if result.any(fault => fault is :outdated(_, _, _)) {
+    any cuts: List<Size> {
+      corrects_shares(result, line, balloons.map(balloon => balloon.wording.chars), cuts)
+    }
+  }
+
   if balloons.is_empty() { return [:lost] }
   speaker_faults(line, balloons)
     + wording_faults(line, balloons.map(balloon => balloon.wording.chars))
@@ -43,6 +50,24 @@ pub fn of_line(line: Line, balloons: [Balloon]) -> List<Fault> {
 
 spec fn differs(line: Line, start: Size, end: Size, lettered: [Char]) -> Bool {
   start <= end <= line.wording.chars.size and lettered != line.wording.chars[start..end]
+}
+
+pub spec fn corrects_shares(
+  faults: [Fault],
+  line: Line,
+  pieces: [List<Char>],
+  cuts: [Size],
+) -> Bool {
+  cuts.size == pieces.size + 1
+    and cuts[0] == 0
+    and cuts[pieces.size] == line.wording.chars.size
+    and (every piece in 0..pieces.size {
+      cuts[piece] <= cuts[piece + 1] <= line.wording.chars.size
+    })
+    and every piece, chars in pieces {
+      not differs(line, cuts[piece], cuts[piece + 1], chars)
+        or faults.has(:outdated(piece, cuts[piece], cuts[piece + 1]))
+    }
 }
 
 fn speaker_faults(line: Line, balloons: [Balloon]) -> List<Fault> {
@@ -73,12 +98,20 @@ fn wording_faults(line: Line, pieces: [List<Char>]) -> List<Fault> {
   }
 
   claim result.is_empty() == (pieces.flat_map(piece => piece) == line.wording.chars)
+  claim if not result.is_empty() {
+    any cuts: List<Size> { corrects_shares(result, line, pieces, cuts) }
+  }
 
   var faults = List<Fault>()
   if pieces.flat_map(piece => piece) == line.wording.chars { return faults }
 
   cuts = shares.cuts(line.wording, pieces)
   for piece, chars in pieces {
+    invariant every done in 0..piece {
+      not differs(line, cuts[done], cuts[done + 1], pieces[done])
+        or faults.has(:outdated(done, cuts[done], cuts[done + 1]))
+    }
+
     invariant if faults.is_empty() {
       pieces[..piece].flat_map(each => each) == line.wording.chars[..cuts[piece]]
     }
@@ -88,5 +121,6 @@ fn wording_faults(line: Line, pieces: [List<Char>]) -> List<Fault> {
     if chars != line.wording.chars[start..end] { faults.push(:outdated(piece, start, end)) }
   }
 
+  prove corrects_shares(faults, line, pieces, cuts)
   faults
 }

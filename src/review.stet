@@ -151,7 +151,20 @@ fn of_line(
   pieces = pairing.pieces[line]
   balloons = pieces.map(balloon => stops[balloon].balloon)
   prove balloons.map(balloon => balloon.wording.chars) == pieces.map(at => rules.words(stops, at))
-  faults.of_line(lines[line], balloons).map(fault => locate(stops, line, pieces, around, fault))
+  line_faults = faults.of_line(lines[line], balloons)
+  found = line_faults.map(fault => locate(stops, line, pieces, around, fault))
+  prove every cuts: List<Size> {
+    if faults.corrects_shares(
+      line_faults,
+      lines[line],
+      balloons.map(balloon => balloon.wording.chars),
+      cuts,
+    ) {
+      rules.restores_by(cuts, found, stops, line, lines[line], pieces)
+    }
+  }
+
+  found
 }
 
 fn marks(stops: [Stop], pairing: Pairing) -> List<Mark> {

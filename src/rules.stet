@@ -47,9 +47,38 @@ pub spec fn covers_line(
         or corrections.any(each => each.problem is :wrong_speaker(wrong, _) and wrong == balloon))
   }
 
-  speakers_are_covered
-    and (spells(stops, balloons, line)
-      or corrections.any(each => each.problem is :outdated(_, outdated, _, _) and outdated == at))
+  words_are_covered = spells(stops, balloons, line)
+    or (corrections.any(each => each.problem is :outdated(_, outdated, _, _) and outdated == at)
+      and any cuts: List<Size> { restores_by(cuts, corrections, stops, at, line, balloons) })
+
+  speakers_are_covered and words_are_covered
+}
+
+// Whether `cuts` divide the line among its balloons, and each balloon either says its share or is
+// corrected to say it. Then making the corrections gives the line.
+pub spec fn restores_by(
+  cuts: [Size],
+  corrections: [Correction],
+  stops: [Stop],
+  at: Int,
+  line: Line,
+  balloons: [Size],
+) -> Bool {
+  chars = line.wording.chars
+  cuts.size == balloons.size + 1
+    and cuts[0] == 0
+    and cuts[balloons.size] == chars.size
+    and every piece, balloon in balloons {
+      cuts[piece] <= cuts[piece + 1] <= chars.size
+        and (words(stops, balloon) == chars[cuts[piece]..cuts[piece + 1]]
+          or corrections.any(
+            each => each.problem is :outdated(outdated, of, start, end)
+              and outdated == balloon
+              and of == at
+              and start == cuts[piece]
+              and end == cuts[piece + 1]
+          ))
+    }
 }
 
 // Whether a balloon is among the corrections if it's unpaired, and if it's astray.
