@@ -49,10 +49,35 @@ pub fn Pairing.release(edit self, line: Size) {
   @pieces[line] = []
 }
 
+// How many balloons the script has before this one, if it's paired.
+pub spec fn Pairing.rank(self, balloon: Int) -> Int? {
+  line = try (try @line_of.get(balloon))
+  @pieces[..line].sum(balloons => balloons.size)
+    + try @pieces[line].find_where(each => each == balloon)
+}
+
 // For each paired balloon, how many others should be read before it.
 pub fn Pairing.script_ranks(self) -> List<Int?> {
-  var ranks = List.filled<Int?>(@line_of.size, none)
-  for rank, balloon in @pieces.flat_map(balloons => balloons) { ranks[balloon] = rank }
+  claim result.size == @line_of.size and every balloon, rank in result { rank == @rank(balloon) }
+
+  var ranks = List<Int?>(), starts: List<Int> = [0]
+  for line, balloons in @pieces {
+    invariant starts.size == line + 1
+      and every done in 0..=line { starts[done] == @pieces[..done].sum(each => each.size) }
+
+    starts.push(starts[line] + balloons.size)
+  }
+
+  for balloon, owner in @line_of {
+    invariant ranks.size == balloon and every done, rank in ranks { rank == @rank(done) }
+
+    ranks.push(
+      owner.map(
+        line => starts[line] + (@pieces[line].find(balloon) else panic("a line lists its balloons"))
+      )
+    )
+  }
+
   ranks
 }
 

@@ -57,6 +57,9 @@ pub fn check(lines: [Line], pages: [Page]) -> Review {
     rules.covers_balloon(result.corrections, at, stop, result.pairing.line_of[at])
   }
 
+  // Of any two balloons that are surely read the wrong way round, at least one is reported.
+  claim rules.covers_order(result.corrections, result.stops, result.pairing)
+
   followed = reading.follow(pages)
   stops = untangle.by_script(lines, followed.stops)
   proof reading.reordering_reads_each_once(pages, followed.stops, stops)
@@ -73,19 +76,24 @@ fn gather(lines: [Line], stops: [Stop], pairing: Pairing, tangles: [Tangle]) -> 
   }
 
   claim every at, stop in stops { rules.covers_balloon(result, at, stop, pairing.line_of[at]) }
+  claim rules.covers_order(result, stops, pairing)
 
-  misplaced = misplacement.find(marks(stops, pairing))
+  misplaced = find_misplaced(stops, pairing)
   layouts = tangles.map(tangle => {
     Correction { page: tangle.page, after: 0, problem: :unclear_layout(tangle) }
   })
 
   orders = misplaced.map(each => at_balloon(stops, each.mark().balloon, :out_of_order(each)))
-  by_page(
+  prove every each in misplaced { rules.moves(orders, each.mark().balloon) }
+  found = by_page(
     layouts
       + of_balloons(lines, stops, pairing)
       + orders
       + of_lines(lines, stops, pairing, neighbors(pairing, misplaced))
   )
+
+  prove every each in misplaced { rules.moves(found, each.mark().balloon) }
+  found
 }
 
 fn of_balloons(lines: [Line], stops: [Stop], pairing: Pairing) -> List<Correction> {
@@ -167,7 +175,32 @@ fn of_line(
   found
 }
 
+fn find_misplaced(stops: [Stop], pairing: Pairing) -> List<Misplaced> {
+  proved require pairing.line_of.size == stops.size
+  claim every each in result { rules.is_misplaced(stops, pairing, each) }
+  claim every first in 0..stops.size {
+    every second in 0..stops.size {
+      if rules.is_reversed(stops, pairing, first, second) {
+        result.any(each => each.mark().balloon == first or each.mark().balloon == second)
+      }
+    }
+  }
+
+  misplacement.find(marks(stops, pairing))
+}
+
 fn marks(stops: [Stop], pairing: Pairing) -> List<Mark> {
+  proved require pairing.line_of.size == stops.size
+  claim every mark in result {
+    mark.balloon < stops.size
+      and mark.turn == stops[mark.balloon].turn()
+      and pairing.rank(mark.balloon) == some(mark.rank)
+  }
+
+  claim every balloon in 0..stops.size {
+    pairing.rank(balloon) is none or result.any(mark => mark.balloon == balloon)
+  }
+
   var found = List<Mark>()
   for balloon, script_rank in pairing.script_ranks() {
     if script_rank is some(rank) {

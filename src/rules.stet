@@ -1,5 +1,6 @@
 // What a review's corrections have to say, in the terms that the claims on review.check use. This
 // is written apart from the code that finds them, and is never built.
+import ./misplacement { Misplaced }
 import ./pairing { Pairing }
 import ./reading { Stop }
 import ./review { Correction }
@@ -14,7 +15,9 @@ pub spec fn is_true(
 ) -> Bool {
   page = correction.page
   match correction.problem {
-    :unclear_layout(_) | :out_of_order(_) => true
+    :unclear_layout(_) => true
+    :out_of_order(misplaced) =>
+      is_on(stops, misplaced.mark().balloon, page) and is_misplaced(stops, pairing, misplaced)
     :unclear_placement(balloon) => is_on(stops, balloon, page) and is_astray(stops[balloon])
     :extra(balloon) => is_on(stops, balloon, page) and pairing.line_of.get(balloon) is some(none)
     :lost(line, _) => line < pairing.pieces.size and pairing.pieces[line].is_empty()
@@ -86,6 +89,54 @@ pub spec fn covers_balloon(corrections: [Correction], at: Int, stop: Stop, line:
   (line is not none or corrections.any(each => each.problem is :extra(balloon) and balloon == at))
     and (not is_astray(stop)
       or corrections.any(each => each.problem is :unclear_placement(balloon) and balloon == at))
+}
+
+// Whether one of any two balloons that are read the wrong way round is told to move.
+pub spec fn covers_order(corrections: [Correction], stops: [Stop], pairing: Pairing) -> Bool {
+  every first in 0..stops.size {
+    every second in 0..stops.size {
+      if is_reversed(stops, pairing, first, second) {
+        moves(corrections, first) or moves(corrections, second)
+      }
+    }
+  }
+}
+
+pub spec fn moves(corrections: [Correction], balloon: Int) -> Bool {
+  corrections.any(
+    each => each.problem is :out_of_order(misplaced) and misplaced.mark().balloon == balloon
+  )
+}
+
+pub spec fn is_misplaced(stops: [Stop], pairing: Pairing, misplaced: Misplaced) -> Bool {
+  match misplaced {
+    :too_early(mark, after) => is_reversed(stops, pairing, mark.balloon, after.balloon)
+    :too_late(mark, before) => is_reversed(stops, pairing, before.balloon, mark.balloon)
+  }
+}
+
+// Whether `first` is surely read before `second`, though the script has it after.
+pub spec fn is_reversed(stops: [Stop], pairing: Pairing, first: Int, second: Int) -> Bool {
+  0 <= first < stops.size
+    and 0 <= second < stops.size
+    and surely_precedes(stops[first], stops[second])
+    and pairing.rank(first) is some(first_rank)
+    and pairing.rank(second) is some(second_rank)
+    and first_rank > second_rank
+}
+
+// It's on an earlier page, in an earlier group of panels, or earlier in the same panel.
+pub spec fn surely_precedes(first: Stop, second: Stop) -> Bool {
+  share_page = first.page == second.page and not is_astray(first) and not is_astray(second)
+  share_panel = first.group == second.group
+    and first.panel is not none
+    and first.panel == second.panel
+    and first.placement is :inside(_)
+    and second.placement is :inside(_)
+
+  first.page < second.page
+    or (share_page and first.group < second.group)
+    or (share_page and share_panel and first.position < second.position)
 }
 
 spec fn is_on(stops: [Stop], balloon: Size, page: Size) -> Bool {
