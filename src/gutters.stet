@@ -28,6 +28,17 @@ pub fn reading_order(boxes: [Rect]) -> List<Group> {
 
 pub spec fn members(groups: [Group]) -> [Size] { groups.flat_map(group => group) }
 
+pub proof fn one_group_each(groups: [Group]) {
+  require every at in members(groups) { members(groups).count_of(at) == 1 }
+  claim every later in 0..groups.size {
+    every earlier in 0..later {
+      every at in groups[earlier] { not groups[later].has(at) }
+    }
+  }
+
+  if groups.size > 0 { one_group_each(groups[..groups.size - 1]) }
+}
+
 fn add_in_order(edit order: List<Group>, boxes: [Rect], group: Group) {
   claim is_permutation(members(order), members(old order) + group)
 

@@ -37,10 +37,31 @@ pub fn Stop.turn(self) -> Turn {
 }
 
 // A group of panels that have no clear reading order among themselves.
-pub data Tangle { page: Size, group: Size, panels: List<Text> }
+pub data Tangle { page: Size, group: Size, panels: Group }
 
 pub fn follow(pages: [Page]) -> Reading {
   claim reads_each_once(pages, result.stops)
+
+  // The tangles are just the groups of two panels or more.
+  claim every at, page in pages {
+    every panels in panel_groups(page) {
+      if panels.size > 1 {
+        result.tangles.any(tangle => tangle.page == at and tangle.panels == panels)
+      }
+    }
+  }
+
+  claim every tangle in result.tangles {
+    tangle.page < pages.size
+      and tangle.panels.size > 1
+      and panel_groups(pages[tangle.page]).has(tangle.panels)
+  }
+
+  claim every tangle in result.tangles {
+    every stop in result.stops {
+      if is_in(tangle, stop) { stop.group == tangle.group }
+    }
+  }
 
   var reading = Reading {}
   for page_at, page in pages {
@@ -49,20 +70,61 @@ pub fn follow(pages: [Page]) -> Reading {
       is_permutation(balloons_on(reading.stops, done), pages[done].balloons)
     }
 
-    panel_order = gutters.reading_order(page.panels.map(panel => panel.rect))
-    reading.stops.append(stops_on(page_at, page, panel_order))
-    for group, panels in panel_order {
-      if panels.size > 1 {
-        reading.tangles.push(Tangle {
-          page: page_at,
-          group,
-          panels: panels.map(at => page.panels[at].name),
-        })
+    invariant every done in 0..page_at {
+      every panels in panel_groups(pages[done]) {
+        if panels.size > 1 {
+          reading.tangles.any(tangle => tangle.page == done and tangle.panels == panels)
+        }
       }
     }
+
+    invariant every tangle in reading.tangles {
+      tangle.page < page_at
+        and tangle.panels.size > 1
+        and panel_groups(pages[tangle.page]).has(tangle.panels)
+    }
+
+    invariant every tangle in reading.tangles {
+      every stop in reading.stops {
+        if is_in(tangle, stop) { stop.group == tangle.group }
+      }
+    }
+
+    panel_order = panel_groups(page)
+    reading.stops.append(stops_on(page_at, page, panel_order))
+    reading.tangles.append(tangles_on(page_at, panel_order))
   }
 
   reading
+}
+
+// The page's panels in reading order. Those with no clear order among themselves share a group.
+pub fn panel_groups(page: Page) -> List<Group> {
+  gutters.reading_order(page.panels.map(panel => panel.rect))
+}
+
+fn tangles_on(page: Size, panel_order: [Group]) -> List<Tangle> {
+  claim every tangle in result {
+    tangle.page == page
+      and tangle.panels.size > 1
+      and tangle.group < panel_order.size
+      and tangle.panels == panel_order[tangle.group]
+  }
+
+  claim every panels in panel_order {
+    if panels.size > 1 { result.any(tangle => tangle.panels == panels) }
+  }
+
+  var tangles = List<Tangle>()
+  for group, panels in panel_order {
+    if panels.size > 1 { tangles.push(Tangle { page, group, panels }) }
+  }
+
+  tangles
+}
+
+pub spec fn is_in(tangle: Tangle, stop: Stop) -> Bool {
+  stop.page == tangle.page and stop.panel is some(panel) and tangle.panels.has(panel)
 }
 
 // Each balloon in the lettering list has exactly one stop, on its own page, and there are no
@@ -94,6 +156,12 @@ pub proof fn reordering_reads_each_once(pages: [Page], stops: [Stop], reordered:
 fn stops_on(page_at: Size, page: Page, panel_order: [Group]) -> List<Stop> {
   proved require is_permutation(members(panel_order), range_list(0, page.panels.size))
   claim every stop in result { stop.page == page_at }
+  claim every stop in result {
+    every group, panels in panel_order {
+      if stop.panel is some(panel) and panels.has(panel) { stop.group == group }
+    }
+  }
+
   claim is_permutation(result.map(stop => stop.balloon), page.balloons)
 
   homes = page.balloons.map(balloon => home_of(page, balloon))
@@ -106,6 +174,13 @@ fn stops_on(page_at: Size, page: Page, panel_order: [Group]) -> List<Stop> {
   prove every panel in 0..page.panels.size { members(panel_order).count_of(panel) == 1 }
   proof orders.has_each_once(members(groups), page.balloons.size)
   proof orders.keeps_items(page.balloons, members(groups))
+
+  proof gutters.one_group_each(panel_order)
+  prove every group, balloons in groups {
+    every at in balloons {
+      if homes[at] is some(panel) { group < panel_order.size and panel_order[group].has(panel) }
+    }
+  }
 
   var stops = List<Stop>()
   for group, balloons in groups {
@@ -149,11 +224,19 @@ fn balloons_by_group(page: Page, panel_order: [Group], homes: [Size?]) -> List<G
     }
   }
 
+  claim if not page.panels.is_empty() {
+    result.size == panel_order.size
+      and every group, balloons in result { lists_balloons_of(balloons, panel_order[group], homes) }
+  }
+
   if page.panels.is_empty() { return [balloons_in(page, homes, none)] }
 
   var groups = List<Group>()
   for done, panels in panel_order {
     invariant lists_balloons_of(members(groups), members(panel_order[..done]), homes)
+
+    invariant groups.size == done
+      and every group, balloons in groups { lists_balloons_of(balloons, panel_order[group], homes) }
 
     groups.push(balloons_of(page, homes, panels))
   }

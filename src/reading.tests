@@ -43,7 +43,7 @@ const with_inset = two_panels + "\npanel inset 600 300 200 200"
 
 test "the balloons in a tangle have a sure order only within each panel" {
   reading = read_page(with_inset, ["a 900 0 50 50", "b 650 350 50 50", "c 0 0 50 50"])
-  expect reading.tangles == [Tangle { page: 0, group: 0, panels: ["R", "inset"] }]
+  expect reading.tangles == [Tangle { page: 0, group: 0, panels: [1, 2] }]  // R and the inset
   expect reading.sure_pairs() == "ac bc"
   expect reading.stops[1].placement == :inside("inset")
 

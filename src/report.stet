@@ -62,9 +62,10 @@ fn layout_note(book: Review, tangle: Tangle) -> Note {
     if stop.page == tangle.page and stop.group == tangle.group { wanted.push(stop.balloon.name) }
   }
 
+  names = tangle.panels.map(at => book.pages[tangle.page].panels[at].name)
   Note {
     label: "layout",
-    headline: "panels {tangle.panels.join(", ")} have no clear reading order",
+    headline: "panels {names.join(", ")} have no clear reading order",
     details: if wanted.size < 2 {
       []
     } else {

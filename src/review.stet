@@ -60,6 +60,39 @@ pub fn check(lines: [Line], pages: [Page]) -> Review {
   // Of any two balloons that are surely read the wrong way round, at least one is reported.
   claim rules.covers_order(result.corrections, result.stops, result.pairing)
 
+  // Every group of panels that has no clear order is flagged, and no other.
+  claim every at, page in pages {
+    every panels in reading.panel_groups(page) {
+      if panels.size > 1 {
+        result.corrections.any(
+          each => each.page == at
+            and each.problem is :unclear_layout(tangle)
+            and tangle.panels == panels
+        )
+      }
+    }
+  }
+
+  claim every each in result.corrections {
+    if each.problem is :unclear_layout(tangle) {
+      each.page < pages.size
+        and tangle.panels.size > 1
+        and reading.panel_groups(pages[each.page]).has(tangle.panels)
+    }
+  }
+
+  // Its flag comes before any dialogue on its page is called misplaced.
+  claim rules.flags_come_first(result.corrections)
+
+  // And balloons in its different panels are never called out of order against one another.
+  claim every flag in result.corrections {
+    every each in result.corrections {
+      if flag.problem is :unclear_layout(tangle) and each.problem is :out_of_order(misplaced) {
+        not rules.crosses(tangle, result.stops, misplaced)
+      }
+    }
+  }
+
   followed = reading.follow(pages)
   stops = untangle.by_script(lines, followed.stops)
   proof reading.reordering_reads_each_once(pages, followed.stops, stops)
@@ -77,6 +110,12 @@ fn gather(lines: [Line], stops: [Stop], pairing: Pairing, tangles: [Tangle]) -> 
 
   claim every at, stop in stops { rules.covers_balloon(result, at, stop, pairing.line_of[at]) }
   claim rules.covers_order(result, stops, pairing)
+  claim every tangle in tangles { rules.flags(result, tangle) }
+  claim every each in result {
+    if each.problem is :unclear_layout(tangle) { tangles.has(tangle) }
+  }
+
+  claim rules.flags_come_first(result)
 
   misplaced = find_misplaced(stops, pairing)
   layouts = tangles.map(tangle => {
@@ -98,12 +137,18 @@ fn gather(lines: [Line], stops: [Stop], pairing: Pairing, tangles: [Tangle]) -> 
 
 fn of_balloons(lines: [Line], stops: [Stop], pairing: Pairing) -> List<Correction> {
   proved require pairing.line_of.size == stops.size
-  claim every each in result { rules.is_true(lines, stops, pairing, each) }
+  claim every each in result {
+    rules.is_true(lines, stops, pairing, each) and each.problem is not :unclear_layout(_)
+  }
+
   claim every at, stop in stops { rules.covers_balloon(result, at, stop, pairing.line_of[at]) }
 
   var found = List<Correction>()
   for balloon, stop in stops {
-    invariant every each in found { rules.is_true(lines, stops, pairing, each) }
+    invariant every each in found {
+      rules.is_true(lines, stops, pairing, each) and each.problem is not :unclear_layout(_)
+    }
+
     invariant every done in 0..balloon {
       rules.covers_balloon(found, done, stops[done], pairing.line_of[done])
     }
@@ -125,14 +170,20 @@ fn of_lines(
   around: [Neighbors],
 ) -> List<Correction> {
   proved require pairing.pieces.size == lines.size and pairing.line_of.size == stops.size
-  claim every each in result { rules.is_true(lines, stops, pairing, each) }
+  claim every each in result {
+    rules.is_true(lines, stops, pairing, each) and each.problem is not :unclear_layout(_)
+  }
+
   claim every at, line in lines {
     rules.covers_line(result, stops, at, line, pairing.pieces[at])
   }
 
   var found = List<Correction>()
   for line in 0..lines.size {
-    invariant every each in found { rules.is_true(lines, stops, pairing, each) }
+    invariant every each in found {
+      rules.is_true(lines, stops, pairing, each) and each.problem is not :unclear_layout(_)
+    }
+
     invariant every done in 0..line {
       rules.covers_line(found, stops, done, lines[done], pairing.pieces[done])
     }
@@ -153,7 +204,10 @@ fn of_line(
   proved require line < lines.size
     and pairing.pieces.size == lines.size
     and pairing.line_of.size == stops.size
-  claim every each in result { rules.is_true(lines, stops, pairing, each) }
+  claim every each in result {
+    rules.is_true(lines, stops, pairing, each) and each.problem is not :unclear_layout(_)
+  }
+
   claim rules.covers_line(result, stops, line, lines[line], pairing.pieces[line])
 
   pieces = pairing.pieces[line]
@@ -257,16 +311,7 @@ fn at_balloon(stops: [Stop], balloon: Size, take problem: Problem) -> Correction
 
 fn by_page(corrections: [Correction]) -> List<Correction> {
   claim is_permutation(result, corrections)
-
-  // An unclear layout comes before everything else on its page.
-  claim every later in 0..result.size {
-    every earlier in 0..later {
-      if result[later].problem is :unclear_layout(_)
-          and result[earlier].page == result[later].page {
-        result[earlier].problem is :unclear_layout(_)
-      }
-    }
-  }
+  claim rules.flags_come_first(result)
 
   corrections.sorted_by(each => (each.page, each.problem is not :unclear_layout(_), each.after))
 }

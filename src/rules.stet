@@ -2,7 +2,7 @@
 // is written apart from the code that finds them, and is never built.
 import ./misplacement { Misplaced }
 import ./pairing { Pairing }
-import ./reading { Stop }
+import ./reading { Stop, Tangle }
 import ./review { Correction }
 import ./script { Line }
 
@@ -15,7 +15,7 @@ pub spec fn is_true(
 ) -> Bool {
   page = correction.page
   match correction.problem {
-    :unclear_layout(_) => true
+    :unclear_layout(tangle) => tangle.page == page
     :out_of_order(misplaced) =>
       is_on(stops, misplaced.mark().balloon, page) and is_misplaced(stops, pairing, misplaced)
     :unclear_placement(balloon) => is_on(stops, balloon, page) and is_astray(stops[balloon])
@@ -113,6 +113,33 @@ pub spec fn is_misplaced(stops: [Stop], pairing: Pairing, misplaced: Misplaced) 
     :too_early(mark, after) => is_reversed(stops, pairing, mark.balloon, after.balloon)
     :too_late(mark, before) => is_reversed(stops, pairing, before.balloon, mark.balloon)
   }
+}
+
+// Whether the balloon to move and the one to move it past are in different panels of the tangle.
+pub spec fn crosses(tangle: Tangle, stops: [Stop], misplaced: Misplaced) -> Bool {
+  match misplaced {
+    :too_early(mark, other) | :too_late(mark, other) => stops.get(mark.balloon) is some(first)
+      and stops.get(other.balloon) is some(second)
+      and reading.is_in(tangle, first)
+      and reading.is_in(tangle, second)
+      and first.panel != second.panel
+  }
+}
+
+// Whether each page's layout flags come before all its other corrections.
+pub spec fn flags_come_first(corrections: [Correction]) -> Bool {
+  every later in 0..corrections.size {
+    every earlier in 0..later {
+      if corrections[later].problem is :unclear_layout(_)
+          and corrections[earlier].page == corrections[later].page {
+        corrections[earlier].problem is :unclear_layout(_)
+      }
+    }
+  }
+}
+
+pub spec fn flags(corrections: [Correction], tangle: Tangle) -> Bool {
+  corrections.any(each => each.problem is :unclear_layout(flagged) and flagged == tangle)
 }
 
 // Whether `first` is surely read before `second`, though the script has it after.
