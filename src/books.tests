@@ -270,9 +270,8 @@ test "so they do in the books where another order of the panels once looked clos
   expect_swap_in_unclear_panel(each(9088, 12232, 12540, 645413197))
 }
 
-test "whatever was lettered, making the corrections gives the script" (seed: u32, layout: Layout) {
-  var rng = random.new(seed)
-  lines = muddled_lines(edit rng)
+// Lettering with any number of slips.
+fn letter_carelessly(edit rng: Rng, lines: [Said]) -> List<Said> {
   var balloons =
     lines.flat_map(line => split(edit rng, line)) + muddled_lines(edit rng).first_items(3)
   balloons.retain(_ => rng.chance(0.9))
@@ -285,6 +284,13 @@ test "whatever was lettered, making the corrections gives the script" (seed: u32
     }
   }
 
+  balloons
+}
+
+test "whatever was lettered, making the corrections gives the script" (seed: u32, layout: Layout) {
+  var rng = random.new(seed)
+  lines = muddled_lines(edit rng)
+  var balloons = letter_carelessly(edit rng, lines)
   outcome = check(edit rng, lines, balloons, layout)
   listed = outcome.listed
   var lost = Set<Size>(), removed = List<Size>(), moved = Set<Size>()
@@ -319,5 +325,48 @@ test "whatever was lettered, making the corrections gives the script" (seed: u32
         other => staying.has(other) and layout.surely_reads(other, balloon)
       )
     expect moved.has(balloon) == is_reversed
+  }
+}
+
+// How a correction about one balloon begins, and that balloon's position in the list.
+fn Outcome.headline(self, problem: Problem) -> (Text, Size)? {
+  (label, balloon, rest): (Str, Size, Str) = match problem {
+    :extra(extra) => ("extra     ", extra, "pairs with no")
+    :wrong_speaker(wrong, _) => ("speaker   ", wrong, "should be spoken")
+    :outdated(outdated, _, _, _) => ("wording   ", outdated, "differs from")
+    :out_of_order(:too_early(mark, _)) => ("order     ", mark.balloon, "is read too early")
+    :out_of_order(:too_late(mark, _)) => ("order     ", mark.balloon, "is read too late")
+    :lost(_, _) | :unclear_layout(_) | :unclear_placement(_) => return none
+  }
+
+  ("  {label} balloon {@listed[balloon]} {rest}", @listed[balloon])
+}
+
+test "each correction is printed once, with its balloon's name and under its page" (
+  seed: u32,
+  layout: Layout,
+) {
+  var rng = random.new(seed)
+  lines = muddled_lines(edit rng)
+  outcome = check(edit rng, lines, letter_carelessly(edit rng, lines), layout)
+
+  var headings = List<Str>(), printed = List<(Str, Str)>()
+  for row in outcome.printed.lines() {
+    if row.starts_with("Page ") { headings.push(row) }
+    if row.starts_with("  ") and not row.starts_with("   ") {
+      printed.push((headings[headings.size - 1], row))
+    }
+  }
+
+  expect headings.is_sorted()
+    and Set.of(headings.map(heading => Text(heading))).size == headings.size
+  expect printed.size == outcome.problems.size
+  for at, (heading, row) in printed {
+    problem = outcome.problems[at]
+    expect row.starts_with("  lost ") == (problem is :lost(_, _))
+    expect row.starts_with("  layout ") == (problem is :unclear_layout(_))
+    if outcome.headline(problem) is some((start, balloon)) {
+      expect row.starts_with(start) and heading == "Page {balloon / 8 + 1}"
+    }
   }
 }

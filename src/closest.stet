@@ -29,15 +29,23 @@ const max_comparisons = 10_000_000
 // order.
 pub fn fit(script: [Speech], lead_in: [Speech], panels: [List<Speech>]) -> Fit? {
   var search = Search { script, panels }
-  search.try_orders(try search.read_on(starting_costs(script, lead_in), lead_in))
+  anywhere = List.filled(script.sum(line => line.size) + 1, 0)
+  for panel in panels {
+    search.own_costs.push(least(try search.read_on(anywhere, panel)))
+  }
+
+  start = if lead_in.is_empty() {
+    opening_costs(script)
+  } else {
+    try search.read_on(anywhere, lead_in)
+  }
+
+  search.try_orders(start, search.own_costs.sum())
   take search.best
 }
 
-// A lead-in may begin anywhere. Without one, the panels open the book, so any line that comes
-// before them is lost.
-fn starting_costs(script: [Speech], lead_in: [Speech]) -> Costs {
-  if not lead_in.is_empty() { return List.filled(script.sum(line => line.size) + 1, 0) }
-
+// When the panels open the book, any line that comes before them is lost.
+fn opening_costs(script: [Speech]) -> Costs {
   var costs = Costs()
   for lost, line in script {
     for offset in 0..line.size { costs.push(lost * lost_line_cost + offset * gap_cost) }
@@ -49,6 +57,8 @@ fn starting_costs(script: [Speech], lead_in: [Speech]) -> Costs {
 type Search {
   script: [Speech],
   panels: [List<Speech>],
+  // What each panel costs where it fits best, and so at least in any order.
+  own_costs: List<Int> = [],
   order: List<Size> = [],
   best: Fit? = none,
   comparisons: Int = 0,
@@ -61,9 +71,10 @@ fn least(costs: Costs) -> Int {
   costs.min() else panic("there's a cost for the script's start")
 }
 
-// Tries the ways to go on from `order`, the likeliest first.
-fn Search.try_orders(edit self, costs: Costs) {
-  cost = least(costs)
+// Tries the ways to go on from `order`, the likeliest first. `to_come` is the own costs of the
+// panels that are left. Without it, the search would put off every panel that has a slip.
+fn Search.try_orders(edit self, costs: Costs, to_come: Int) {
+  cost = least(costs) + to_come
   if @best is some(best) and best.cost <= cost { return }
   if @order.size == @panels.size {
     end = costs.find(cost) else panic("the least cost is one of them")
@@ -78,10 +89,10 @@ fn Search.try_orders(edit self, costs: Costs) {
     choices.push((panel, next))
   }
 
-  choices.sort_by(((_, next)) => least(next))
+  choices.sort_by(((panel, next)) => least(next) - @own_costs[panel])
   for (panel, next) in choices {
     @order.push(panel)
-    @try_orders(next)
+    @try_orders(next, to_come - @own_costs[panel])
     _ = @order.pop()
   }
 }

@@ -27,6 +27,12 @@ test "if no order fits, the closest is taken" {
   expect order("A:え？/C:この行は抜けている/B:え？", ["B:え？", "A:え？"]) == "1 0"
 }
 
+test "a panel with a slip isn't put off, though the others are nearly the same" {
+  lines = List.filled_by(12, n => "A:{n}番目の台詞は、これで{n}回目です")
+  balloons = lines.reversed().map(line => line.replace("0番目の台詞", "0番目の言葉"))
+  expect order(lines.join("/"), balloons.map(balloon => balloon[..])) == "11 10 9 8 7 6 5 4 3 2 1 0"
+}
+
 test "the closest order is found far from where the tangle was expected" {
   lost = "C:この場面は抜けている/".repeat(100)
   expect order("{lost}A:え？/A:おはよう/B:元気？", ["B:元気！", "A:おはよう", "A:え？"]) == "2 1 0"

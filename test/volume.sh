@@ -42,3 +42,19 @@ grep -q 'order  *balloon b1999 is read too early, and belongs after balloon a199
 # When every line has changed, nothing narrows the search.
 sed 's/です$/だ/' lettering > outdated
 expect outdated 1 "2,000 lettered, 0 lost. 2,000 corrections."
+
+# Every page is unclear, with a panel behind the others, and every fifth line has changed.
+awk '/^balloon a[0-9]*[05] / { sub(/台詞/, "言葉") } { print } /^page / { print "panel behind 0 0 1000 800" }' \
+  lettering > unclear
+expect unclear 1 "2,000 lettered, 0 lost. 650 corrections."
+[ "$(grep -c '^  layout ' out)" = 250 ]
+[ "$(grep -c '^  wording ' out)" = 400 ]
+grep -q 'read as a8, a9, b9, a10, a11, b11, a12, a13, b13, a14, a15, b15$' out
+
+# Corrections that can't be written mustn't pass for corrections that were.
+if [ -w /dev/full ]; then
+  code=0
+  "$PROGRAM" script slips > /dev/full 2> errors || code=$?
+  [ "$code" = 3 ]
+  grep -q '^balloons: the output is incomplete' errors
+fi
