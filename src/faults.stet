@@ -121,6 +121,5 @@ fn wording_faults(line: Line, pieces: [List<Char>]) -> List<Fault> {
     if chars != line.wording.chars[start..end] { faults.push(:outdated(piece, start, end)) }
   }
 
-  prove corrects_shares(faults, line, pieces, cuts)
   faults
 }

@@ -69,17 +69,12 @@ fn most_in_order(marks: [Mark]) -> List<Mark> {
   var kept = List<Mark>()
   in_script_order = marks.filter(mark => proposed.has(mark.balloon)).sorted_by(mark => mark.rank)
   for at, mark in in_script_order {
-    invariant every each in kept { marks.has(each) }
     invariant every each in kept {
       every later in in_script_order[at..] { each.rank <= later.rank }
     }
 
     invariant every later in 0..kept.size {
       every earlier in 0..later { kept[earlier].turn.page <= kept[later].turn.page }
-    }
-
-    invariant every first in kept {
-      every second in kept { not jumps_ahead(first, second) }
     }
 
     earlier_pages = kept.find_last_where(other => other.turn.page < mark.turn.page) else 0

@@ -13,13 +13,7 @@ pub proof fn range_has_each_once(count: Int) {
 pub proof fn has_each_once(order: [Int], count: Int) {
   require every at in order { 0 <= at < count }
   require every at in 0..count { order.count_of(at) == 1 }
-  claim is_permutation(order, range_list(0, count)) by {
-    unfold is_permutation(order, range_list(0, count))
-  }
+  claim is_permutation(order, range_list(0, count))
 
   range_has_each_once(count)
-  prove every at in order + range_list(0, count) { 0 <= at < count }
-  prove every at in order + range_list(0, count) {
-    order.count_of(at) == range_list(0, count).count_of(at)
-  }
 }

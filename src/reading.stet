@@ -70,24 +70,10 @@ pub fn follow(pages: [Page]) -> Reading {
       is_permutation(balloons_on(reading.stops, done), pages[done].balloons)
     }
 
-    invariant every done in 0..page_at {
-      every panels in panel_groups(pages[done]) {
-        if panels.size > 1 {
-          reading.tangles.any(tangle => tangle.page == done and tangle.panels == panels)
-        }
-      }
-    }
-
     invariant every tangle in reading.tangles {
       tangle.page < page_at
         and tangle.panels.size > 1
         and panel_groups(pages[tangle.page]).has(tangle.panels)
-    }
-
-    invariant every tangle in reading.tangles {
-      every stop in reading.stops {
-        if is_in(tangle, stop) { stop.group == tangle.group }
-      }
     }
 
     panel_order = panel_groups(page)
@@ -143,13 +129,11 @@ pub proof fn reordering_reads_each_once(pages: [Page], stops: [Stop], reordered:
   claim reads_each_once(pages, reordered)
 
   prove every at, page in pages { is_permutation(balloons_on(reordered, at), page.balloons) } by {
-    permutation_filter(reordered, stops, stop => stop.page == at)
     permutation_map(
       reordered.filter(stop => stop.page == at),
       stops.filter(stop => stop.page == at),
       stop => stop.balloon,
     )
-    permutation_transitive(balloons_on(reordered, at), balloons_on(stops, at), page.balloons)
   }
 }
 
@@ -235,9 +219,6 @@ fn balloons_by_group(page: Page, panel_order: [Group], homes: [Size?]) -> List<G
   for done, panels in panel_order {
     invariant lists_balloons_of(members(groups), members(panel_order[..done]), homes)
 
-    invariant groups.size == done
-      and every group, balloons in groups { lists_balloons_of(balloons, panel_order[group], homes) }
-
     groups.push(balloons_of(page, homes, panels))
   }
 
@@ -248,11 +229,7 @@ fn balloons_of(page: Page, homes: [Size?], panels: Group) -> Group {
   claim lists_balloons_of(result, panels, homes)
 
   var balloons = Group()
-  for done, panel in panels {
-    invariant lists_balloons_of(balloons, panels[..done], homes)
-
-    balloons.append(balloons_in(page, homes, panel))
-  }
+  for panel in panels { balloons.append(balloons_in(page, homes, panel)) }
 
   balloons
 }

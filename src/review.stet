@@ -123,7 +123,6 @@ fn gather(lines: [Line], stops: [Stop], pairing: Pairing, tangles: [Tangle]) -> 
   })
 
   orders = misplaced.map(each => at_balloon(stops, each.mark().balloon, :out_of_order(each)))
-  prove every each in misplaced { rules.moves(orders, each.mark().balloon) }
   found = by_page(
     layouts
       + of_balloons(lines, stops, pairing)
@@ -145,14 +144,6 @@ fn of_balloons(lines: [Line], stops: [Stop], pairing: Pairing) -> List<Correctio
 
   var found = List<Correction>()
   for balloon, stop in stops {
-    invariant every each in found {
-      rules.is_true(lines, stops, pairing, each) and each.problem is not :unclear_layout(_)
-    }
-
-    invariant every done in 0..balloon {
-      rules.covers_balloon(found, done, stops[done], pairing.line_of[done])
-    }
-
     if stop.placement.is_misleading() {
       found.push(at_balloon(stops, balloon, :unclear_placement(balloon)))
     }
@@ -180,10 +171,6 @@ fn of_lines(
 
   var found = List<Correction>()
   for line in 0..lines.size {
-    invariant every each in found {
-      rules.is_true(lines, stops, pairing, each) and each.problem is not :unclear_layout(_)
-    }
-
     invariant every done in 0..line {
       rules.covers_line(found, stops, done, lines[done], pairing.pieces[done])
     }
