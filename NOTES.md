@@ -25,6 +25,7 @@
    two balloons that are, at least one is reported.
 6. A panel layout with no clear reading order is flagged before any dialogue there is called misplaced.
 7. Lettering that follows the script gets no corrections, however its lines are split among balloons.
+8. Every balloon in the lettering list is read exactly once, and is either paired or reported as extra.
 
 ## Other rules
 
@@ -48,6 +49,7 @@ Reading order
 - A balloon that's flagged for its placement is only judged against those on other pages.
 - One that's split in that way between two panels of an unclear group has only the group's flag, and
   isn't judged against the group's other balloons. An inset's own balloons don't count as split.
+- If the script goes back and forth between two unclear panels, only the flag's advice shows it.
 - As few balloons as possible are called out of order.
 
 Pairing

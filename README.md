@@ -68,24 +68,49 @@ A line may span any number of balloons. [NOTES.md](NOTES.md) has the finer rules
 
 ## What's proved, and what's tested
 
-Proved, for every run that finishes:
+Proved of the list of corrections, for every run that finishes. The claims are on `check` in
+src/review.stet, in terms that src/rules.stet defines.
 
-- A balloon is paired with at most one line.
-- Every line has a balloon, or is among the corrections as lost.
-- Given a line and its balloons, a wording fault is found just when they don't spell the line between
-  them, and a speaker fault for just those with another speaker. When a line is divided among its
-  balloons, every character goes to exactly one.
-- Adding a line break or a guide doesn't change the characters that are compared. That covers text
-  once its accents and voicing marks are composed, and if it isn't refused for a broken guide.
-- Given each balloon's turn in the reading and its rank in the script, every report of one out of
-  order is true, and of any two that are the wrong way round, at least one is reported.
-- An unclear layout is sorted before every other correction on its page.
+- **Reading.** Every balloon in the lettering list is read exactly once, on its own page, also after
+  unclear panels are put in the script's order.
+- **Pairing.** A balloon is paired with at most one line. A line is reported lost just when it has no
+  balloon, and a balloon is reported extra just when it has no line.
+- **Speakers.** A paired balloon gets a speaker correction just when its line has another speaker.
+- **Wording.** A line gets wording corrections just when its balloons don't spell it. The whole line
+  is then shared among them, and each that doesn't say its share is told to. None is told to say what
+  it already says.
+- **Order.** A balloon is called out of order only if it's surely read on the wrong side of the one
+  that the correction names. Of any two paired balloons that are, at least one is reported. "Surely"
+  means on an earlier page, in an earlier panel or group of unclear panels, or earlier in the same
+  panel. A balloon that's flagged for its placement is sure only of its page, and one that's split
+  between two unclear panels only of its group.
+- **Layout.** Every group of panels that's found to be unclear gets a flag, and no other does. The flag
+  comes before every other kind of correction on its page. Balloons in different panels of the group
+  are never called out of order against one another.
+- **Placement.** A balloon gets a placement correction just when it's found to be outside the panels
+  or misleadingly split.
+- **Pages.** A flag is under its panels' page, and a correction to a balloon is under that balloon's.
 
-Only tested: reading the files, deriving the reading order and noticing that it's unclear, choosing
-which balloons go with which line, passing those results between the steps above, and printing.
-Generated books check that faithful lettering gets no corrections, that one slip gets one correction,
-and that making the corrections gives the script. The pairing is a best guess where a line was both
-moved and rewritten, so that may be reported as a lost line and an extra balloon.
+It's also proved that adding a line break or a guide doesn't change the characters that are compared.
+That covers text once its accents and voicing marks are composed, and if it isn't refused for a
+broken guide.
 
-A volume of 2,000 lines takes under a tenth of a second. If no line matches, as with the wrong
-script, it takes 5 to 12 seconds.
+The proofs start from the two files as they were read, and end before printing. They take the
+geometry and the choice of pairing as given, so they'd hold even if nothing were paired. These are
+only tested:
+
+- Reading the files, printing, the exit codes and the order that a layout flag advises.
+- The geometry: the order of the panels, which of them are unclear, which panel a balloon is in and
+  how clearly, and the order of a panel's balloons.
+- Choosing the order of unclear panels, and which balloons go with which line. Generated books, with
+  clear and unclear pages and with lines that repeat, check that faithful lettering gets no corrections
+  but the flags, that one slip gets one correction, and that making the corrections gives the script.
+  The tests of one slip keep it off the repeated lines. The pairing is a best guess where a line was
+  both moved and rewritten, or a very short one was moved, so that may get more corrections than it
+  needs, such as a lost line and an extra balloon.
+- Where a lost line is said to belong, and that no correction is listed twice.
+- That as few balloons as possible are called out of order, which is compared with trying every
+  choice. That each of them has to move is checked on every run, which would stop if one didn't.
+
+A volume of 2,000 lines takes under a tenth of a second, and about a second if every page is unclear
+and has a slip. If no line matches, as with the wrong script, it takes 2 to 12 seconds.
