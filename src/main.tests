@@ -63,6 +63,39 @@ test "the corrections that the example doesn't show" with scenarios {
   })
 }
 
+test "each flag advises on its own panels, and comes before the order corrections" with scenarios {
+  pages = """
+    page 1
+    panel top 0 0 900 90
+    panel R 510 100 390 600
+    panel r 600 400 200 200
+    panel L 0 100 490 600
+    panel l 100 400 200 200
+    balloon a 100 0 50 50 A: One
+    balloon b 800 110 50 50 A: Four
+    balloon c 600 110 50 50 A: Three
+    balloon d 650 450 50 50 A: Two
+    balloon e 400 110 50 50 A: Five
+    balloon f 150 450 50 50 A: Six
+    """
+  expected = """
+    Page 1
+      layout     panels R, r have no clear reading order
+                   check by eye that their balloons read as d, c, b
+      layout     panels L, l have no clear reading order
+                   check by eye that their balloons read as e, f
+      order      balloon b is read too early, and belongs after balloon c
+                   A: Four
+
+    6 script lines: 6 lettered, 0 lost. 3 corrections.
+
+    """
+  with_tool(() => {
+    expect check_files("A: One\nA: Two\nA: Three\nA: Four\nA: Five\nA: Six", pages)
+      == CommandResult { exit_code: 1, stdout: expected }
+  })
+}
+
 test "dialogue can't control the terminal" with scenarios {
   with_tool(() => {
     expect check_files("A: \u{1b}[2J", "page 1").stdout.contains("A: \u{fffd}[2J")

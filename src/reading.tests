@@ -58,6 +58,10 @@ test "a balloon that's split between two panels of a tangle is only sure to be i
 
   overlapping = "page 1\npanel R 350 0 650 600\npanel L 0 0 600 600"
   expect read_page(overlapping, ["a 400 0 50 50", "b 0 0 50 50"]).sure_pairs() == ""
+
+  // Neither of two equal panels is an inset.
+  equal = "page 1\npanel R 100 0 600 600\npanel L 0 0 600 600"
+  expect read_page(equal, ["a 400 0 50 50", "b 0 0 50 50"]).sure_pairs() == ""
 }
 
 test "a balloon outside the panels is only sure of its page" {
