@@ -31,6 +31,21 @@ test "overlapping balloons are read from the top right" {
   expect read_page(two_panels, ["b 700 60 150 200", "a 780 0 150 200"]).names() == "a b"
 }
 
+test "of two joined balloons, the right one is first even if it's taller" {
+  expect read_page(two_panels, ["b 700 40 140 160", "a 800 40 140 400"]).names() == "a b"
+  expect read_page(two_panels, ["b 650 40 80 120", "a 680 40 300 500"]).names() == "a b"
+}
+
+test "a small balloon that's joined to the top of a wide one is first" {
+  expect read_page(two_panels, ["b 600 100 320 160", "a 700 40 120 80"]).names() == "a b"
+}
+
+test "two balloons that are equally near the top right are read the same way however they're listed" {
+  balloons: List<Str> = ["a 800 80 140 200", "b 760 40 140 200"]
+  expect read_page(two_panels, balloons).names() == "a b"
+  expect read_page(two_panels, balloons.reversed()).names() == "a b"
+}
+
 test "pages are read in the order of their numbers" {
   reading =
     read_page("page 2\npanel A 0 0 9 9\nballoon b 0 0 9 9 A: Hi\n{two_panels}", ["a 0 0 9 9"])
