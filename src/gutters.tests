@@ -96,3 +96,47 @@ test "any rectangles are each read once, and never against both directions" (
     expect group.all(at => again[turn].any(to => shuffled[to] == boxes[at]))
   }
 }
+
+fn first_of(one: Rect, other: Rect) -> Rect {
+  if reading_order([one, other])[0][0] == 0 { one } else { other }
+}
+
+test "whatever their sizes, none is read after one that begins below it and to its left" (
+  drawn: List<Cells>,
+  seed: u8,
+) {
+  boxes = drawn.map(it => box(it.left, it.top, it.extra_width + 1, it.extra_height + 1))
+  in_order = reading_order(boxes).flat_map(group => group.map(at => boxes[at]))
+  for turn, earlier in in_order {
+    for later in in_order[turn + 1..] {
+      expect earlier.top < later.top
+        or earlier.right() > later.right()
+        or (earlier.top, earlier.right()) == (later.top, later.right())
+    }
+  }
+
+  // The order of the list makes no difference, even where no gutter divides them.
+  var shuffled = copy boxes, rng = random.new(seed)
+  rng.shuffle(edit shuffled)
+  expect reading_order(shuffled).flat_map(group => group.map(at => shuffled[at])) == in_order
+}
+
+test "two that are side by side or stacked keep their order when they're pushed together" (
+  seed: u32,
+) {
+  var rng = random.new(seed)
+  (first, second) = (rng.between(50, 400), rng.between(50, 400))
+  overlap = rng.below(min(first, second) * 3 / 4)
+
+  // In the other direction, either may be the larger, and the smaller is anywhere along it.
+  small = rng.between(50, 400)
+  var extents = [(rng.below(200), small), (0, small + 200)]
+  rng.shuffle(edit extents)
+  [(start, size), (other_start, other_size)] = extents
+
+  right = box(second - overlap, start, first, size)
+  expect first_of(box(0, other_start, second, other_size), right) == right
+
+  upper = box(start, 0, size, first)
+  expect first_of(box(other_start, first - overlap, other_size, second), upper) == upper
+}
