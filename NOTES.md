@@ -43,7 +43,9 @@ Reading order
 - Across a slanted gutter, two rectangles may overlap by a fifth of the smaller.
 - Panels are unclear if no gutter divides them, or if a gutter that misses by between a fiftieth and
   a fifth leaves them readable as either tiers or columns.
-- Balloons with no clear order in their panel aren't flagged. The one nearer the top right goes first.
+- Balloons with no clear order in their panel aren't flagged. They're divided where they overlap
+  least, and if that doesn't settle it, the one whose top right corner is nearer the page's goes
+  first. Only two with the very same rectangle are read in the order that they're listed.
 - A balloon belongs to the panel that holds most of it. It's flagged if it's split more evenly than
   60 to 40 and the other panel could change the order.
 - A balloon that's flagged for its placement is only judged against those on other pages.

@@ -5,16 +5,19 @@ import ./rects { Rect, Span }
 // The positions of some of the rectangles in their list.
 pub type Group = List<Size>
 
-// A gutter may be narrower than nothing, by one part in `parts` of the smaller neighbor. That
-// allows for sloppy measuring, or for the boxes around two panels that have a slanted gutter
-// between them.
-table Gutter | parts: Int {
-  straight   | 50
-  slanted    | 5
+// A gutter may be narrower than nothing, by `percent` of the smaller neighbor. That allows for
+// sloppy measuring, or for the boxes around two panels that have a slanted gutter between them. The
+// rest give no clear order, and only serve to find the likeliest.
+table Gutter | percent: Int {
+  straight   | 2
+  slanted    | 20
+  joined     | 40
+  sunken     | 60
+  buried     | 80
 }
 
 // Returns every rectangle once, in reading order. Each is in a group of its own, except that those
-// with no clear order among themselves share one, where they're listed from the top right.
+// with no clear order among themselves share one, where they're in the likeliest order.
 pub fn reading_order(boxes: [Rect]) -> List<Group> {
   claim is_permutation(members(result), range_list(0, boxes.size))
 
@@ -44,14 +47,40 @@ fn add_in_order(edit order: List<Group>, boxes: [Rect], group: Group) {
 
   parts = divide(boxes, group)
   if parts.size == 1 {
-    order.push(group.sorted_by(at => boxes[at].diagonal_position()))
+    order.push(likeliest_order(boxes, group))
   } else {
-    for at, part in parts {
-      invariant is_permutation(members(order), members(old order) + members(parts[..at]))
+    add_parts(edit order, boxes, parts)
+  }
+}
 
-      add_in_order(edit order, boxes, part)
+fn add_parts(edit order: List<Group>, boxes: [Rect], parts: [Group]) {
+  claim is_permutation(members(order), members(old order) + members(parts))
+
+  for at, part in parts {
+    invariant is_permutation(members(order), members(old order) + members(parts[..at]))
+
+    add_in_order(edit order, boxes, part)
+  }
+}
+
+// Cuts a group that has no clear order where it overlaps least. If that doesn't settle it, the one
+// that begins nearest the top right goes first.
+fn likeliest_order(boxes: [Rect], group: Group) -> Group {
+  claim is_permutation(result, group)
+
+  for gutter in [Gutter.slanted, :joined, :sunken, :buried] {
+    across = tiers(boxes, group, gutter)
+    down = columns(boxes, group, gutter)
+    if across.size > 1 and down.size > 1 and disagree(across, down) { break }
+    parts = if across.size > 1 { across } else { down }
+    if parts.size > 1 {
+      var order = List<Group>()
+      add_parts(edit order, boxes, parts)
+      return order.flat_map(each => each)
     }
   }
+
+  group.sorted_by(at => boxes[at].from_top_right())
 }
 
 // Returns the group whole if there's no clear place to cut it.
@@ -128,5 +157,5 @@ fn cut(group: Group, gutter: Gutter, span_of: fn(Size) -> Span) -> List<Group> {
 }
 
 fn is_clear_before(first: Span, second: Span, gutter: Gutter) -> Bool {
-  (first.end - second.start) * gutter.parts <= min(first.length(), second.length())
+  100 * (first.end - second.start) <= gutter.percent * min(first.length(), second.length())
 }

@@ -47,7 +47,7 @@ test "a grid beside a tall panel is read a tier at a time" {
 
 test "a pinwheel and an inset have no clear order, and the rest of their page has" {
   expect order_of("aab/ceb/cdd/ggf") == "[baedc]fg"
-  expect spell([box(0, 0, 900, 900), box(600, 100, 200, 200), box(0, 910, 900, 90)]) == "[ba]c"
+  expect spell([box(0, 0, 900, 900), box(600, 100, 200, 200), box(0, 910, 900, 90)]) == "[ab]c"
   expect spell([box(0, 0, 9, 9), box(0, 0, 9, 9)]) == "[ab]"
 }
 

@@ -241,7 +241,7 @@ spec fn lists_balloons_of(balloons: [Size], panels: [Size], homes: [Size?]) -> B
   }
 }
 
-// Balloons often overlap, so where no gutter divides them, the one nearer the top right goes first.
+// Balloons often overlap, so where no gutter divides them, they're taken in the likeliest order.
 fn balloons_in(page: Page, homes: [Size?], home: Size?) -> Group {
   claim every at in result { at < homes.size }
   claim every at in 0..homes.size {

@@ -26,9 +26,10 @@ pub fn Span.length(self) -> Int { @end - @start }
 // Twice the middle, which is always a whole number.
 pub fn Span.double_middle(self) -> Int { @start + @end }
 
-// Grows along the diagonal from the page's top right corner.
-pub fn Rect.diagonal_position(self) -> Int {
-  @downward().double_middle() + @leftward().double_middle()
+// A key that sorts by how near the top right corner is to the page's. Of two that are equally near,
+// the smaller is first, and then the one on the right.
+pub fn Rect.from_top_right(self) -> (Int, Int, Int, Int) {
+  (@top - @right(), @width + @height, -@right(), @height)
 }
 
 pub fn Rect.area(self) -> Int { @width * @height }
