@@ -240,7 +240,7 @@ test "on pages with no clear order, a slip gets one correction and changes no ad
 
 test "so it does in the books that once misled the search for the closest order" {
   expect_one_slip_on_unclear_pages(
-    each(1, 2041, 2433, 2614, 14524, 19160, 61255),
+    each(1, 2041, 2433, 2614, 6431, 6771, 14524, 19160, 19315, 61255, 2136285224),
     each(slips_in_place),
     :tangled,
   )

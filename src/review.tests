@@ -65,6 +65,25 @@ test "so does a swap inside one of the unclear panels" {
   }
 }
 
+test "a wrong speaker in an unclear panel isn't blamed on the same words on the next page" {
+  pages = """
+    page 1
+    panel big 0 0 900 900
+    panel inset 100 600 400 200
+    balloon a 800 0 50 50 C:え？
+    balloon b 700 0 50 50 C:ありがとうございます
+    balloon c 400 650 50 50 A:明日も晴れるといいね
+    balloon d 150 650 50 50 B:なんだって！？
+    page 2
+    panel A 0 0 900 900
+    balloon e 800 0 50 50 C:ありがとうございます
+    balloon f 700 0 50 50 B:ちょっと待って
+    """
+  script_lines = "C:え？/A:ありがとうございます/A:明日も晴れるといいね/B:なんだって！？"
+    + "/C:ありがとうございます/B:ちょっと待って"
+  expect problems(script_lines, pages) is [(1, :unclear_layout(_)), (1, :wrong_speaker(1, 1))]
+}
+
 test "a balloon that may be in an unclear panel isn't called out of order against the others" {
   // b is read with the inset, which may come first, or with panel L, which comes last.
   page = """
