@@ -164,7 +164,7 @@ test "on pages with no clear order, it gets only their flags" (seed: u32, is_mud
   lines = if is_muddled { muddled_lines(edit rng) } else { natural_lines(edit rng) }
   balloons = lines.flat_map(line => split(edit rng, line))
   outcome = check(edit rng, lines, balloons, :tangled)
-  expect outcome.problems.filter(problem => problem is not :unclear_layout(_)) == []
+  expect outcome.besides_flags() == []
   expect outcome.problems.size == balloons.size.ceil_div(8)
   expect_good_advice(outcome, balloons, :tangled)
 }
@@ -221,7 +221,7 @@ fn expect_one_slip_on_unclear_pages(seed: u32, slip: Slip, layout: Layout) {
   lines = natural_lines(edit rng)
   slipped = letter_with(edit rng, lines, slip) else return
   outcome = check(edit rng, lines, slipped.balloons, layout)
-  problems = outcome.problems.filter(problem => problem is not :unclear_layout(_))
+  problems = outcome.besides_flags()
   expect problems.size == 1
   expect outcome.corrects(problems[0], slip, slipped)
 
@@ -246,6 +246,56 @@ test "so it does in the books that once misled the search for the closest order"
   )
 }
 
+// Lines that are unlike one another, with the same long phrase between many of them.
+fn lines_with_catchphrase(edit rng: Rng) -> List<Said> {
+  natural_lines(edit rng).map(line => {
+    is_repeat = line.words[0] == 'え' or rng.chance(0.2)
+    if is_repeat { Said { ..line, words: "ありがとうございます".char_list() } } else { line }
+  })
+}
+
+fn Outcome.besides_flags(self) -> List<Problem> {
+  @problems.filter(problem => problem is not :unclear_layout(_))
+}
+
+fn expect_wrong_speaker_among_repeats(seed: u32, layout: Layout) {
+  var rng = random.new(seed)
+  lines = lines_with_catchphrase(edit rng)
+  var balloons = copy lines
+  at = rng.below(balloons.size)
+  balloons[at].speaker = if lines[at].speaker == "S0" { "S1" } else { "S0" }
+  outcome = check(edit rng, lines, balloons, layout)
+  expect outcome.besides_flags() is [:wrong_speaker(balloon, _)]
+    and balloons[outcome.listed[balloon]] == balloons[at]
+}
+
+test "a wrong speaker gets one correction, though its words are said again" (seed: u32) {
+  for layout in Layout.all { expect_wrong_speaker_among_repeats(seed, layout) }
+}
+
+fn expect_change_at_end_of_page(seed: u32, layout: Layout) {
+  var rng = random.new(seed)
+  lines = natural_lines(edit rng).filter(line => line.words[0] != 'え')
+  if lines.is_empty() { return }
+
+  // Each line's last character has a balloon of its own, so nothing but its place can pair it.
+  var balloons = lines.flat_map(line => {
+    cut = line.words.size - 1
+    split(edit rng, Said { ..line, words: line.words[..cut] })
+      + [Said { ..line, words: line.words[cut..] }]
+  })
+
+  at = min(8 * rng.below(balloons.size.ceil_div(8)) + 7, balloons.size - 1)
+  balloons[at].words[0] = 'ぬ'
+  outcome = check(edit rng, lines, balloons, layout)
+  expect outcome.besides_flags() is [:outdated(balloon, _, _, _)] and outcome.listed[balloon] == at
+  expect_good_advice(outcome, balloons, layout)
+}
+
+test "a change in a page's last balloon gets one correction" (seed: u32) {
+  for layout in Layout.all { expect_change_at_end_of_page(seed, layout) }
+}
+
 fn expect_swap_in_unclear_panel(seed: u32) {
   var rng = random.new(seed)
   lines = natural_lines(edit rng)
@@ -257,7 +307,7 @@ fn expect_swap_in_unclear_panel(seed: u32) {
   if balloons[first..first + 2].any(balloon => balloon.words[0] is 'え' | '？') { return }
 
   outcome = check(edit rng, lines, balloons, :tangled)
-  problems = outcome.problems.filter(problem => problem is not :unclear_layout(_))
+  problems = outcome.besides_flags()
   expect problems is [:out_of_order(misplaced)]
     and outcome.listed[misplaced.mark().balloon] / 2 == first / 2
 }
