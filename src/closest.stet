@@ -25,11 +25,16 @@ const change_cost = 5
 const max_comparisons = 10_000_000
 
 // `script` is some lines, with room to spare on both sides, and `lead_in` is the dialogue that's
-// read just before the panels. There's no fit if they're too many or too long to try even one
-// order.
-pub fn fit(script: [Speech], lead_in: [Speech], panels: [List<Speech>]) -> Fit? {
-  var search = Search { script, panels }
-  anywhere = List.filled(script.sum(line => line.size) + 1, 0)
+// read just before the panels. Any one of `lead_outs` may be read just after them. There's no fit
+// if they're too many or too long to try even one order.
+pub fn fit(
+  script: [Speech],
+  lead_in: [Speech],
+  panels: [List<Speech>],
+  lead_outs: [List<Speech>],
+) -> Fit? {
+  var search = Search { script, panels, closing: try closing_costs(script, lead_outs) }
+  anywhere = no_costs(script)
   for panel in panels {
     search.own_costs.push(least(try search.read_on(anywhere, panel)))
   }
@@ -54,9 +59,35 @@ fn opening_costs(script: [Speech]) -> Costs {
   costs + [script.size * lost_line_cost]
 }
 
+// Item n is what it costs the dialogue after the panels if they end after n characters. Without
+// that, an order could run on into the next page's lines, or stop short in the middle of one.
+fn closing_costs(script: [Speech], lead_outs: [List<Speech>]) -> Costs? {
+  if lead_outs.is_empty() {
+    return [0]
+      + script.flat_map(line => List.filled_by(line.size, at => (line.size - 1 - at) * gap_cost))
+  }
+
+  backward_script = backward(script)
+  var search = Search { script: backward_script }, each = List<Costs>()
+  for lead_out in lead_outs {
+    each.push((try search.read_on(no_costs(script), backward(lead_out))).reversed())
+  }
+
+  closing = List.filled_by(each[0].size, end => least(each.map(costs => costs[end])))
+  unavoidable = least(closing)
+  closing.map(cost => cost - unavoidable)
+}
+
+fn backward(speeches: [Speech]) -> List<Speech> {
+  speeches.reversed().map(speech => speech.reversed())
+}
+
+fn no_costs(script: [Speech]) -> Costs { List.filled(script.sum(line => line.size) + 1, 0) }
+
 type Search {
   script: [Speech],
-  panels: [List<Speech>],
+  panels: [List<Speech>] = [],
+  closing: Costs = [],
   // What each panel costs where it fits best, and so at least in any order.
   own_costs: List<Int> = [],
   order: List<Size> = [],
@@ -74,11 +105,12 @@ fn least(costs: Costs) -> Int {
 // Tries the ways to go on from `order`, the likeliest first. `to_come` is the own costs of the
 // panels that are left. Without it, the search would put off every panel that has a slip.
 fn Search.try_orders(edit self, costs: Costs, to_come: Int) {
-  cost = least(costs) + to_come
-  if @best is some(best) and best.cost <= cost { return }
+  if @best is some(best) and best.cost <= least(costs) + to_come { return }
   if @order.size == @panels.size {
-    end = costs.find(cost) else panic("the least cost is one of them")
-    @best = Fit { order: @order, end, cost }
+    totals = List.filled_by(costs.size, end => costs[end] + @closing[end])
+    cost = least(totals)
+    end = totals.find(cost) else panic("the least cost is one of them")
+    if @best is not some(best) or cost < best.cost { @best = Fit { order: @order, end, cost } }
     return
   }
 
@@ -118,13 +150,13 @@ fn Search.read_balloon(edit self, before: Costs, balloon: Speech) -> Costs? {
   if @comparisons > max_comparisons { return none }
 
   var costs = copy before
-  for sound in balloon {
+  for offset, sound in balloon {
     var diagonal = costs[0], at = 0
     costs[0] += gap_cost
     for line in @script {
       for wanted in line {
         at += 1
-        paired = diagonal + difference(sound, wanted)
+        paired = diagonal + difference(sound, wanted, opens_balloon: offset == 0)
         diagonal = costs[at]
         costs[at] = min(paired, min(diagonal, costs[at - 1]) + gap_cost)
       }
@@ -136,7 +168,8 @@ fn Search.read_balloon(edit self, before: Costs, balloon: Speech) -> Costs? {
   costs
 }
 
-fn difference(sound: Sound, wanted: Sound) -> Int {
+// A wrong speaker is one slip too, so it only counts once for each balloon.
+fn difference(sound: Sound, wanted: Sound, opens_balloon: Bool) -> Int {
   if sound.char != wanted.char { return change_cost }
-  if sound.speaker != wanted.speaker { speaker_cost } else { 0 }
+  if opens_balloon and sound.speaker != wanted.speaker { speaker_cost } else { 0 }
 }

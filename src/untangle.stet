@@ -15,6 +15,9 @@ const max_tries = 100_000
 // How many balloons before a tangle are compared along with it, to show where it begins.
 const lead_in_balloons = 4
 
+// And how many after it, to show where it ends.
+const lead_out_balloons = 2
+
 // Reorders the panels of each tangle so that they're read as a stretch of the script, or as nearly
 // as they can be. Each panel's balloons stay in their order.
 pub fn by_script(lines: [Line], stops: [Stop]) -> List<Stop> {
@@ -27,7 +30,7 @@ pub fn by_script(lines: [Line], stops: [Stop]) -> List<Stop> {
     invariant is_permutation(ordered, groups[..done].flat_map(group => group))
 
     panels = in_group.chunks_by(stop => stop.panel).map(panel => copy panel)
-    var search = Search { lines, spots, panels }
+    var search = Search { lines, spots, panels, lead_outs: openings(groups.get(done + 1) else []) }
     if panels.size > 1
         and search.best_fit(expected, ordered.last_items(lead_in_balloons)) is some(fit) {
       order = fit.order.map(at => panels[at][0].panel)
@@ -42,6 +45,11 @@ pub fn by_script(lines: [Line], stops: [Stop]) -> List<Stop> {
   }
 
   ordered
+}
+
+// How each of a group's panels begins. In a tangle, any of them may be read first.
+fn openings(group: [Stop]) -> List<[Stop]> {
+  group.chunks_by(stop => stop.panel).map(panel => panel.first_items(lead_out_balloons))
 }
 
 fn char_count(stops: [Stop]) -> Size { stops.sum(stop => stop.balloon.wording.size()) }
@@ -62,6 +70,7 @@ type Search {
   lines: [Line],
   spots: [Spot],
   panels: [List<Stop>],
+  lead_outs: List<[Stop]> = [],
   order: List<Size> = [],
   tries: Int = 0,
 }
@@ -90,7 +99,12 @@ fn Search.closest_fit(self, middle: Int, lead_in: [Stop]) -> Fit? {
   first = try @spots.get(start)
   last = @spots[min(middle + reach, @spots.size - 1)]
   script = @lines[first.line..last.line + 1].map(line => sounds(line.speaker, line.wording))
-  fit = try closest.fit(script, sounds_of(lead_in), @panels.map(panel => sounds_of(panel)))
+  fit = try closest.fit(
+    script,
+    sounds_of(lead_in),
+    @panels.map(panel => sounds_of(panel)),
+    @lead_outs.map(lead_out => sounds_of(lead_out)),
+  )
   Fit { ..fit, end: start - first.offset + fit.end }
 }
 
