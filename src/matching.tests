@@ -79,6 +79,13 @@ test "repeated lines get their balloons in order" {
     == "2 1 3"
 }
 
+test "a repeated line that's moved leaves the other repeats with their own balloons" {
+  expect paired(
+    "A:え？/B:おはよう/B:元気かな/A:え？/B:今日は雨/B:傘がない/A:え？/B:帰ろうか/B:もう遅い",
+    "B:おはよう/B:元気かな/A:え？/B:今日は雨/B:傘がない/A:え？/B:帰ろうか/B:もう遅い/A:え？",
+  ) == "9 1 2 3 4 5 6 7 8"
+}
+
 test "a line's pieces are gathered when they're interrupted or swapped" {
   line = "A:ずっと前から、好きでした"
   expect paired("{line}/B:なんだって急に", "A:ずっと前から、/B:なんだって急に/A:好きでした")
