@@ -273,6 +273,23 @@ test "a wrong speaker gets one correction, though its words are said again" (see
   for layout in Layout.all { expect_wrong_speaker_among_repeats(seed, layout) }
 }
 
+fn expect_one_move_among_repeats(seed: u32) {
+  var rng = random.new(seed)
+
+  // With two speakers, a swap of the same words couldn't be told from two wrong speakers.
+  lines = lines_with_catchphrase(edit rng).map(line => Said { ..line, speaker: "S0" })
+  var balloons = copy lines
+  from = rng.below(balloons.size)
+  balloons.remove(from)
+  balloons.insert(rng.below(lines.size), lines[from])
+  problems = check(edit rng, lines, balloons).problems
+  expect if balloons == lines { problems.is_empty() } else { problems is [:out_of_order(_)] }
+}
+
+test "one balloon that's moved gets one correction, however often its words are said" (seed: u32) {
+  expect_one_move_among_repeats(seed)
+}
+
 fn expect_change_at_end_of_page(seed: u32, layout: Layout) {
   var rng = random.new(seed)
   lines = natural_lines(edit rng).filter(line => line.words[0] != 'え')
