@@ -280,8 +280,12 @@ fn expect_one_move_among_repeats(seed: u32) {
   lines = lines_with_catchphrase(edit rng).map(line => Said { ..line, speaker: "S0" })
   var balloons = copy lines
   from = rng.below(balloons.size)
+  to = rng.below(lines.size)
+
+  // A short line is only looked for within a page of its place.
+  reach = if lines[from].words.size < 6 { 8 } else { lines.size }
   balloons.remove(from)
-  balloons.insert(rng.below(lines.size), lines[from])
+  balloons.insert(to.clamp(from - reach, from + reach), lines[from])
   problems = check(edit rng, lines, balloons).problems
   expect if balloons == lines { problems.is_empty() } else { problems is [:out_of_order(_)] }
 }

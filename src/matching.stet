@@ -1,10 +1,11 @@
 // Works out which balloons letter which script line. Each pass pairs some of what the passes before
 // it left, so the surest evidence goes first.
-part runs, in_order, moves, pieces
+part runs, in_order, moves, pieces, repeats
 
 import ./likeness { Comparison, Likeness }
 import ./pairing { Pairing }
 import ./reading { Stop }
+import ./rising
 import ./script { Line }
 import ./shares
 

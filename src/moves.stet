@@ -108,19 +108,3 @@ fn Matcher.homes(self) -> List<Home> {
 fn Matcher.is_near(self, home: Home, balloon: Size) -> Bool {
   @stops[home.first].page - 1 <= @stops[balloon].page <= @stops[home.last].page + 1
 }
-
-// Lines with the same speaker and words can trade balloons. They're handed out in reading order, so
-// that none looks out of order just because of which pass found it.
-fn Matcher.uncross_repeats(edit self) {
-  var repeats = Map<(Text, List<Char>), List<Size>>()
-  for at, line in @lines {
-    if @is_unpaired(at) { continue }
-    repeats.get_or_insert((line.speaker.key, line.wording.chars), []).push(at)
-  }
-
-  for _, lines in repeats {
-    in_order = lines.map(line => @pairing.pieces[line]).sorted()
-    for line in lines { @pairing.release(line) }
-    for at, line in lines { @pairing.append(line, in_order[at]) }
-  }
-}

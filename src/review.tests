@@ -65,6 +65,22 @@ test "so does a swap inside one of the unclear panels" {
   }
 }
 
+test "a swap inside an unclear panel isn't hidden by the same words in another" {
+  pages = """
+    page 1
+    panel big 0 0 900 900
+    panel inset 100 600 400 200
+    balloon a 800 0 50 50 B:おはよう
+    balloon b 700 0 50 50 A:え？
+    balloon c 400 650 50 50 A:え？
+    balloon d 150 650 50 50 B:遅いよ
+    """
+  expect problems("A:え？/B:おはよう/A:え？/B:遅いよ", pages)
+    is [(1, :unclear_layout(_)), (1, :out_of_order(_))]
+  expect problems("B:おはよう/A:え？/B:遅いよ/A:え？", pages)
+    is [(1, :unclear_layout(_)), (1, :out_of_order(_))]
+}
+
 test "a wrong speaker in an unclear panel isn't blamed on the same words on the next page" {
   pages = """
     page 1
