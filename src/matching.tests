@@ -74,6 +74,16 @@ test "a lost line doesn't take a piece of a longer one" {
   expect paired("A:ずっと前から/A:ずっと前から好きでした", "A:ずっと前から/A:好きでした") == "- 1+2"
 }
 
+test "a lost line doesn't take another speaker's balloon from the line in that place" {
+  lost = "A:ありがとうございます/{middle}"
+  expect paired("{lost}/B:ありがとうございました", "{middle_pages}/B:ありがとうございます")
+    == "- 1 2 3 4"
+  expect paired(
+    "{lost}/B:ありがとうございます、先生！",
+    "{middle_pages}/B:ありがとうございます/B:、先生？",
+  ) == "- 1 2 3 4+5"
+}
+
 test "repeated lines get their balloons in order" {
   expect paired("A:え/B:おじいさんが住んでいた/A:え", "B:おじいさんが住んでいた/A:え/A:え")
     == "2 1 3"
