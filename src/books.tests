@@ -294,6 +294,33 @@ test "one balloon that's moved gets one correction, however often its words are 
   expect_one_move_among_repeats(seed)
 }
 
+fn expect_lost_line_with_outdated_twin(seed: u32, layout: Layout) {
+  var rng = random.new(seed)
+  var lines = natural_lines(edit rng)
+  outdated = lines.find_where(line => line.words.size > 5 and rng.chance(0.3)) else return
+  by_line = lines.map(line => split(edit rng, line))
+  balloons = by_line.flat_map(pieces => pieces)
+
+  // The script has been revised since: one line is longer, and a new one has its old words.
+  added = Said { ..lines[outdated], speaker: "other" }
+  lines[outdated].words.push('ね')
+  lost = rng.below(lines.size + 1)
+  lines.insert(lost, added)
+
+  // If they can be read in the new line's place, they could as well be its, with the wrong speaker.
+  between = by_line[min(lost, outdated + 1)..max(lost, outdated)].sum(pieces => pieces.size)
+  if between < if layout == :clear { 1 } else { 8 } { return }
+
+  problems = check(edit rng, lines, balloons, layout).besides_flags()
+  expect problems.size == 2
+  expect problems.any(problem => problem is :lost(line, _) and line == lost)
+  expect problems.any(problem => problem is :outdated(_, _, _, _))
+}
+
+test "a lost line is reported, though another's outdated balloons have its words" (seed: u32) {
+  for layout in Layout.all { expect_lost_line_with_outdated_twin(seed, layout) }
+}
+
 fn expect_change_at_end_of_page(seed: u32, layout: Layout) {
   var rng = random.new(seed)
   lines = natural_lines(edit rng).filter(line => line.words[0] != 'え')
