@@ -9,8 +9,9 @@ fn is_distinctive(chars: [Char]) -> Bool {
   chars.sum(char => char.utf8_size()) >= distinctive_bytes
 }
 
-// Pairs each distinctive line that's in the script once and lettered exactly once. That's most
-// lines, which leaves only small gaps for the slower passes.
+// Pairs each distinctive line that's in the script once and lettered exactly once, by its speaker.
+// That's most lines, which leaves only small gaps for the slower passes. Another speaker's balloon
+// waits for those, since the line in its own place may have a better claim.
 fn Matcher.pair_unique(edit self) {
   var lines_with = Map<List<Char>, List<Size>>(), sizes = Set<Int>(), longest = 0
   for at, line in @lines {
@@ -34,7 +35,8 @@ fn Matcher.pair_unique(edit self) {
 
   // A lost line may happen to equal a piece of a longer one, so the longer has first choice.
   for line in numbers(0, @lines.size).sorted_by(line => -@lines[line].wording.size()) {
-    if runs_of[line] is [run] and run.all(balloon => @pairing.is_free(balloon)) {
+    if runs_of[line] is [run]
+        and run.all(balloon => @pairing.is_free(balloon) and @has_speaker(line, balloon)) {
       @pairing.append(line, run)
     }
   }
