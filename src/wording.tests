@@ -30,6 +30,18 @@ test "a broken guide is refused, since it could hide words" {
   expect Wording.read("《聞こえるか》") fails :without_word
 }
 
+test "so is a guide that follows a sentence or another guide, since it has no word" {
+  expect Wording.read("逃げろ！《聞こえるか》") fails :without_word
+  expect Wording.read("待って、\n《応答せよ》") fails :without_word
+  expect Wording.read("本気《マジ》《聞こえるか》") fails :without_word
+}
+
+test "a sign or an abbreviation may have a guide, and so may anything after a bar" {
+  expect is_same("100％《パーセント》のDr.《ドクター》と○○《まるまる》", "100%のDr.と○○")
+  expect is_same("「魔王」《まおう》と本気\n《マジ》", "「魔王」と本気")
+  expect is_same("え｜！？《びっくり》", "え！？")
+}
+
 test "wording is shown on one row, as it was typed" {
   expect Wording.read(" Wait for \n me！ ").show_all() == "Wait for me！"
   expect Wording.read("｜今日《きょう》は\n晴れ").show_all() == "今日は晴れ"
