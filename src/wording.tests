@@ -47,3 +47,40 @@ test "wording is shown on one row, as it was typed" {
   expect Wording.read("｜今日《きょう》は\n晴れ").show_all() == "今日は晴れ"
   expect Wording.read("Wait for me").show(4, 9) == "for me"
 }
+
+// A piece of typed dialogue.
+table Typed | text: Str  | is_word: Bool {
+  kanji     | "本"       | true
+  kana      | "あ"       | true
+  latin     | "A"        | true
+  digit     | "２"       | true
+  comma     | "、"       | false
+  full_stop | "。"       | false
+  shout     | "！"       | false
+  question  | "?"        | false
+  ellipsis  | "…"        | false
+  bracket   | "「"       | false
+  bar       | "｜"       | false
+  new_row   | "\n"       | false
+  guide     | "《よみ》" | false
+}
+
+test "text is read just when each guide has a word of its own" (pieces: List<Typed>) {
+  for size in 0..=pieces.size {
+    // What comes between each guide and the one before it.
+    typed = pieces[..size].filter(piece => piece != :new_row)
+    stretches = typed.split_where(piece => piece == :guide).list()
+    have_words = stretches[..stretches.size - 1].all(stretch => {
+      printed = stretch.filter(piece => piece != :bar)
+      is_marked = stretch.find(:bar) is some(at) and stretch[at..].any(piece => piece != :bar)
+      is_marked or (printed.last() is some(last) and last.is_word)
+    })
+
+    text = pieces[..size].map(piece => piece.text).join("")
+    if have_words {
+      expect Wording.read(text) succeeds
+    } else {
+      expect Wording.read(text) fails :without_word
+    }
+  }
+}
