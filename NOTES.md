@@ -34,6 +34,7 @@ Wording
   bars (`｜`, `|`) are ignored. Every other difference counts, such as case, or `…` against `...`.
 - Speakers' names are compared in the same way, except that their case doesn't count.
 - A guide that isn't closed, or has no word before it, is refused, since it could hide dialogue.
+  Another guide isn't a word, and nor is a mark such as `、`, `。`, `！` or `「` unless a bar comes first.
 - A balloon may be blank, and a script line may not.
 
 Reading order

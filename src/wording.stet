@@ -26,13 +26,19 @@ fn of_chars(text: [Char]) -> Wording {
   claim if succeeds { result.chars == spoken(text) }
 
   var chars = List<Char>(), written = List<Letter>(), gap = Gap.nothing, is_in_guide = false
+
+  // The positions in `chars` of the last guide, and of the first bar after it.
+  var last_guide = 0, bar: Size? = none
   for at, char in text {
     invariant chars == spoken(text[..at]) and is_in_guide == ends_in_guide(text[..at])
 
     if char == guide_start {
       if is_in_guide { fail GuideError.unclosed }
-      if chars.is_empty() { fail GuideError.without_word }
+      is_marked = bar is some(start) and start < chars.size
+      if not is_marked and not ends_in_word(chars[last_guide..]) { fail GuideError.without_word }
       is_in_guide = true
+      last_guide = chars.size
+      bar = none
     } else if char == guide_end {
       if not is_in_guide { fail GuideError.unopened }
       is_in_guide = false
@@ -40,6 +46,8 @@ fn of_chars(text: [Char]) -> Wording {
       continue
     } else if char.is_space() {
       gap = if char == '\n' or gap == :line_break { :line_break } else { :space }
+    } else if is_bar(char) {
+      bar = bar else chars.size
     } else if not is_unprinted(char) {
       chars.push(half_width(char))
       written.push(Letter { char, gap_before: gap })
@@ -51,8 +59,18 @@ fn of_chars(text: [Char]) -> Wording {
   Wording { chars, written }
 }
 
-// A bar marks where a guide's word begins. The others are soft hyphens, zero-width spaces and such.
-fn is_unprinted(char: Char) -> Bool { char is '｜' | '|' or unicode.is_default_ignorable(char) }
+// Signs such as "%" are read aloud and "." may end "Dr.", so only what divides phrases is ruled
+// out.
+fn ends_in_word(chars: [Char]) -> Bool {
+  chars.last() is some(last)
+    and last is not '、' | '。' | ',' | '!' | '?' | '‼' | '⁉' | '…' | '‥' | '「' | '『' | '('
+}
+
+// A bar marks where a guide's word begins.
+fn is_bar(char: Char) -> Bool { char is '｜' | '|' }
+
+// Bars, soft hyphens, zero-width spaces and such.
+fn is_unprinted(char: Char) -> Bool { is_bar(char) or unicode.is_default_ignorable(char) }
 
 // Typesetters swap "！" for "!" and "２" for "2" to fit a column, which changes no words.
 fn half_width(char: Char) -> Char {
