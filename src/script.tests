@@ -31,3 +31,9 @@ test "a row that isn't dialogue is refused, and never dropped" {
     message: "a pronunciation guide has no closing 》",
   }
 }
+
+test "two speeches in one entry are refused, and never read as one" {
+  expect read("ハル「はい」\n　ミオ「いいえ」") fails Mistake { row: 1, .. }
+  expect read("ハル「はい」ミオ「いいえ」") fails Mistake { row: 1, .. }
+  expect read("ハル「待って」「行かないで」") fails Mistake { row: 1, .. }
+}
