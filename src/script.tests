@@ -37,3 +37,26 @@ test "two speeches in one entry are refused, and never read as one" {
   expect read("ハル「はい」ミオ「いいえ」") fails Mistake { row: 1, .. }
   expect read("ハル「待って」「行かないで」") fails Mistake { row: 1, .. }
 }
+
+// A word, or some words that are quoted.
+type Phrase = word | quoted(List<Phrase>)
+
+fn typed(phrases: [Phrase]) -> Text {
+  phrases
+    .map(phrase => match phrase {
+      :word => Text("あ")
+      :quoted(inner) => "「{typed(inner)}」"
+    })
+    .join("")
+}
+
+test "whatever a speech quotes, it's one line, and no other can join it" (
+  first: List<Phrase>,
+  second: List<Phrase>,
+) {
+  speech = "ハル「え{typed(first)}」"
+  expect summary(speech) == ["1 ハル/え{typed(first)}"]
+  for between in ["", "ミオ", "\n ", "\n　ミオ"] {
+    expect read("{speech}{between}「{typed(second)}」") fails Mistake { row: 1, .. }
+  }
+}
