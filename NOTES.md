@@ -35,6 +35,7 @@ Wording
 - Speakers' names are compared in the same way, except that their case doesn't count.
 - A guide that isn't closed, or has no word before it, is refused, since it could hide dialogue.
   Another guide isn't a word, and nor is a mark such as `、`, `。`, `！` or `「` unless a bar comes first.
+- `NAME「words」` is refused if a second `「…」` follows it, on its row or on an indented one.
 - A balloon may be blank, and a script line may not.
 
 Reading order

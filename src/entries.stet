@@ -40,6 +40,10 @@ pub fn read_speech(row: Int, text: Str) -> Speech {
     else quoted(rest)
     else fail Mistake { row, message: "expected NAME: words, or NAME「words」" }
 
+  if rest.starts_with("「") and has_second_speech(rest) {
+    fail Mistake { row, message: "each NAME「words」 needs a row of its own, with no indent" }
+  }
+
   speaker = read_wording(row, name)
   if speaker.size() == 0 {
     fail Mistake { row, message: "the speaker's name is missing" }
@@ -54,6 +58,22 @@ pub fn read_speech(row: Int, text: Str) -> Speech {
 }
 
 fn quoted(text: Str) -> Str? { (try text.strip_prefix("「")).strip_suffix("」") }
+
+// Whether the bracket that opens `text` is closed, and then another is opened.
+fn has_second_speech(text: Str) -> Bool {
+  var depth = 0, is_closed = false
+  for char in text.chars {
+    if char == '「' {
+      if is_closed { return true }
+      depth += 1
+    } else if char == '」' {
+      depth -= 1
+      is_closed = is_closed or depth == 0
+    }
+  }
+
+  false
+}
 
 fn read_wording(row: Int, text: Str) -> Wording {
   Wording.read(text) catch e { fail Mistake { row, message: e.message } }
