@@ -60,3 +60,13 @@ test "whatever a speech quotes, it's one line, and no other can join it" (
     expect read("{speech}{between}「{typed(second)}」") fails Mistake { row: 1, .. }
   }
 }
+
+test "rows may end with CR alone, and joined files may each have a byte order mark" {
+  expect summary("# 第1話\rA: はい\rB: いいえ\r") == ["2 A/はい", "3 B/いいえ"]
+  expect summary("\u{feff}A: はい\r\n\u{feff}# 第2話: 夜\r\nB: いいえ")
+    == ["1 A/はい", "3 B/いいえ"]
+}
+
+test "in a file whose rows end with LF, a CR is a line break" {
+  expect summary("A: Wait\rfor me\nB: No") == ["1 A/Wait for me", "2 B/No"]
+}
