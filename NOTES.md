@@ -29,13 +29,17 @@
 
 ## Other rules
 
+Files
+- Rows end with LF or CR LF, or with CR alone in a file that has no others. A byte order mark may
+  begin any row, so that chapters can be joined.
+- `NAME「words」` is refused if a second `「…」` follows it, on its row or on an indented one.
+
 Wording
 - Full-width and half-width Latin letters, digits and signs are the same. Invisible characters and
   bars (`｜`, `|`) are ignored. Every other difference counts, such as case, or `…` against `...`.
 - Speakers' names are compared in the same way, except that their case doesn't count.
 - A guide that isn't closed, or has no word before it, is refused, since it could hide dialogue.
   Another guide isn't a word, and nor is a mark such as `、`, `。`, `！` or `「` unless a bar comes first.
-- `NAME「words」` is refused if a second `「…」` follows it, on its row or on an indented one.
 - A balloon may be blank, and a script line may not.
 
 Reading order

@@ -16,7 +16,7 @@ pub type Speaker { pub readonly name: Text, pub readonly key: Text }
 
 pub fn split(file: Str) -> List<Entry> {
   var entries = List<Entry>()
-  for index, text in file.lines() {
+  for index, text in rows(file) {
     row = index + 1
     trimmed = unicode.trim(text)
     if trimmed.is_empty() or text.starts_with("#") { continue }
@@ -30,6 +30,14 @@ pub fn split(file: Str) -> List<Entry> {
   }
 
   entries
+}
+
+// A CR alone only ends rows in a file that has no other row ends. Elsewhere it's a line break.
+// Files that were joined may each have begun with a byte order mark.
+fn rows(file: Str) -> List<Str> {
+  lines = file.lines()
+  found = if lines is [only] { only.split('\r').list() } else { lines }
+  found.map(row => row.trim_prefix("\u{feff}"))
 }
 
 // Reads `NAME: words`, `NAME：words` or `NAME「words」`.
