@@ -10,6 +10,7 @@ test "line breaks, spaces and guides aren't wording" {
 
 test "the same character may be typed in several ways" {
   expect is_same("２人！？", "2人!?")
+  expect is_same("￥５００", "¥500")
   expect is_same("か\u{3099}", "が")
   expect is_same("unbe\u{ad}\nlievable", "unbelievable")
 }
