@@ -15,6 +15,18 @@ test "the same character may be typed in several ways" {
   expect is_same("unbe\u{ad}\nlievable", "unbelievable")
 }
 
+test "every full-width form is the same as the character that Unicode makes it from" {
+  for code in 0xff01..=0xffe6 {
+    // These are half-width Japanese and Korean.
+    if 0xff61 <= code < 0xffe0 { continue }
+
+    wide = "{Char.of(u32(code)) else panic("it's a character")}"
+
+    // NFKC goes on to take the macron apart.
+    expect is_same(wide, if wide == "￣" { "¯" } else { unicode.nfkc(wide) })
+  }
+}
+
 test "every other difference is wording" {
   expect not is_same("行くよ", "行くよ。")
   expect not is_same("はし", "ばし")
