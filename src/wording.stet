@@ -74,7 +74,19 @@ fn is_unprinted(char: Char) -> Bool { is_bar(char) or unicode.is_default_ignorab
 
 // Typesetters swap "！" for "!" and "２" for "2" to fit a column, which changes no words.
 fn half_width(char: Char) -> Char {
-  if char is '！'..='～' { Char(u8(Int(char) - 0xfee0)) } else { char }
+  match char {
+    '！'..='～' => Char(u8(Int(char) - 0xfee0))
+    '｟' => '⦅'
+    '｠' => '⦆'
+    '￠' => '¢'
+    '￡' => '£'
+    '￢' => '¬'
+    '￣' => '¯'
+    '￤' => '¦'
+    '￥' => '¥'
+    '￦' => '₩'
+    else => char
+  }
 }
 
 pub fn Wording.size(self) -> Size { @chars.size }
