@@ -5,15 +5,24 @@
 - **What do the files look like?** The spec gives no formats. Both are plain text that can be typed
   by hand, as README.md describes.
 - **How is a pronunciation guide written?** As `漢字《かんじ》` or `｜漢字《かんじ》`, the usual way in
-  Japanese manuscripts. Text in round brackets is wording, because it may be an aside.
+  Japanese manuscripts. Text in round brackets is wording, because it may be an aside. Words that are
+  quoted in `《》` after a letter or a `.` can't be told from a guide, so they aren't checked:
+  `彼は《魔王》だ` passes for `彼は《勇者》だ`. Should a guide need a kanji or a bar before it?
 - **Is a space wording?** No. A line break stands for a space in English and for nothing in Japanese,
   so the two can't be told apart, and "no where" passes for "nowhere". A hyphen is wording, even at
-  the end of a row.
+  the end of a row, so a word that the letterer hyphenates gets a correction. Should it?
+- **Is half-width katakana the same as full-width?** No, so `ﾀﾞﾒ` against `ダメ` gets a correction.
 - **Does "flagged before" mean "first" or "instead"?** Both. The flag comes first on its page, and
   balloons in different panels of an unclear group are never called out of order against each other.
   One that's out of order however the panels are read is still reported, below the flag. That
   includes two that are swapped inside one of those panels, since rule 5 asks for it.
 - **Is an even grid of panels unclear?** No. It's read a row at a time.
+- **Can the balloons in one panel be unclear?** No. One that's higher and to the left of another is
+  read first if it's wholly above it, and where they overlap the likeliest order is taken as sure. So
+  an order correction there may be a matter of taste. They could get a flag instead, as panels do.
+- **Should balloons that move to the same spot be told their order?** They aren't. Each names the
+  nearest balloon that stays, so two may both belong "after balloon 5". A second run shows whether
+  they were put there the right way round.
 
 ## Rules that must always hold
 
@@ -65,6 +74,8 @@ Pairing
   place, 50% will do, or just the same speaker. Each of its balloons is held to that for its own share.
 - A line under about six Japanese characters or four English words is only looked for within a page
   of its place. Farther off, it's reported as lost, and its balloon as extra.
+- Two neighboring balloons with the same words and each other's speakers get two speaker corrections,
+  and not one for their order.
 - A balloon that holds two lines pairs with one and gets a wording correction. The other line is lost.
 - If one of a line's balloons is missing, its words are a wording correction to a balloon beside it.
 - A lost line is listed under the page of the dialogue before it.

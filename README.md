@@ -93,24 +93,30 @@ src/review.stet, in terms that src/rules.stet defines.
 
 It's also proved that adding a line break or a guide doesn't change the characters that are compared.
 That covers text once its accents and voicing marks are composed, and if it isn't refused for a
-broken guide.
+broken guide. Whatever is in `《》` after a word is taken for a guide, and isn't checked.
 
 The proofs start from the two files as they were read, and end before printing. They take the
 geometry and the choice of pairing as given, so they'd hold even if nothing were paired. These are
 only tested:
 
-- Reading the files, printing, the exit codes and the order that a layout flag advises.
+- Reading the files, which characters and names count as the same, printing, the exit codes and the
+  order that a layout flag advises.
 - The geometry: the order of the panels, which of them are unclear, which panel a balloon is in and
   how clearly, and the order of a panel's balloons.
-- Choosing the order of unclear panels, and which balloons go with which line. Generated books, with
-  clear and unclear pages and with lines that repeat, check that faithful lettering gets no corrections
-  but the flags, that one slip gets one correction, and that making the corrections gives the script.
-  The tests of one slip keep it off the repeated lines. The pairing is a best guess where a line was
-  both moved and rewritten, or a very short one was moved, so that may get more corrections than it
-  needs, such as a lost line and an extra balloon.
-- Where a lost line is said to belong, and that no correction is listed twice.
+- Choosing the order of unclear panels, which balloons go with which line, and where a line is divided
+  among them. Generated books, with clear and unclear pages and with lines that repeat, check that
+  faithful lettering gets no corrections but the flags, and that one slip gets one correction. On a
+  repeated line, that's only tested for a wrong speaker, and for a move on clear pages. They also check
+  that the corrections give each line its words and speaker, and leave the unmoved balloons in order.
+- Where a lost line or a moved balloon is said to belong, and that no correction is listed twice.
 - That as few balloons as possible are called out of order, which is compared with trying every
   choice. That each of them has to move is checked on every run, which would stop if one didn't.
 
+The pairing is a best guess where a line was both moved and rewritten, a very short one was moved, or
+the same words are said nearby. That may get more corrections than it needs, such as a lost line and
+an extra balloon. Balloons that move to the same spot aren't told their order, so run the check again
+after making the corrections.
+
 A volume of 2,000 lines takes under a tenth of a second, and about a second if every page is unclear
-and has a slip. If no line matches, as with the wrong script, it takes 2 to 12 seconds.
+and has a slip. If no line matches, as with the wrong script or other names for all the speakers, it
+takes 1 to 12 seconds.
