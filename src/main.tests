@@ -116,6 +116,42 @@ test "a file that can't be read or understood exits with 2" with scenarios {
   })
 }
 
+const needs_word = "a guide in 《…》 must follow a kanji, a letter with case or a digit:"
+  + " put ｜ before its word, or use 〈…〉 for a quotation"
+
+test "words that are quoted in 《》 are refused, in either file" with scenarios {
+  with_tool(() => {
+    expect check_files(
+      "# 第1話\nハル「彼は《魔王》だ」\n",
+      samples.lettering_file("ハル: 彼は〈勇者〉だ"),
+    ) == refused("script:2: {needs_word}")
+    expect check_files("ハル「待て――」\n", samples.lettering_file("ハル: 待て――《聞こえるか》"))
+      == refused("pages:3: {needs_word}")
+  })
+}
+
+test "so they are in a speaker's name" with scenarios {
+  with_tool(() => {
+    expect check_files("ハル《兄》: 待て", samples.lettering_file("ハル: 待て"))
+      == refused("script:1: {needs_word}")
+    expect check_files("ハル: 待て", samples.lettering_file("ハル《弟》: 待て"))
+      == refused("pages:3: {needs_word}")
+  })
+}
+
+test "a guide may follow a kanji, a letter with case, a digit or a word with a bar" with scenarios {
+  script_file = """
+    ハル「時々《ときどき》𠮷《よし》田のＤＮＡ《ディーエヌエー》を２《ふた》つ｜調べる《しらべる》」
+    ミオ「本気
+      《マジ》？　Ω《オメガ》は｜100％《ひゃくパーセント》だ」
+    """
+  pages = samples.lettering_file("ハル: 時々𠮷田のDNAを2つ調べる/ミオ: 本気？Ωは100%だ")
+  with_tool(() => {
+    expect check_files(script_file, pages)
+      == CommandResult { stdout: "2 script lines: 2 lettered, 0 lost. No corrections.\n" }
+  })
+}
+
 test "a damaged file is checked or refused" (position: u16, new_byte: u8?, is_script: Bool)
     with scenarios {
   var files = [copy example_script, copy example_lettering]
