@@ -25,6 +25,10 @@ pub fn Wording.read(text: Str) -> Wording {
 fn of_chars(text: [Char]) -> Wording {
   claim if succeeds { result.chars == spoken(text) }
 
+  // Words in 《》 go unchecked only as the guide of some word, and no such guide is refused.
+  claim succeeds
+    == (not ends_in_guide(text) and every at, char in text { may_follow(text[..at], char) })
+
   var chars = List<Char>(), written = List<Letter>(), gap = Gap.nothing, is_in_guide = false
 
   // The positions in `chars` of the last guide, and of the first bar after it.
@@ -65,6 +69,17 @@ fn ends_in_word(chars: [Char]) -> Bool {
   chars.last() is some(last)
     and last is not '、' | '。' | ',' | '!' | '?' | '‼' | '⁉' | '…' | '‥' | '「' | '『' | '('
 }
+
+// A kanji, a letter that has case or a digit. After anything else, 《…》 is likelier a quotation.
+fn takes_guide(char: Char) -> Bool {
+  // Unicode doesn't count 〆 among the kanji, as it does 々 and 〇.
+  unicode.script(char) == :han
+    or char is '〆' | '0'..='9'
+    or unicode.category(char) is :uppercase_letter | :lowercase_letter | :titlecase_letter
+}
+
+// An accent or a voicing mark is part of the character before it.
+fn is_accent(char: Char) -> Bool { unicode.category(char) == :nonspacing_mark }
 
 // A bar marks where a guide's word begins.
 fn is_bar(char: Char) -> Bool { char is '｜' | '|' }
@@ -132,6 +147,29 @@ pub fn Wording.is_pause(self, at: Size) -> Bool {
 spec fn ends_in_guide(text: [Char]) -> Bool {
   last = text.last() else return false
   last == '《' or (last != '》' and ends_in_guide(text[..text.size - 1]))
+}
+
+spec fn may_follow(before: [Char], char: Char) -> Bool {
+  match char {
+    '《' => not ends_in_guide(before) and awaits_guide(before)
+    '》' => ends_in_guide(before)
+    else => true
+  }
+}
+
+// Whether the text ends in a word that may have a guide, and has none yet.
+spec fn awaits_guide(text: [Char]) -> Bool {
+  last = text.last() else return false
+  before = text[..text.size - 1]
+  if last == '》' { return false }
+  if last.is_space() or is_unprinted(last) { return awaits_guide(before) }
+  if has_unused_bar(before) { return true }
+  if is_accent(half_width(last)) { awaits_guide(before) } else { takes_guide(half_width(last)) }
+}
+
+spec fn has_unused_bar(text: [Char]) -> Bool {
+  last = text.last() else return false
+  is_bar(last) or (last != '》' and has_unused_bar(text[..text.size - 1]))
 }
 
 spec fn spoken(text: [Char]) -> [Char] {

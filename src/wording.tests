@@ -61,39 +61,82 @@ test "wording is shown on one row, as it was typed" {
   expect Wording.read("Wait for me").show(4, 9) == "for me"
 }
 
-// A piece of typed dialogue.
-table Typed | text: Str  | is_word: Bool {
-  kanji     | "本"       | true
-  kana      | "あ"       | true
-  latin     | "A"        | true
-  digit     | "２"       | true
-  comma     | "、"       | false
-  full_stop | "。"       | false
-  shout     | "！"       | false
-  question  | "?"        | false
-  ellipsis  | "…"        | false
-  bracket   | "「"       | false
-  bar       | "｜"       | false
-  new_row   | "\n"       | false
-  guide     | "《よみ》" | false
+// What a piece of typed dialogue is to a guide that follows it.
+type Role = word | other | unseen | accent | bar | guide
+
+table Typed       | text: Str   | role: Role {
+  kanji           | "本"        | :word
+  rare_kanji      | "𠮷"        | :word
+  variant_kanji   | "﨑"        | :word
+  repeat_mark     | "々"        | :word
+  closing_mark    | "〆"        | :word
+  kanji_zero      | "〇"        | :word
+  latin           | "A"         | :word
+  wide_latin      | "ｚ"        | :word
+  accented        | "é"         | :word
+  sharp_s         | "ß"         | :word
+  title_case      | "ǅ"         | :word
+  greek           | "Ω"         | :word
+  digit           | "0"         | :word
+  wide_digit      | "２"        | :word
+  kana            | "あ"        | :other
+  voiced_kana     | "ガ"        | :other
+  long_vowel      | "ー"        | :other
+  hangul          | "한"        | :other
+  arabic_digit    | "٣"         | :other
+  circled_digit   | "①"         | :other
+  circled_letter  | "Ⓐ"         | :other
+  roman_numeral   | "Ⅷ"         | :other
+  circle          | "○"         | :other
+  percent         | "％"        | :other
+  period          | "."         | :other
+  dash            | "―"         | :other
+  comma           | "、"        | :other
+  full_stop       | "。"        | :other
+  shout           | "！"        | :other
+  question        | "?"         | :other
+  ellipsis        | "…"         | :other
+  bracket         | "「"        | :other
+  closing_bracket | "」"        | :other
+  space           | "\u{3000}"  | :unseen
+  new_row         | "\n"        | :unseen
+  zero_width      | "\u{200b}"  | :unseen
+  glyph_selector  | "\u{e0100}" | :unseen
+  accent          | "\u{301}"   | :accent
+  bar             | "｜"        | :bar
+  narrow_bar      | "|"         | :bar
+  guide           | "《よみ》"  | :guide
+}
+
+fn expect_read_just_if_guides_have_words(pieces: [Typed]) {
+  // What comes between each guide and the one before it.
+  roles = pieces.map(piece => piece.role).filter(role => role != :unseen)
+  stretches = roles.split_where(role => role == :guide).list()
+  have_words = stretches[..stretches.size - 1].all(stretch => {
+    is_marked = stretch.find(:bar) is some(at) and stretch[at..].any(role => role != :bar)
+    is_marked or stretch.last_where(role => role is :word | :other) is some(:word)
+  })
+
+  text = pieces.map(piece => piece.text).join("")
+  if have_words {
+    expect Wording.read(text) succeeds
+  } else {
+    expect Wording.read(text) fails :without_word
+  }
 }
 
 test "text is read just when each guide has a word of its own" (pieces: List<Typed>) {
   for size in 0..=pieces.size {
-    // What comes between each guide and the one before it.
-    typed = pieces[..size].filter(piece => piece != :new_row)
-    stretches = typed.split_where(piece => piece == :guide).list()
-    have_words = stretches[..stretches.size - 1].all(stretch => {
-      printed = stretch.filter(piece => piece != :bar)
-      is_marked = stretch.find(:bar) is some(at) and stretch[at..].any(piece => piece != :bar)
-      is_marked or (printed.last() is some(last) and last.is_word)
-    })
+    expect_read_just_if_guides_have_words(pieces[..size])
+    expect_read_just_if_guides_have_words(pieces[..size] + [Typed.guide])
+  }
+}
 
-    text = pieces[..size].map(piece => piece.text).join("")
-    if have_words {
-      expect Wording.read(text) succeeds
-    } else {
-      expect Wording.read(text) fails :without_word
+test "so it is for a guide after any two pieces" {
+  for first in Typed.all {
+    for second in Typed.all {
+      expect_read_just_if_guides_have_words([first, second, :guide])
+      expect_read_just_if_guides_have_words([:bar, :kana, :guide, first, second, :guide])
     }
   }
 }
