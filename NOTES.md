@@ -4,10 +4,6 @@
 
 - **What do the files look like?** The spec gives no formats. Both are plain text that can be typed
   by hand, as README.md describes.
-- **How is a pronunciation guide written?** As `漢字《かんじ》` or `｜漢字《かんじ》`, the usual way in
-  Japanese manuscripts. Text in round brackets is wording, because it may be an aside. Words that are
-  quoted in `《》` after a letter or a `.` can't be told from a guide, so they aren't checked:
-  `彼は《魔王》だ` passes for `彼は《勇者》だ`. Should a guide need a kanji or a bar before it?
 - **Is a space wording?** No. A line break stands for a space in English and for nothing in Japanese,
   so the two can't be told apart, and "no where" passes for "nowhere". A hyphen is wording, even at
   the end of a row, so a word that the letterer hyphenates gets a correction. Should it?
@@ -35,6 +31,8 @@
 6. A panel layout with no clear reading order is flagged before any dialogue there is called misplaced.
 7. Lettering that follows the script gets no corrections, however its lines are split among balloons.
 8. Every balloon in the lettering list is read exactly once, and is either paired or reported as extra.
+9. Words in `《》` go unchecked only where a bar, a kanji, a letter with case or a digit makes them a
+   guide.
 
 ## Other rules
 
@@ -42,13 +40,16 @@ Files
 - Rows end with LF or CR LF, or with CR alone in a file that has no others. A byte order mark may
   begin any row, so that chapters can be joined.
 - `NAME「words」` is refused if a second `「…」` follows it, on its row or on an indented one.
+- A mistake on an indented row is reported at the row that it continues.
 
 Wording
 - Full-width and half-width Latin letters, digits and signs are the same. Invisible characters and
   bars (`｜`, `|`) are ignored. Every other difference counts, such as case, or `…` against `...`.
 - Speakers' names are compared in the same way, except that their case doesn't count.
-- A guide that isn't closed, or has no word before it, is refused, since it could hide dialogue.
-  Another guide isn't a word, and nor is a mark such as `、`, `。`, `！` or `「` unless a bar comes first.
+- A guide that isn't closed is refused, since it could hide dialogue. So is one straight after another.
+- A bar serves the next guide only, however far off, and marks no word if nothing is between them.
+- Before a guide, a kanji's radical such as `⺅` counts as a kanji, and a letter counts whatever accents
+  it has. `Ⓐ`, `Ⅷ` and `①` aren't letters or digits, so they need a bar.
 - A balloon may be blank, and a script line may not.
 
 Reading order

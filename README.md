@@ -40,7 +40,17 @@ for headings and stage directions. An indented row continues the one above, as a
     Old Man: You'll never
       make it in time.
 
-A pronunciation guide follows its word in `《》`, and `｜` may mark where the word begins.
+A pronunciation guide follows its word in `《》`, and isn't checked. Unless `｜` marks where the word
+begins, as in `｜100％《ひゃくパーセント》` or `｜Dr.《ドクター》`, the guide must follow one of these:
+
+- a kanji, including 々, 〆, 〇 and rare ones such as 𠮷
+- a letter that has case, such as A, é or Ω
+- a digit from 0 to 9
+
+Full-width forms count, and spaces, line breaks and invisible characters before the guide make no
+difference. Any other guide is refused, in dialogue or a speaker's name in either file. Write a
+quotation in `〈…〉`: **one in `《》` that follows a kanji, letter or digit is still taken for a guide,**
+so `通称《魔王》` passes for `通称《勇者》`.
 
 **The lettering list** has each page's panels and balloons, in any order. Each has a name of your
 choice, and then `X Y WIDTH HEIGHT`, measured from the page's top left corner in any one unit. List a
@@ -93,7 +103,8 @@ src/review.stet, in terms that src/rules.stet defines.
 
 It's also proved that adding a line break or a guide doesn't change the characters that are compared.
 That covers text once its accents and voicing marks are composed, and if it isn't refused for a
-broken guide. Whatever is in `《》` after a word is taken for a guide, and isn't checked.
+broken guide. Text is proved to be refused just when its `《》` don't pair up, or a guide has neither
+a bar nor a character before it that may take one. Which characters may is only tested.
 
 The proofs start from the two files as they were read, and end before printing. They take the
 geometry and the choice of pairing as given, so they'd hold even if nothing were paired. These are

@@ -11,10 +11,13 @@ pub type Wording { pub readonly chars: List<Char>, written: List<Letter> }
 data Letter { char: Char, gap_before: Gap }
 type Gap = nothing | space | line_break
 
+const needs_word = "a guide in 《…》 must follow a kanji, a letter with case or a digit:"
+  + " put ｜ before its word, or use 〈…〉 for a quotation"
+
 pub table GuideError | message: Str {
   unclosed           | "a pronunciation guide has no closing 》"
   unopened           | "there's a 》 with no 《 before it"
-  without_word       | "《…》 is a pronunciation guide, and needs a word before it (quote with 〈…〉)"
+  without_word       | needs_word
 }
 
 pub fn Wording.read(text: Str) -> Wording {
@@ -35,6 +38,15 @@ fn of_chars(text: [Char]) -> Wording {
   var last_guide = 0, bar: Size? = none
   for at, char in text {
     invariant chars == spoken(text[..at]) and is_in_guide == ends_in_guide(text[..at])
+    invariant every done in 0..at { may_follow(text[..done], text[done]) }
+    invariant last_guide <= chars.size and if bar is some(start) { start <= chars.size }
+    invariant if is_in_guide {
+      bar is none and last_guide == chars.size
+    } else {
+      has_unused_bar(text[..at]) == (bar is not none)
+        and awaits_guide(text[..at])
+          == ((bar is some(start) and start < chars.size) or ends_in_word(chars[last_guide..]))
+    }
 
     if char == guide_start {
       if is_in_guide { fail GuideError.unclosed }
@@ -63,11 +75,8 @@ fn of_chars(text: [Char]) -> Wording {
   Wording { chars, written }
 }
 
-// Signs such as "%" are read aloud and "." may end "Dr.", so only what divides phrases is ruled
-// out.
 fn ends_in_word(chars: [Char]) -> Bool {
-  chars.last() is some(last)
-    and last is not '、' | '。' | ',' | '!' | '?' | '‼' | '⁉' | '…' | '‥' | '「' | '『' | '('
+  chars.last_where(char => not is_accent(char)) is some(last) and takes_guide(last)
 }
 
 // A kanji, a letter that has case or a digit. After anything else, 《…》 is likelier a quotation.

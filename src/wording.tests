@@ -49,9 +49,12 @@ test "so is a guide that follows a sentence or another guide, since it has no wo
   expect Wording.read("本気《マジ》《聞こえるか》") fails :without_word
 }
 
-test "a sign or an abbreviation may have a guide, and so may anything after a bar" {
-  expect is_same("100％《パーセント》のDr.《ドクター》と○○《まるまる》", "100%のDr.と○○")
-  expect is_same("「魔王」《まおう》と本気\n《マジ》", "「魔王」と本気")
+test "a sign or an abbreviation may have a guide only after a bar" {
+  expect Wording.read(
+    each("100％《パーセント》", "Dr.《ドクター》", "○○《まるまる》", "「魔王」《まおう》")
+  ) fails :without_word
+  expect is_same("｜100％《パーセント》の｜Dr.《ドクター》と｜○○《まるまる》", "100%のDr.と○○")
+  expect is_same("｜「魔王」《まおう》と本気\n《マジ》", "「魔王」と本気")
   expect is_same("え｜！？《びっくり》", "え！？")
 }
 
