@@ -1,0 +1,111 @@
+import ./lettering
+import ./samples
+import ./script
+
+fn printed(script_lines: Str, lettering_file: Str) -> Text {
+  lines = script.read(samples.script_file(script_lines))
+  pages = lettering.read(lettering_file)
+  corrections(review.check(lines, pages))
+}
+
+const scene: List<Text> = [
+  "ハル: 締切は今夜だよ",
+  "ミオ: 夢の中で描いてた",
+  "先生: 差し入れを持ってきた",
+  "ハル: ありがとうございます",
+  "先生: 食べたら続きだぞ",
+  "ミオ: もう朝になっちゃった",
+  "ハル: 編集さんに電話しなきゃ",
+]
+
+// These rows of the scene, which are numbered from 1.
+fn rows(numbers: [Int]) -> Text { numbers.map(number => scene[number - 1]).join("/") }
+
+test "balloons that move to one spot are told their order" {
+  expected = """
+    Page 1
+      order      balloon 1 is read too early, and belongs after balloon 3
+                   先生: 差し入れを持ってきた
+                   put it just after balloon 2
+      order      balloon 2 is read too early, and belongs after balloon 3
+                   ミオ: 夢の中で描いてた
+                   put it just before balloon 1
+
+    3 script lines: 3 lettered, 0 lost. 2 corrections.
+
+    """
+  expect printed(rows([1, 2, 3]), samples.lettering_file(rows([3, 2, 1]))) == expected
+}
+
+test "a neighbor that's now on another page is named with that page" {
+  pages = samples.lettering_file(rows([4, 5, 6, 7, 2, 1]))
+    + "page 2\npanel A 0 0 250 600\nballoon 1 50 50 120 300 {rows([3])}"
+  expected = """
+    Page 1
+      order      balloon 5 is read too late, and belongs before balloon 1
+                   ミオ: 夢の中で描いてた
+                   put it just after balloon 6 and just before balloon 1 on page 2
+      order      balloon 6 is read too late, and belongs before balloon 1
+                   ハル: 締切は今夜だよ
+                   put it just before balloon 5
+
+    Page 2
+      order      balloon 1 is read too late, and belongs before balloon 1 on page 1
+                   先生: 差し入れを持ってきた
+                   put it just after balloon 5 on page 1
+
+    7 script lines: 7 lettered, 0 lost. 3 corrections.
+
+    """
+  expect printed(scene.join("/"), pages) == expected
+}
+
+test "a balloon that moves next to a lost line is told which side of it to go" {
+  pages = samples.lettering_file(rows([4, 1, 2, 3, 6]))
+  expected = """
+    Page 1
+      order      balloon 1 is read too early, and belongs after balloon 4
+                   ハル: ありがとうございます
+                   put it just before script row 5
+      lost       script row 5 has no balloon, and belongs after balloon 4 and before balloon 5
+                   先生: 食べたら続きだぞ
+
+    6 script lines: 5 lettered, 1 lost. 2 corrections.
+
+    """
+  expect printed(scene[..6].join("/"), pages) == expected
+  expect printed("# 第1話//{scene[..6].join("/")}", pages) == expected.replace("row 5", "row 7")
+}
+
+test "a line's balloons are put in the order of its words" {
+  others =
+    "Ann: The deadline is tonight./Ben: I was drawing in my sleep./Cy: I brought some dinner."
+  pages = samples.lettering_file("Ann: We were all starving here./Ann: Thank you so much./{others}")
+  expected = """
+    Page 1
+      order      balloon 1 is read too early, and belongs after balloon 5
+                   Ann: We were all starving here.
+                   put it just after balloon 2
+      order      balloon 2 is read too early, and belongs after balloon 5
+                   Ann: Thank you so much.
+                   put it just before balloon 1
+
+    4 script lines: 4 lettered, 0 lost. 2 corrections.
+
+    """
+  expect printed("{others}/Ann: Thank you so much. We were all starving here.", pages) == expected
+}
+
+test "balloons that move to different spots are told no more" {
+  expected = """
+    Page 1
+      order      balloon 1 is read too early, and belongs after balloon 7
+                   ハル: 編集さんに電話しなきゃ
+      order      balloon 2 is read too early, and belongs after balloon 5
+                   ハル: ありがとうございます
+
+    7 script lines: 7 lettered, 0 lost. 2 corrections.
+
+    """
+  expect printed(scene.join("/"), samples.lettering_file(rows([7, 4, 1, 2, 3, 5, 6]))) == expected
+}
