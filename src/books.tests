@@ -6,10 +6,10 @@ import ./review { Problem }
 import ./script
 
 // A script line or a balloon.
-data Said { speaker: Text, words: List<Char> }
+pub data Said { speaker: Text, words: List<Char> }
 
 // Few letters and speakers make lines that repeat, and that are pieces of one another.
-fn muddled_lines(edit rng: Rng) -> List<Said> {
+pub fn muddled_lines(edit rng: Rng) -> List<Said> {
   alphabet = "あいうえお".char_list()[..rng.between(1, 5)]
   longest = rng.between(1, 12)
   List.filled_by(rng.below(16), _ => Said {
@@ -19,7 +19,7 @@ fn muddled_lines(edit rng: Rng) -> List<Said> {
 }
 
 // Lines that are unlike one another, with the same interjection between some of them.
-fn natural_lines(edit rng: Rng) -> List<Said> {
+pub fn natural_lines(edit rng: Rng) -> List<Said> {
   List.filled_by(rng.between(4, 20), at => Said {
     speaker: "S{rng.below(3)}",
     words: if rng.chance(0.25) {
@@ -369,7 +369,7 @@ test "so they do in the books where another order of the panels once looked clos
 }
 
 // Lettering with any number of slips.
-fn letter_carelessly(edit rng: Rng, lines: [Said]) -> List<Said> {
+pub fn letter_carelessly(edit rng: Rng, lines: [Said]) -> List<Said> {
   var balloons =
     lines.flat_map(line => split(edit rng, line)) + muddled_lines(edit rng).first_items(3)
   balloons.retain(_ => rng.chance(0.9))
