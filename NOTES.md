@@ -16,9 +16,6 @@
 - **Can the balloons in one panel be unclear?** No. One that's higher and to the left of another is
   read first if it's wholly above it, and where they overlap the likeliest order is taken as sure. So
   an order correction there may be a matter of taste. They could get a flag instead, as panels do.
-- **Should balloons that move to the same spot be told their order?** They aren't. Each names the
-  nearest balloon that stays, so two may both belong "after balloon 5". A second run shows whether
-  they were put there the right way round.
 
 ## Rules that must always hold
 
@@ -33,6 +30,9 @@
 8. Every balloon in the lettering list is read exactly once, and is either paired or reported as extra.
 9. Words in `《》` go unchecked only where a bar, a kanji, a letter with case or a digit makes them a
    guide.
+10. In a book with no layout or placement flags, every way of obeying the printed corrections leaves
+    the dialogue in the script's order, with no second run. Lost lines that are neighbors go in the
+    order of their rows.
 
 ## Other rules
 

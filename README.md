@@ -73,6 +73,17 @@ two-page spread as one page.
 | wording | The balloon doesn't say its share of the line. Brackets mark what differs. |
 | extra | The balloon pairs with no line. |
 
+An order correction names a balloon that stays where it is. If the balloon's neighbor in the script
+has to move too, or is a lost line, one more row says how they go together:
+
+      order      balloon 5 is read too late, and belongs before balloon 1
+                   ミオ: 夢の中で描いてた
+                   put it just after script row 1 and just before balloon 1 on page 2
+
+A balloon is named by the page that it's on now. Lost lines that are neighbors go in the order of their
+rows. In a book with no layout or placement flags, making the corrections leaves the dialogue in the
+script's order, with no second run.
+
 Panels are read in tiers from the top, and each tier from the right. So are the balloons in a panel.
 A line may span any number of balloons. [NOTES.md](NOTES.md) has the finer rules.
 
@@ -119,14 +130,15 @@ only tested:
   faithful lettering gets no corrections but the flags, and that one slip gets one correction. On a
   repeated line, that's only tested for a wrong speaker, and for a move on clear pages. They also check
   that the corrections give each line its words and speaker, and leave the unmoved balloons in order.
-- Where a lost line or a moved balloon is said to belong, and that no correction is listed twice.
+- Where a lost line or a moved balloon is said to belong, with its "put it" row. On generated books
+  with no flags, there's just one way to obey what's printed, and it gives the script.
+- That no correction is listed twice.
 - That as few balloons as possible are called out of order, which is compared with trying every
   choice. That each of them has to move is checked on every run, which would stop if one didn't.
 
 The pairing is a best guess where a line was both moved and rewritten, a very short one was moved, or
 the same words are said nearby. That may get more corrections than it needs, such as a lost line and
-an extra balloon. Balloons that move to the same spot aren't told their order, so run the check again
-after making the corrections.
+an extra balloon. After mending a layout or a placement that was flagged, run the check again.
 
 A volume of 2,000 lines takes under a tenth of a second, and about a second if every page is unclear
 and has a slip. If no line matches, as with the wrong script or other names for all the speakers, it

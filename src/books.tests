@@ -201,7 +201,7 @@ fn Outcome.corrects(self, problem: Problem, slip: Slip, slipped: Slipped) -> Boo
     (:change_speaker, :wrong_speaker(balloon, line))
       | (:change_word, :outdated(balloon, line, _, _)) =>
         @listed[balloon] == at and line == slipped.victim
-    (:swap_balloons, :out_of_order(misplaced)) =>
+    (:swap_balloons, :out_of_order(misplaced, _)) =>
       (@listed[misplaced.mark().balloon] - at).abs() <= 1
     else => false
   }
@@ -287,7 +287,7 @@ fn expect_one_move_among_repeats(seed: u32) {
   balloons.remove(from)
   balloons.insert(to.clamp(from - reach, from + reach), lines[from])
   problems = check(edit rng, lines, balloons).problems
-  expect if balloons == lines { problems.is_empty() } else { problems is [:out_of_order(_)] }
+  expect if balloons == lines { problems.is_empty() } else { problems is [:out_of_order(_, _)] }
 }
 
 test "one balloon that's moved gets one correction, however often its words are said" (seed: u32) {
@@ -356,7 +356,7 @@ fn expect_swap_in_unclear_panel(seed: u32) {
 
   outcome = check(edit rng, lines, balloons, :tangled)
   problems = outcome.besides_flags()
-  expect problems is [:out_of_order(misplaced)]
+  expect problems is [:out_of_order(misplaced, _)]
     and outcome.listed[misplaced.mark().balloon] / 2 == first / 2
 }
 
@@ -396,7 +396,7 @@ test "whatever was lettered, making the corrections gives the script" (seed: u32
     match problem {
       :lost(line, _) => _ = lost.add(line)
       :extra(balloon) => removed.push(listed[balloon])
-      :out_of_order(misplaced) => _ = moved.add(listed[misplaced.mark().balloon])
+      :out_of_order(misplaced, _) => _ = moved.add(listed[misplaced.mark().balloon])
       :wrong_speaker(balloon, line) => balloons[listed[balloon]].speaker = lines[line].speaker
       :outdated(balloon, line, start, end) =>
         balloons[listed[balloon]].words = lines[line].words[start..end]
@@ -432,8 +432,8 @@ fn Outcome.headline(self, problem: Problem) -> (Text, Size)? {
     :extra(extra) => ("extra     ", extra, "pairs with no")
     :wrong_speaker(wrong, _) => ("speaker   ", wrong, "should be spoken")
     :outdated(outdated, _, _, _) => ("wording   ", outdated, "differs from")
-    :out_of_order(:too_early(mark, _)) => ("order     ", mark.balloon, "is read too early")
-    :out_of_order(:too_late(mark, _)) => ("order     ", mark.balloon, "is read too late")
+    :out_of_order(:too_early(mark, _), _) => ("order     ", mark.balloon, "is read too early")
+    :out_of_order(:too_late(mark, _), _) => ("order     ", mark.balloon, "is read too late")
     :lost(_, _) | :unclear_layout(_) | :unclear_placement(_) => return none
   }
 

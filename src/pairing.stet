@@ -16,6 +16,9 @@ pub type Pairing {
     if owner is some(line) { line < @pieces.size and @pieces[line].count_of(balloon) == 1 }
   }
 
+// A piece of the script's dialogue: a paired balloon, or a line that has none.
+pub type Item = balloon(Size) | lost(line: Size)
+
 pub fn Pairing.new(line_count: Size, balloon_count: Size) -> Pairing {
   Pairing {
     pieces: List.filled(line_count, List<Size>()),
@@ -47,6 +50,17 @@ pub fn Pairing.release(edit self, line: Size) {
   }
 
   @pieces[line] = []
+}
+
+// The paired balloons and the lost lines, in the script's order.
+pub fn Pairing.items(self) -> List<Item> {
+  var items = List<Item>()
+  for line, balloons in @pieces {
+    if balloons.is_empty() { items.push(:lost(line)) }
+    for balloon in balloons { items.push(:balloon(balloon)) }
+  }
+
+  items
 }
 
 // How many balloons the script has before this one, if it's paired.

@@ -2,8 +2,9 @@
 import printf
 import ./highlight
 import ./misplacement { Misplaced }
+import ./pairing { Item }
 import ./reading { Tangle }
-import ./review { Correction, Neighbors, Review }
+import ./review { Companions, Correction, Neighbors, Review }
 
 // A correction as it's printed: a label, a sentence, and any rows below that.
 data Note { label: Str, headline: Text, details: List<Text> = [] }
@@ -43,7 +44,7 @@ fn describe(book: Review, correction: Correction) -> Note {
   match correction.problem {
     :unclear_layout(tangle) => layout_note(book, tangle)
     :unclear_placement(balloon) => placement_note(book, balloon)
-    :out_of_order(misplaced) => order_note(book, page, misplaced)
+    :out_of_order(misplaced, companions) => order_note(book, page, misplaced, companions)
     :lost(line, around) => lost_note(book, page, line, around)
     :wrong_speaker(balloon, line) => speaker_note(book, balloon, line)
     :outdated(balloon, line, start, end) => wording_note(book, balloon, line, start, end)
@@ -88,18 +89,18 @@ fn placement_note(book: Review, balloon: Size) -> Note {
   }
 }
 
-fn order_note(book: Review, page: Size, misplaced: Misplaced) -> Note {
+fn order_note(book: Review, page: Size, misplaced: Misplaced, companions: Companions) -> Note {
   balloon = misplaced.mark().balloon
   problem = match misplaced {
     :too_early(_, after) => "too early, and belongs after {name_from(book, page, after.balloon)}"
     :too_late(_, before) => "too late, and belongs before {name_from(book, page, before.balloon)}"
   }
 
-  Note {
-    label: "order",
-    headline: "{name(book, balloon)} is read {problem}",
-    details: [speech(book, balloon)],
-  }
+  var sides = List<Text>(), details: List<Text> = [speech(book, balloon)]
+  if companions.previous is some(item) { sides.push("just after {item_from(book, page, item)}") }
+  if companions.next is some(item) { sides.push("just before {item_from(book, page, item)}") }
+  if not sides.is_empty() { details.push("put it {sides.join(" and ")}") }
+  Note { label: "order", headline: "{name(book, balloon)} is read {problem}", details }
 }
 
 fn lost_note(book: Review, page: Size, line: Size, around: Neighbors) -> Note {
@@ -141,6 +142,13 @@ fn name_from(book: Review, page: Size, balloon: Size) -> Text {
   own_page = book.stops[balloon].page
   if own_page == page { return name(book, balloon) }
   "{name(book, balloon)} on page {book.pages[own_page].number}"
+}
+
+fn item_from(book: Review, page: Size, item: Item) -> Text {
+  match item {
+    :balloon(balloon) => name_from(book, page, balloon)
+    :lost(line) => "script row {book.lines[line].row}"
+  }
 }
 
 fn speech(book: Review, balloon: Size) -> Text {

@@ -109,3 +109,35 @@ test "balloons that move to different spots are told no more" {
     """
   expect printed(scene.join("/"), samples.lettering_file(rows([7, 4, 1, 2, 3, 5, 6]))) == expected
 }
+
+test "balloons that leave unclear panels are told their order, which skips an extra one" {
+  pages = samples.lettering_file(rows([4, 5, 6, 7])) + """
+    page 2
+    panel big 0 0 900 900
+    panel inset 100 600 200 200
+    balloon a 800 0 50 50 {rows([2])}
+    balloon b 700 0 50 50 猫: にゃあ
+    balloon c 150 650 50 50 {rows([3])}
+    """
+  expected = """
+    Page 1
+      lost       script row 1 has no balloon, and belongs before balloon 1
+                   ハル: 締切は今夜だよ
+
+    Page 2
+      layout     panels big, inset have no clear reading order
+                   check by eye that their balloons read as a, c
+      order      balloon a is read too late, and belongs before balloon 1 on page 1
+                   ミオ: 夢の中で描いてた
+                   put it just after script row 1 and just before balloon c
+      extra      balloon b pairs with no script line
+                   猫: にゃあ
+      order      balloon c is read too late, and belongs before balloon 1 on page 1
+                   先生: 差し入れを持ってきた
+                   put it just after balloon a
+
+    7 script lines: 6 lettered, 1 lost. 5 corrections.
+
+    """
+  expect printed(scene.join("/"), pages) == expected
+}

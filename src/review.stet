@@ -3,7 +3,7 @@ import ./faults { Fault }
 import ./lettering { Balloon, Page }
 import ./matching
 import ./misplacement { Mark, Misplaced }
-import ./pairing { Pairing }
+import ./pairing { Item, Pairing }
 import ./reading { Stop, Tangle }
 import ./rules
 import ./script { Line }
@@ -24,7 +24,7 @@ pub data Correction { page: Size, after: Size, problem: Problem }
 pub type Problem =
   | unclear_layout(Tangle)
   | unclear_placement(balloon: Size)
-  | out_of_order(Misplaced)
+  | out_of_order(Misplaced, Companions)
   | lost(line: Size, Neighbors)
   | wrong_speaker(balloon: Size, line: Size)
   | outdated(balloon: Size, line: Size, start: Size, end: Size)
@@ -32,6 +32,10 @@ pub type Problem =
 
 // The nearest balloons, among those that stay where they are, to a line that has none.
 pub data Neighbors { previous: Size?, next: Size? }
+
+// What the script has just before and just after a balloon that moves, if that has to be put in the
+// same spot.
+pub data Companions { previous: Item?, next: Item? }
 
 pub fn check(lines: [Line], pages: [Page]) -> Review {
   require pages.size > 0
@@ -87,7 +91,7 @@ pub fn check(lines: [Line], pages: [Page]) -> Review {
   // And balloons in its different panels are never called out of order against one another.
   claim every flag in result.corrections {
     every each in result.corrections {
-      if flag.problem is :unclear_layout(tangle) and each.problem is :out_of_order(misplaced) {
+      if flag.problem is :unclear_layout(tangle) and each.problem is :out_of_order(misplaced, _) {
         not rules.crosses(tangle, result.stops, misplaced)
       }
     }
@@ -122,12 +126,18 @@ fn gather(lines: [Line], stops: [Stop], pairing: Pairing, tangles: [Tangle]) -> 
     Correction { page: tangle.page, after: 0, problem: :unclear_layout(tangle) }
   })
 
-  orders = misplaced.map(each => at_balloon(stops, each.mark().balloon, :out_of_order(each)))
+  items = pairing.items()
+  moving = Set.of(misplaced.map(each => each.mark().balloon))
+  orders = misplaced.map(each => {
+    balloon = each.mark().balloon
+    at_balloon(stops, balloon, :out_of_order(each, companions(items, moving, balloon)))
+  })
+
   found = by_page(
     layouts
       + of_balloons(lines, stops, pairing)
       + orders
-      + of_lines(lines, stops, pairing, neighbors(pairing, misplaced))
+      + of_lines(lines, stops, pairing, neighbors(pairing, moving))
   )
 
   prove every each in misplaced { rules.moves(found, each.mark().balloon) }
@@ -252,8 +262,19 @@ fn marks(stops: [Stop], pairing: Pairing) -> List<Mark> {
   found
 }
 
-fn neighbors(pairing: Pairing, misplaced: [Misplaced]) -> List<Neighbors> {
-  moving = Set.of(misplaced.map(each => each.mark().balloon))
+fn companions(items: [Item], moving: Set<Size>, balloon: Size) -> Companions {
+  at = items.find(:balloon(balloon)) else panic("only a paired balloon moves")
+  Companions {
+    previous: unless_staying(items.get(at - 1), moving),
+    next: unless_staying(items.get(at + 1), moving),
+  }
+}
+
+fn unless_staying(item: Item?, moving: Set<Size>) -> Item? {
+  if item is some(:balloon(balloon)) and not moving.has(balloon) { none } else { item }
+}
+
+fn neighbors(pairing: Pairing, moving: Set<Size>) -> List<Neighbors> {
   staying = pairing.pieces.map(pieces => pieces.filter(balloon => not moving.has(balloon)))
   var found = List<Neighbors>(), previous: Size? = none, next: Size? = none
   for pieces in staying {

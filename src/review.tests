@@ -23,7 +23,7 @@ test "corrections come by page, in reading order" {
 test "a lost line is placed by the balloons that stay" {
   found = problems("A:一/A:二/A:三/A:四", samples.lettering_file("A:三/A:一/A:二"))
   expect found
-    is [(1, :out_of_order(_)), (1, :lost(3, Neighbors { previous: some(2), next: none }))]
+    is [(1, :out_of_order(_, _)), (1, :lost(3, Neighbors { previous: some(2), next: none }))]
 
   expect problems("A:一/B:二", samples.lettering_file("//B:二"))
     == [(2, :lost(0, Neighbors { previous: none, next: 0 }))]
@@ -55,13 +55,13 @@ test "a line that's said twice isn't paired crosswise because of an unclear layo
 
 test "dialogue that's misplaced however the layout is read comes after the flag" {
   expect problems("A:四/A:一/A:二/A:三", inset_page)
-    is [(1, :unclear_layout(_)), (1, :out_of_order(:too_late(Mark { balloon: 3, .. }, _)))]
+    is [(1, :unclear_layout(_)), (1, :out_of_order(:too_late(Mark { balloon: 3, .. }, _), _))]
 }
 
 test "so does a swap inside one of the unclear panels" {
   pages = inset_page + "\nballoon e 600 200 50 50 A:五"
   for script_lines in ["A:一/A:二/A:五/A:三/A:四", "A:一/A:二/A:四/A:五/A:三"] {
-    expect problems(script_lines, pages) is [(1, :unclear_layout(_)), (1, :out_of_order(_))]
+    expect problems(script_lines, pages) is [(1, :unclear_layout(_)), (1, :out_of_order(_, _))]
   }
 }
 
@@ -76,9 +76,9 @@ test "a swap inside an unclear panel isn't hidden by the same words in another" 
     balloon d 150 650 50 50 B:遅いよ
     """
   expect problems("A:え？/B:おはよう/A:え？/B:遅いよ", pages)
-    is [(1, :unclear_layout(_)), (1, :out_of_order(_))]
+    is [(1, :unclear_layout(_)), (1, :out_of_order(_, _))]
   expect problems("B:おはよう/A:え？/B:遅いよ/A:え？", pages)
-    is [(1, :unclear_layout(_)), (1, :out_of_order(_))]
+    is [(1, :unclear_layout(_)), (1, :out_of_order(_, _))]
 }
 
 test "a wrong speaker in an unclear panel isn't blamed on the same words on the next page" {
@@ -117,7 +117,7 @@ test "a balloon outside the panels is out of order if it's on the wrong page" {
   file = samples.lettering_file("A:二/A:三//A:四") + "balloon stray 0 500 9 9 A:一"
   expect problems("A:一/A:二/A:三/A:四", file) is [
     (2, :unclear_placement(3)),
-    (2, :out_of_order(:too_late(Mark { balloon: 3, .. }, Mark { balloon: 0, .. }))),
+    (2, :out_of_order(:too_late(Mark { balloon: 3, .. }, Mark { balloon: 0, .. }), _)),
   ]
 }
 

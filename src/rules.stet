@@ -16,7 +16,7 @@ pub spec fn is_true(
   page = correction.page
   match correction.problem {
     :unclear_layout(tangle) => tangle.page == page
-    :out_of_order(misplaced) =>
+    :out_of_order(misplaced, _) =>
       is_on(stops, misplaced.mark().balloon, page) and is_misplaced(stops, pairing, misplaced)
     :unclear_placement(balloon) => is_on(stops, balloon, page) and is_astray(stops[balloon])
     :extra(balloon) => is_on(stops, balloon, page) and pairing.line_of.get(balloon) is some(none)
@@ -104,7 +104,7 @@ pub spec fn covers_order(corrections: [Correction], stops: [Stop], pairing: Pair
 
 pub spec fn moves(corrections: [Correction], balloon: Int) -> Bool {
   corrections.any(
-    each => each.problem is :out_of_order(misplaced) and misplaced.mark().balloon == balloon
+    each => each.problem is :out_of_order(misplaced, _) and misplaced.mark().balloon == balloon
   )
 }
 
