@@ -15,6 +15,12 @@ test "the same character may be typed in several ways" {
   expect is_same("unbe\u{ad}\nlievable", "unbelievable")
 }
 
+test "a line break or a guide may come between a letter and its mark" {
+  expect is_same("ありか\n\u{3099}とう", "ありがとう")
+  expect is_same("cafe《カフェ》\u{301}", "café")
+  expect Wording.read("de\n\u{301}ja\u{300} vu\nà 한 국").show_all() == "déjà vu à 한 국"
+}
+
 test "every full-width form is the same as the character that Unicode makes it from" {
   for code in 0xff01..=0xffe6 {
     // These are half-width Japanese and Korean.
