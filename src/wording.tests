@@ -149,3 +149,25 @@ test "so it is for a guide after any two pieces" {
     }
   }
 }
+
+// Characters that join or change places when they're next to one another.
+table Joining | char: Char {
+  latin       | 'e'
+  accented    | 'ǖ'
+  acute       | '\u{301}'
+  dot_below   | '\u{323}'
+  kana        | 'か'
+  voicing     | '\u{3099}'
+  consonant   | '\u{1112}'
+  vowel       | '\u{1161}'
+}
+
+test "wherever a line break or a guide is added, the wording is the same" (pieces: List<Joining>) {
+  chars = pieces.map(piece => piece.char)
+  for at in 1..=chars.size {
+    before = Text.from_chars(chars[..at])
+    after = Text.from_chars(chars[at..])
+    expect is_same("{before}\n{after}", before + after)
+    expect is_same("｜{before}《よみ》{after}", before + after)
+  }
+}
