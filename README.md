@@ -112,10 +112,10 @@ src/review.stet, in terms that src/rules.stet defines.
   or misleadingly split.
 - **Pages.** A flag is under its panels' page, and a correction to a balloon is under that balloon's.
 
-It's also proved that adding a line break or a guide doesn't change the characters that are compared.
-That covers text once its accents and voicing marks are composed, and if it isn't refused for a
-broken guide. Text is proved to be refused just when its `《》` don't pair up, or a guide has neither
-a bar nor a character before it that may take one. Which characters may is only tested.
+It's also proved that adding a line break or a guide doesn't change the characters that are compared,
+unless the text is refused for a guide. It's refused just when its `《》` nest or don't pair up, or a
+guide has neither a bar nor a character before it that may take one. Which characters may is only
+tested.
 
 The proofs start from the two files as they were read, and end before printing. They take the
 geometry and the choice of pairing as given, so they'd hold even if nothing were paired. These are

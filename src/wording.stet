@@ -21,18 +21,47 @@ pub table GuideError | message: Str {
 }
 
 pub fn Wording.read(text: Str) -> Wording {
-  // This way, が is one character even if an editor saved it as か and a voicing mark.
-  of_chars(unicode.nfc(text).char_list())
+  claim if succeeds {
+    result.chars == composed(spoken(text.char_list())).map(half_width)
+  }
+
+  typed = scan(text.char_list())
+  chars = composed(typed.chars)
+  Wording { chars: chars.map(half_width), written: with_gaps(chars, typed) }
 }
 
-fn of_chars(text: [Char]) -> Wording {
+// This way, が is one character even if an editor saved it as か and a voicing mark.
+fn composed(chars: [Char]) -> List<Char> { unicode.nfc(Text.from_chars(chars)).char_list() }
+
+// `chars` are the typed ones, composed. The two line up when both are taken apart.
+fn with_gaps(chars: [Char], typed: Scanned) -> List<Letter> {
+  var gaps = List<Gap>(), parts = List<Int>(), letters = List<Letter>()
+  for at, char in typed.chars {
+    gaps.push(typed.gaps[at])
+    unicode.push_nfd_codes(edit parts, char)
+    gaps.grow_to(parts.size, :nothing)
+  }
+
+  parts.clear()
+  for char in chars {
+    letters.push(Letter { char, gap_before: gaps[parts.size] })
+    unicode.push_nfd_codes(edit parts, char)
+  }
+
+  letters
+}
+
+// The characters that are wording, and the gap before each.
+data Scanned { chars: List<Char>, gaps: List<Gap> }
+
+fn scan(text: [Char]) -> Scanned {
   claim if succeeds { result.chars == spoken(text) }
 
   // Words in 《》 go unchecked only as the guide of some word, and no such guide is refused.
   claim succeeds
     == (not ends_in_guide(text) and every at, char in text { may_follow(text[..at], char) })
 
-  var chars = List<Char>(), written = List<Letter>(), gap = Gap.nothing, is_in_guide = false
+  var chars = List<Char>(), gaps = List<Gap>(), gap = Gap.nothing, is_in_guide = false
 
   // The positions in `chars` of the last guide, and of the first bar after it.
   var last_guide = 0, bar: Size? = none
@@ -65,18 +94,18 @@ fn of_chars(text: [Char]) -> Wording {
     } else if is_bar(char) {
       bar = bar else chars.size
     } else if not is_unprinted(char) {
-      chars.push(half_width(char))
-      written.push(Letter { char, gap_before: gap })
+      chars.push(char)
+      gaps.push(gap)
       gap = :nothing
     }
   }
 
   if is_in_guide { fail GuideError.unclosed }
-  Wording { chars, written }
+  Scanned { chars, gaps }
 }
 
 fn ends_in_word(chars: [Char]) -> Bool {
-  chars.last_where(char => not is_accent(char)) is some(last) and takes_guide(last)
+  chars.last_where(char => not is_accent(char)) is some(last) and takes_guide(half_width(last))
 }
 
 // A kanji, a letter that has case or a digit. After anything else, 《…》 is likelier a quotation.
@@ -173,7 +202,7 @@ spec fn awaits_guide(text: [Char]) -> Bool {
   if last == '》' { return false }
   if last.is_space() or is_unprinted(last) { return awaits_guide(before) }
   if has_unused_bar(before) { return true }
-  if is_accent(half_width(last)) { awaits_guide(before) } else { takes_guide(half_width(last)) }
+  if is_accent(last) { awaits_guide(before) } else { takes_guide(half_width(last)) }
 }
 
 spec fn has_unused_bar(text: [Char]) -> Bool {
@@ -185,7 +214,7 @@ spec fn spoken(text: [Char]) -> [Char] {
   last = text.last() else return []
   before = spoken(text[..text.size - 1])
   is_silent = ends_in_guide(text) or last == '》' or last.is_space() or is_unprinted(last)
-  if is_silent { before } else { before + [half_width(last)] }
+  if is_silent { before } else { before + [last] }
 }
 
 // A line break can go anywhere without changing the wording.
