@@ -2,27 +2,14 @@
 
 ## Open questions about the spec
 
-- **What do the files look like?** The spec gives no formats. Both are plain text that can be typed
-  by hand, as README.md describes.
-- **Is a space wording?** No. A line break stands for a space in English and for nothing in Japanese,
-  so the two can't be told apart, and "no where" passes for "nowhere". A hyphen is wording, even at
-  the end of a row, so a word that the letterer hyphenates gets a correction. Should it?
-- **Is half-width katakana the same as full-width?** No, so `ﾀﾞﾒ` against `ダメ` gets a correction.
-- **Does "flagged before" mean "first" or "instead"?** Both. The flag comes first on its page, and
-  balloons in different panels of an unclear group are never called out of order against each other.
-  One that's out of order however the panels are read is still reported, below the flag. That
-  includes two that are swapped inside one of those panels, since rule 5 asks for it.
-- **Is an even grid of panels unclear?** No. It's read a row at a time.
-- **Can the balloons in one panel be unclear?** No. One that's higher and to the left of another is
-  read first if it's wholly above it, and where they overlap the likeliest order is taken as sure. So
-  an order correction there may be a matter of taste. They could get a flag instead, as panels do.
+None.
 
 ## Rules that must always hold
 
 1. A balloon is paired with at most one script line.
 2. Every script line is accounted for: it's reported lost, or all of it is shared among its balloons.
 3. A line passes without a correction only if its balloons have its words and its speaker.
-4. Line breaks and pronunciation guides never count as wording changes.
+4. Adding a line break, or a guide that rule 9 allows, never changes the wording.
 5. A balloon is called out of order only if it's surely read on the wrong side of another, and of any
    two balloons that are, at least one is reported.
 6. A panel layout with no clear reading order is flagged before any dialogue there is called misplaced.
@@ -37,6 +24,7 @@
 ## Other rules
 
 Files
+- Both are plain text, in the formats that README.md gives.
 - Rows end with LF or CR LF, or with CR alone in a file that has no others. A byte order mark may
   begin any row, so that chapters can be joined.
 - `NAME「words」` is refused if a second `「…」` follows it, on its row or on an indented one.
@@ -45,6 +33,9 @@ Files
 Wording
 - Full-width and half-width Latin letters, digits and signs are the same. Invisible characters and
   bars (`｜`, `|`) are ignored. Every other difference counts, such as case, or `…` against `...`.
+- Half-width katakana differs from full-width, so `ﾀﾞﾒ` against `ダメ` gets a correction.
+- A space isn't wording, so "no where" passes for "nowhere". A hyphen is, even at the end of a row.
+- Round brackets are wording, and so is the text in them.
 - Speakers' names are compared in the same way, except that their case doesn't count.
 - A guide that isn't closed is refused, since it could hide dialogue. So is one straight after another.
 - A bar serves the next guide only, however far off, and marks no word if nothing is between them.
@@ -59,9 +50,15 @@ Reading order
 - Across a slanted gutter, two rectangles may overlap by a fifth of the smaller.
 - Panels are unclear if no gutter divides them, or if a gutter that misses by between a fiftieth and
   a fifth leaves them readable as either tiers or columns.
-- Balloons with no clear order in their panel aren't flagged. They're divided where they overlap
-  least, and if that doesn't settle it, the one whose top right corner is nearer the page's goes
-  first. Only two with the very same rectangle are read in the order that they're listed.
+- An even grid of panels is clear, and is read a row at a time.
+- "Flagged before" means both first and instead. The flag comes first on its page, and balloons in
+  different panels of an unclear group are never called out of order against each other. One that's
+  out of order however the panels are read is still reported, below the flag. That includes two that
+  are swapped inside one of those panels.
+- The balloons in one panel are never flagged as unclear. One that's higher and to the left of another
+  is read first if it's wholly above it. Those that overlap are divided where they overlap least, and
+  if that doesn't settle it, the one whose top right corner is nearer the page's goes first. Only two
+  with the very same rectangle are read in the order that they're listed.
 - A balloon belongs to the panel that holds most of it. It's flagged if it's split more evenly than
   60 to 40 and the other panel could change the order.
 - A balloon that's flagged for its placement is only judged against those on other pages.

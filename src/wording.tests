@@ -39,6 +39,8 @@ test "every other difference is wording" {
   expect not is_same("あ", "ア")
   expect not is_same("Stop", "STOP")
   expect not is_same("本当（うそ）", "本当")
+  expect not is_same("no-\nwhere", "nowhere")
+  expect not is_same("ﾀﾞﾒ", "ダメ")
   expect Wording.read("Ａ漢《かん》 字!").chars == "A漢字!".char_list()
 }
 
