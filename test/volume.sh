@@ -43,6 +43,11 @@ grep -q 'order  *balloon b1999 is read too early, and belongs after balloon a199
 sed 's/です$/だ/' lettering > outdated
 expect outdated 1 "2,000 lettered, 0 lost. 2,000 corrections."
 
+# With the pages numbered backward, all but one page's balloons move, and each is told its neighbors.
+awk '/^page / { $2 = 251 - $2 } { print }' lettering > backward
+expect backward 1 "2,000 lettered, 0 lost. 2,988 corrections."
+[ "$(grep -c '^  *put it just ' out)" = 2988 ]
+
 # Every page is unclear, with a panel behind the others, and every fifth line has changed.
 awk '/^balloon a[0-9]*[05] / { sub(/台詞/, "言葉") } { print } /^page / { print "panel behind 0 0 1000 800" }' \
   lettering > unclear
