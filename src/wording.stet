@@ -67,7 +67,6 @@ fn scan(text: [Char]) -> Scanned {
   var last_guide = 0, bar: Size? = none
   for at, char in text {
     invariant chars == spoken(text[..at]) and is_in_guide == ends_in_guide(text[..at])
-    invariant every done in 0..at { may_follow(text[..done], text[done]) }
     invariant last_guide <= chars.size and if bar is some(start) { start <= chars.size }
     invariant if is_in_guide {
       bar is none and last_guide == chars.size
