@@ -114,8 +114,8 @@ src/review.stet, in terms that src/rules.stet defines.
 
 It's also proved that adding a line break or a guide doesn't change the characters that are compared,
 unless the text is refused for a guide. It's refused just when its `《》` nest or don't pair up, or a
-guide has neither a bar nor a character before it that may take one. Which characters may is only
-tested.
+guide follows neither a word that a bar marks nor a character that may take one. Which characters may,
+and which count as invisible or as accents, is only tested.
 
 The proofs start from the two files as they were read, and end before printing. They take the
 geometry and the choice of pairing as given, so they'd hold even if nothing were paired. These are
