@@ -12,14 +12,19 @@ None.
 4. Adding a line break, or a guide that rule 9 allows, never changes the wording.
 5. A balloon is called out of order only if it's surely read on the wrong side of another, and of any
    two balloons that are, at least one is reported.
-6. A panel layout with no clear reading order is flagged before any dialogue there is called misplaced.
+6. Every unclear group of panels is either flagged or wholly ordered by one `read` row, and never both.
+   Its flag comes before any dialogue there is called misplaced.
 7. Lettering that follows the script gets no corrections, however its lines are split among balloons.
-8. Every balloon in the lettering list is read exactly once, and is either paired or reported as extra.
+8. Every balloon in the lettering list is exactly one of paired, reported as extra, or counted as
+   unscripted. Marking it unscripted gives the same corrections as deleting it, and any other is read
+   exactly once.
 9. Words in `《》` go unchecked only where a bar, a kanji, a letter with case or a digit makes them a
    guide.
 10. In a book with no layout or placement flags, every way of obeying the printed corrections leaves
     the dialogue in the script's order, with no second run. Lost lines that are neighbors go in the
     order of their rows.
+11. The script never overrides a mark. A book passes only if its balloons, apart from the unscripted
+    ones, give the script's words and speakers when they're read as marked.
 
 ## Other rules
 
@@ -50,7 +55,7 @@ Reading order
 - Across a slanted gutter, two rectangles may overlap by a fifth of the smaller.
 - Panels are unclear if no gutter divides them, or if a gutter that misses by between a fiftieth and
   a fifth leaves them readable as either tiers or columns.
-- An even grid of panels is clear, and is read a row at a time.
+- An even grid of panels is clear, and is read a row at a time unless a `read` row says otherwise.
 - "Flagged before" means both first and instead. The flag comes first on its page, and balloons in
   different panels of an unclear group are never called out of order against each other. One that's
   out of order however the panels are read is still reported, below the flag. That includes two that
@@ -66,6 +71,16 @@ Reading order
   isn't judged against the group's other balloons. An inset's own balloons don't count as split.
 - If the script goes back and forth between two unclear panels, only the flag's advice shows it.
 - As few balloons as possible are called out of order.
+
+Marks
+- A mark has to spell a name just as its panel or balloon does, so `a` isn't `A`, and `１` isn't `1`.
+- A page's marks are checked from the top, once its other rows have been read. Of two rows that name
+  the same panel or balloon, the later is refused.
+- A `read` row has to name all of an unclear group that's read between two of its panels. That goes
+  for the panels of another `read` row too, so the two rows have to be joined.
+- A balloon that only touches a panel's edge shares no area with it.
+- A balloon that sticks out of an inset belongs to the panel around it, if that holds more of it. So
+  once a `read` row orders them, it may be flagged as split until it's attached.
 
 Pairing
 - A line pairs with balloons that have 70% of its characters in common with it. In the line's own
