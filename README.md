@@ -61,6 +61,22 @@ two-page spread as one page.
     balloon 1 820 40 140 260 ハル: 締切は
       今夜だよ
 
+## Marks
+
+A mark is a row of the lettering list that records what you've settled by eye, so that a finished
+chapter can pass. It belongs to the page above it, and may come before or after what it names. **A mark
+that isn't refused is trusted, so look at it again when its page is redrawn.**
+
+**`unscripted BALLOON …`** names balloons that aren't meant to be in the script, such as sound effects.
+
+    balloon se 400 100 100 100 効果音: ドン
+    unscripted se
+
+Their rows must still be valid, but the corrections are the same as if they'd been deleted. So a line
+that only such a balloon says is lost. The last row counts them, and they don't affect the exit code.
+
+    9 script lines: 9 lettered, 0 lost. 1 unscripted balloon. No corrections.
+
 ## The corrections
 
 | Label | Meaning |

@@ -1,20 +1,29 @@
-// The lettering list: each page's panels and balloons, in any order.
+// The lettering list: each page's panels, balloons and marks, in any order.
 import unicode
 import ./entries { Mistake, Speaker }
+import ./marks { Mark, MarkRow }
 import ./rects { Length, Position, Rect }
 import ./wording { Wording }
 
-pub data Page { number: Int, panels: List<Panel> = [], balloons: List<Balloon> = [] }
+pub data Page {
+  number: Int,
+  panels: List<Panel> = [],
+  balloons: List<Balloon> = [],
+  unscripted: Size = 0,  // How many more balloons it has, which aren't meant to be in the script.
+}
+
 pub data Panel { name: Text, rect: Rect }
 pub data Balloon { name: Text, rect: Rect, speaker: Speaker, wording: Wording }
 
 // Returns the pages in the order of their numbers.
 pub fn read(file: Str) -> List<Page> {
-  var pages = List<Page>()
+  var pages = List<Page>(), mark_rows = List<MarkRow>()
   for entry in entries.split(file) {
     var fields = Fields { row: entry.row, rest: entry.text }
     keyword = fields.word()
     if keyword == "page" {
+      if edit pages.last() is some(above) { marks.apply(edit above, mark_rows) }
+      mark_rows.clear()
       number = fields.page_number()
       if pages.any(page => page.number == number) {
         fail fields.mistake("page {number} is listed twice")
@@ -24,12 +33,18 @@ pub fn read(file: Str) -> List<Page> {
       continue
     }
 
-    if keyword is not "panel" | "balloon" { fail fields.mistake("expected page, panel or balloon") }
+    if keyword is not "panel" | "balloon" {
+      mark_rows.push(MarkRow { row: entry.row, mark: fields.mark(keyword) })
+      if pages.is_empty() { fail fields.mistake("a mark needs a page above it") }
+      continue
+    }
+
     edit page = pages.last() else fail fields.mistake("a {keyword} needs a page above it")
     if keyword == "panel" { page.add_panel(edit fields) } else { page.add_balloon(edit fields) }
   }
 
-  if pages.is_empty() { fail Mistake { row: 1, message: "there are no pages" } }
+  edit last = pages.last() else fail Mistake { row: 1, message: "there are no pages" }
+  marks.apply(edit last, mark_rows)
   pages.sort_by(page => page.number)
   pages
 }
@@ -70,6 +85,18 @@ fn Fields.word(edit self) -> Text {
 fn Fields.end(self) {
   extra = unicode.trim(@rest)
   if not extra.is_empty() { fail @mistake("didn't expect \"{extra}\"") }
+}
+
+fn Fields.mark(edit self, keyword: Str) -> Mark {
+  var names = List<Text>()
+  while not unicode.trim(@rest).is_empty() { names.push(@word()) }
+  match keyword {
+    "unscripted" => {
+      if names.is_empty() { fail @mistake("expected unscripted BALLOON …") }
+      :unscripted(names)
+    }
+    else => fail @mistake("expected page, panel or balloon, or a mark: unscripted")
+  }
 }
 
 // A Japanese keyboard may type full-width digits.

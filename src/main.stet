@@ -13,7 +13,7 @@ import ./script
 // Checks a manga's lettering against its script, and prints the corrections by page.
 data Options {
   script: cli.File,     // the dialogue, with a row such as "NAME: words" for each line
-  lettering: cli.File,  // each page's panels and balloons
+  lettering: cli.File,  // each page's panels, balloons and marks
 }
 
 Options is cli.Cli { script as "SCRIPT", lettering as "LETTERING" }

@@ -36,7 +36,14 @@ fn summary(book: Review) -> Text {
   lines = book.lines.size.with_noun("script line", "script lines")
   count = book.corrections.size
   verdict = if count == 0 { "No corrections" } else { count.with_noun("correction", "corrections") }
-  "{lines}: {(book.lines.size - lost).with_commas()} lettered, {lost.with_commas()} lost. {verdict}."
+  unscripted = book.pages.sum(page => page.unscripted)
+  var text =
+    "{lines}: {(book.lines.size - lost).with_commas()} lettered, {lost.with_commas()} lost."
+  if unscripted > 0 {
+    text.add(" {unscripted.with_noun("unscripted balloon", "unscripted balloons")}.")
+  }
+
+  "{text} {verdict}."
 }
 
 fn describe(book: Review, correction: Correction) -> Note {

@@ -1,0 +1,79 @@
+import ./report
+import ./review
+import ./samples
+import ./script
+
+fn printed(script_lines: Str, lettering_file: Str) -> Text {
+  lines = script.read(samples.script_file(script_lines))
+  pages = lettering.read(lettering_file)
+  report.corrections(review.check(lines, pages))
+}
+
+fn refusal(file: Str) -> Text {
+  _ = lettering.read(file) catch e { return "{e.row}: {e.message}" }
+  "accepted"
+}
+
+// A mark that's added to this is on row 6.
+const two_panels = """
+  page 1
+  panel R 510 0 490 600
+  panel L 0 0 490 600
+  balloon a 900 250 50 100 A: One
+  balloon b 0 250 50 100 A: Two
+
+  """
+
+test "an unscripted balloon is counted, and a line that only it says is lost" {
+  script_lines = "ハル「締切は今夜だよ」/ミオ「知ってる」/ハル「じゃあ何で寝てるの？」"
+  page = """
+    page 1
+    panel A 0 0 1000 600
+    balloon 1 820 40 140 260 ハル: 締切は今夜だよ
+    balloon 2 620 40 140 260 ミオ: 知ってる
+    balloon 3 420 40 140 260 ハル: じゃあ何で寝てるの？
+    balloon 4 220 40 140 260 猫: ニャー
+    balloon se 1020 40 100 100 効果音: ドン
+    unscripted se 2
+    """
+  expected = """
+    Page 1
+      lost       script row 2 has no balloon, and belongs after balloon 1 and before balloon 3
+                   ミオ: 知ってる
+      extra      balloon 4 pairs with no script line
+                   猫: ニャー
+
+    3 script lines: 2 lettered, 1 lost. 2 unscripted balloons. 2 corrections.
+
+    """
+  expect printed(script_lines, page) == expected
+}
+
+test "a mark belongs to the page above it, and may come before what it names" {
+  other_page = "page 2\nunscripted a\nballoon a 0 0 9 9 SFX: Bang\n"
+  expect printed("A: One/A: Two", each(other_page + two_panels, two_panels + other_page))
+    == "2 script lines: 2 lettered, 0 lost. 1 unscripted balloon. No corrections.\n"
+  expect printed("A: One", "{two_panels}unscripted b\n{other_page}")
+    == "1 script line: 1 lettered, 0 lost. 2 unscripted balloons. No corrections.\n"
+}
+
+test "a mark's names may follow full-width spaces, or go on to an indented row" {
+  expect lettering.read("{two_panels}unscripted　a\n  b")[0].unscripted == 2
+}
+
+test "a bad unscripted row is refused" {
+  expect refusal("unscripted a\n{two_panels}") == "1: a mark needs a page above it"
+  expect refusal("{two_panels}unscripted") == "6: expected unscripted BALLOON …"
+  expect refusal("{two_panels}unscripted a B") == "6: page 1 has no balloon B"
+  expect refusal("{two_panels}unscripted R") == "6: page 1 has no balloon R"
+  expect refusal("{two_panels}page 2\nunscripted a") == "7: page 2 has no balloon a"
+  expect refusal("{two_panels}unscripted a b a") == "6: balloon a is marked twice"
+  expect refusal("{two_panels}unscripted a\nunscripted b a") == "7: balloon a is marked twice"
+}
+
+test "an unscripted balloon's own row must still be valid" {
+  expect refusal("page 1\nunscripted a\nballoon a 0 0 9 9 Bang")
+    == "3: expected NAME: words, or NAME「words」"
+  expect refusal("{two_panels}unscripted a\nballoon a 0 0 9 9 SFX: Bang")
+    == "7: page 1 already has a balloon a"
+}
