@@ -67,6 +67,15 @@ A mark is a row of the lettering list that records what you've settled by eye, s
 chapter can pass. It belongs to the page above it, and may come before or after what it names. **A mark
 that isn't refused is trusted, so look at it again when its page is redrawn.**
 
+**`attach BALLOON PANEL`** reads a balloon as part of a panel, as for narration in the margin.
+
+    balloon 0 1020 0 70 400 ナレーション: その夜、仕事場にて
+    attach 0 A
+
+Its rectangle gives its turn among that panel's balloons, and it's judged for order as they are, even
+if the panel is unclear. It gets no placement correction. If it shares area with any panel, it must
+share some with the one named, which catches a mark that's left behind when a balloon is moved.
+
 **`unscripted BALLOON …`** names balloons that aren't meant to be in the script, such as sound effects.
 
     balloon se 400 100 100 100 効果音: ドン

@@ -13,7 +13,14 @@ pub data Page {
 }
 
 pub data Panel { name: Text, rect: Rect }
-pub data Balloon { name: Text, rect: Rect, speaker: Speaker, wording: Wording }
+
+pub data Balloon {
+  name: Text,
+  rect: Rect,
+  speaker: Speaker,
+  wording: Wording,
+  attached_to: Size? = none,  // The position of the panel that its `attach` row names.
+}
 
 // Returns the pages in the order of their numbers.
 pub fn read(file: Str) -> List<Page> {
@@ -91,11 +98,15 @@ fn Fields.mark(edit self, keyword: Str) -> Mark {
   var names = List<Text>()
   while not unicode.trim(@rest).is_empty() { names.push(@word()) }
   match keyword {
+    "attach" => {
+      [balloon, panel] = names else fail @mistake("expected attach BALLOON PANEL")
+      :attach(balloon, panel)
+    }
     "unscripted" => {
       if names.is_empty() { fail @mistake("expected unscripted BALLOON …") }
       :unscripted(names)
     }
-    else => fail @mistake("expected page, panel or balloon, or a mark: unscripted")
+    else => fail @mistake("expected page, panel or balloon, or a mark: attach or unscripted")
   }
 }
 

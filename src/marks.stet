@@ -1,17 +1,22 @@
 // The rows of the lettering list that record what was settled by eye. A mark may come before what
 // it names, so it's only checked once its whole page has been read.
 import ./entries { Mistake }
-import ./lettering { Page }
+import ./lettering { Balloon, Page }
+import ./reading
 
 pub data MarkRow { row: Int, mark: Mark }
 
-pub type Mark = unscripted(balloons: List<Text>)
+pub type Mark = attach(balloon: Text, panel: Text) | unscripted(balloons: List<Text>)
 
 // Unscripted balloons are taken off the page, so that they can't affect any correction.
 pub fn apply(edit page: Page, rows: [MarkRow]) {
   var marked = Set<Size>(), unscripted = Set<Text>()
   for MarkRow { row, mark } in rows {
     match mark {
+      :attach(balloon, panel) => {
+        at = mark_balloon(page, edit marked, row, balloon)
+        page.balloons[at].attached_to = panel_to_attach(page, row, page.balloons[at], panel)
+      }
       :unscripted(balloons) => {
         for name in balloons { _ = mark_balloon(page, edit marked, row, name) }
         unscripted.extend(balloons)
@@ -21,6 +26,24 @@ pub fn apply(edit page: Page, rows: [MarkRow]) {
 
   page.unscripted = page.balloons.count(balloon => unscripted.has(balloon.name))
   page.balloons.retain(balloon => not unscripted.has(balloon.name))
+}
+
+// A balloon that lies only in other panels has probably been moved since it was marked.
+fn panel_to_attach(page: Page, row: Int, balloon: Balloon, name: Str) -> Size {
+  panel = find_panel(page, row, name)
+  home = page.panels[reading.drawn_home(page, balloon) else panic("the page has a panel")]
+  if home.rect.shared_area(balloon.rect) > 0
+      and page.panels[panel].rect.shared_area(balloon.rect) == 0 {
+    message = "balloon {balloon.name} lies in panel {home.name}, and no part of it is in {name}"
+    fail Mistake { row, message }
+  }
+
+  panel
+}
+
+fn find_panel(page: Page, row: Int, name: Str) -> Size {
+  page.panels.find_where(panel => panel.name == name)
+    else fail Mistake { row, message: "page {page.number} has no panel {name}" }
 }
 
 // Finds a balloon that isn't among the `marked` ones yet, and adds it to them.

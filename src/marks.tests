@@ -77,3 +77,60 @@ test "an unscripted balloon's own row must still be valid" {
   expect refusal("{two_panels}unscripted a\nballoon a 0 0 9 9 SFX: Bang")
     == "7: page 1 already has a balloon a"
 }
+
+test "an attached balloon is judged for order with its panel's" {
+  script_lines = "ハル「締切は今夜だよ」/ミオ「夢の中で描いてた」/先生「差し入れだ」"
+    + "/ハル「ありがとうございます」/先生「食べたら続きだぞ」"
+  page = """
+    page 1
+    panel A 510 0 490 600
+    panel B 0 0 490 600
+    panel C 0 620 1000 600
+    attach 2 C
+    balloon 1 820 40 140 260 ハル: 締切は今夜だよ
+    balloon 2 600 490 140 220 ミオ: 夢の中で描いてた
+    balloon 3 320 40 140 260 先生: 差し入れだ
+    balloon 4 60 40 140 260 ハル: ありがとうございます
+    balloon 5 100 660 140 260 先生: 食べたら続きだぞ
+    """
+  expected = """
+    Page 1
+      order      balloon 2 is read too late, and belongs before balloon 3
+                   ミオ: 夢の中で描いてた
+
+    5 script lines: 5 lettered, 0 lost. 1 correction.
+
+    """
+  expect printed(script_lines, page) == expected
+  expect printed(script_lines, page.replace("attach 2 C", "attach 2 A"))
+    == "5 script lines: 5 lettered, 0 lost. No corrections.\n"
+}
+
+test "a bad attach row is refused" {
+  expect refusal("attach a R\n{two_panels}") == "1: a mark needs a page above it"
+  expect refusal(two_panels + each("attach", "attach a", "attach a R L"))
+    == "6: expected attach BALLOON PANEL"
+  expect refusal("{two_panels}attach R a") == "6: page 1 has no balloon R"
+  expect refusal("{two_panels}attach a r") == "6: page 1 has no panel r"
+  expect refusal("{two_panels}page 2\nballoon a 0 0 9 9 A: Hi\nattach a R")
+    == "8: page 2 has no panel R"
+}
+
+test "a balloon takes only one mark" {
+  first = each("attach a R", "unscripted a")
+  second = each("attach a R", "unscripted a")
+  expect refusal("{two_panels}{first}\n{second}") == "7: balloon a is marked twice"
+}
+
+fn attaching_to_right(rect: Str) -> Text {
+  refusal("{two_panels}attach x R\npanel low 0 620 1000 300\nballoon x {rect} A: Hi")
+}
+
+test "a balloon that's in any panel must be partly in the one that it's attached to" {
+  expect attaching_to_right("460 0 50 50")
+    == "6: balloon x lies in panel L, and no part of it is in R"
+  expect attaching_to_right("460 0 50.001 50") == "accepted"
+  expect attaching_to_right("0 919.999 50 50")
+    == "6: balloon x lies in panel low, and no part of it is in R"
+  expect attaching_to_right("0 920 50 50") == "accepted"
+}

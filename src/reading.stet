@@ -148,7 +148,7 @@ fn stops_on(page_at: Size, page: Page, panel_order: [Group]) -> List<Stop> {
 
   claim is_permutation(result.map(stop => stop.balloon), page.balloons)
 
-  homes = page.balloons.map(balloon => home_of(page, balloon))
+  homes = page.balloons.map(balloon => balloon.attached_to else drawn_home(page, balloon))
   groups = balloons_by_group(page, panel_order, homes)
   proof orders.range_has_each_once(page.panels.size)
   prove every home in homes {
@@ -189,9 +189,10 @@ fn stops_on(page_at: Size, page: Page, panel_order: [Group]) -> List<Stop> {
   stops
 }
 
-// A balloon belongs to the panel that holds most of it, or else to the nearest. If an inset holds
-// as much as the panel around it, the inset wins. There's no home on a page without panels.
-fn home_of(page: Page, balloon: Balloon) -> Size? {
+// Unless it's attached, a balloon belongs to the panel that holds most of it, or else to the
+// nearest. If an inset holds as much as the panel around it, the inset wins. There's no home on a
+// page without panels.
+pub fn drawn_home(page: Page, balloon: Balloon) -> Size? {
   rect = balloon.rect
   page.panels.find_min_by(panel => {
     (-panel.rect.shared_area(rect), panel.rect.distance(rect), panel.rect.area(), panel.name[..])
@@ -266,6 +267,7 @@ fn balloons_in(page: Page, homes: [Size?], home: Size?) -> Group {
 fn placement_of(page: Page, panel_order: [Group], homes: [Size?], balloon: Size) -> Placement {
   rect = page.balloons[balloon].rect
   home = homes[balloon] else return :outside
+  if page.balloons[balloon].attached_to is not none { return :inside(page.panels[home].name) }
   held = page.panels[home].rect.shared_area(rect)
   if held == 0 { return :outside }
 

@@ -84,8 +84,8 @@ test "a balloon outside the panels is only sure of its page" {
   expect read_page(pages, ["a 900 0 50 50", "b 0 700 50 50"]).sure_pairs() == "ac bc"
 }
 
-fn placement_at(rect: Str) -> Placement {
-  reading = read_page(two_panels, ["a 900 250 50 100", "b 0 250 50 100", "x {rect}"])
+fn placement_at(rect: Str, more_rows: Str = "") -> Placement {
+  reading = read_page(two_panels + more_rows, ["a 900 250 50 100", "b 0 250 50 100", "x {rect}"])
   (reading.stops.first_where(stop => stop.balloon.name == "x") else panic("x is read")).placement
 }
 
@@ -102,4 +102,32 @@ test "a balloon that touches no panel is outside" {
   reading = read_page("page 1", ["b 0 0 9 9", "a 20 0 9 9"])
   expect reading.names() == "a b"
   expect reading.stops.all(stop => stop.placement == :outside)
+}
+
+test "an attached balloon is never outside or split, and its rectangle gives its turn" {
+  split: List<Str> = ["a 900 250 50 100", "b 0 250 50 100", "x 445 0 120 100"]
+  expect read_page("{two_panels}\nattach x R", split).sure_pairs() == "xa xb ab"
+  expect read_page("{two_panels}\nattach x L", split).sure_pairs() == "ax ab xb"
+
+  below: List<Str> = ["a 900 250 50 100", "b 0 250 50 100", "x 0 700 50 50"]
+  expect read_page("{two_panels}\nattach x R", below).sure_pairs() == "ax ab xb"
+  expect read_page("{two_panels}\nattach x L", below).sure_pairs() == "ab ax bx"
+}
+
+test "a balloon may be attached to a panel that's still unclear" {
+  balloons: List<Str> = ["a 900 0 50 50", "b 650 290 50 50", "c 650 400 50 50"]
+  expect read_page("{with_inset}\nattach b R", balloons).sure_pairs() == "ab"
+
+  reading = read_page("{with_inset}\nattach b inset", balloons)
+  expect reading.sure_pairs() == "bc"
+  expect reading.tangles.size == 1
+}
+
+test "whether a split changes the order depends on the other balloons' marks" {
+  // y is outside. It's nearest to R, where it's read after x.
+  with_y = "\nballoon y 900 700 50 50 A: Hi"
+  expect placement_at("445 250 120 100", with_y) == :astride("R", "L")
+  expect placement_at("445 250 120 100", "{with_y}\nattach y R") == :astride("R", "L")
+  expect placement_at("445 250 120 100", "{with_y}\nattach y L") == :inside("R")
+  expect placement_at("445 250 120 100", "{with_y}\nunscripted y") == :inside("R")
 }
