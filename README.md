@@ -67,6 +67,17 @@ A mark is a row of the lettering list that records what you've settled by eye, s
 chapter can pass. It belongs to the page above it, and may come before or after what it names. **A mark
 that isn't refused is trusted, so look at it again when its page is redrawn.**
 
+**`read PANEL PANEL …`** gives the order of two or more panels, unclear or not, such as an inset and its
+panel, or two strips that are read downward.
+
+    read inset A
+    read R1 R2 R3 R4 L1 L2 L3 L4
+
+They're read in that order, in the stretch of the page's order that they held. They get no layout flag,
+and their balloons are judged as on a clear page, though an inset's own still don't count as split. The
+row must name all of an unclear group or none of it, and every panel that would be read between two
+that it names. A page may have several such rows, but each panel may only be named once.
+
 **`attach BALLOON PANEL`** reads a balloon as part of a panel, as for narration in the margin.
 
     balloon 0 1020 0 70 400 ナレーション: その夜、仕事場にて
@@ -90,13 +101,13 @@ that only such a balloon says is lost. The last row counts them, and they don't 
 
 | Label | Meaning |
 |-|-|
-| layout | These panels have no clear reading order, as with an inset or a pinwheel. A balloon in one of them isn't judged against those in the others. |
-| placement | The balloon is in no panel, or is split between two in a way that changes when it's read. |
+| layout | These panels have no clear reading order, as with an inset or a pinwheel. A balloon in one of them isn't judged against those in the others, until a `read` row orders them. |
+| placement | The balloon is in no panel, or is split between two in a way that changes when it's read. Move it, or `attach` it. |
 | order | The balloon will be read before or after its turn in the script. |
 | lost | The line has no balloon. |
 | speaker | The script gives these words to someone else. |
 | wording | The balloon doesn't say its share of the line. Brackets mark what differs. |
-| extra | The balloon pairs with no line. |
+| extra | The balloon pairs with no line, and isn't marked `unscripted`. |
 
 An order correction names a balloon that stays where it is. If the balloon's neighbor in the script
 has to move too, or is a lost line, one more row says how they go together:

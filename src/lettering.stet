@@ -1,6 +1,7 @@
 // The lettering list: each page's panels, balloons and marks, in any order.
 import unicode
 import ./entries { Mistake, Speaker }
+import ./gutters { Group }
 import ./marks { Mark, MarkRow }
 import ./rects { Length, Position, Rect }
 import ./wording { Wording }
@@ -9,6 +10,7 @@ pub data Page {
   number: Int,
   panels: List<Panel> = [],
   balloons: List<Balloon> = [],
+  read_rows: List<Group> = [],  // The positions of the panels that each names, in its order.
   unscripted: Size = 0,  // How many more balloons it has, which aren't meant to be in the script.
 }
 
@@ -98,6 +100,10 @@ fn Fields.mark(edit self, keyword: Str) -> Mark {
   var names = List<Text>()
   while not unicode.trim(@rest).is_empty() { names.push(@word()) }
   match keyword {
+    "read" => {
+      if names.size < 2 { fail @mistake("expected read PANEL PANEL …") }
+      :read(names)
+    }
     "attach" => {
       [balloon, panel] = names else fail @mistake("expected attach BALLOON PANEL")
       :attach(balloon, panel)
@@ -106,7 +112,7 @@ fn Fields.mark(edit self, keyword: Str) -> Mark {
       if names.is_empty() { fail @mistake("expected unscripted BALLOON …") }
       :unscripted(names)
     }
-    else => fail @mistake("expected page, panel or balloon, or a mark: attach or unscripted")
+    else => fail @mistake("expected page, panel or balloon, or a mark: read, attach or unscripted")
   }
 }
 

@@ -28,7 +28,7 @@ test "a mistake is refused with its row" {
   expect refusal("# To do") == "1: there are no pages"
   expect refusal("panel A 0 0 1 1") == "1: a panel needs a page above it"
   expect refusal("page 1\nbaloon a")
-    == "2: expected page, panel or balloon, or a mark: attach or unscripted"
+    == "2: expected page, panel or balloon, or a mark: read, attach or unscripted"
   expect refusal("page 1\npage 1") == "2: page 1 is listed twice"
   expect refusal("page one") == "1: expected a page number"
   expect refusal("page -1") == "1: a page number can't be negative"

@@ -96,6 +96,44 @@ test "each flag advises on its own panels, and comes before the order correction
   })
 }
 
+test "a finished chapter passes once it's marked" with scenarios {
+  script_file = """
+    ナレーション「その夜、仕事場にて」
+    ハル「締切は今夜だよ」
+    ミオ「知ってる」
+    ハル「先生はどこ？」
+    ミオ「屋上で寝てる」
+    ハル「起こしてきて」
+    ミオ「いやだよ」
+    """
+  pages = """
+    page 1
+    read inset A
+    panel A 0 0 900 600
+    panel inset 50 300 300 250
+    balloon 0 920 0 70 400 ナレーション: その夜、仕事場にて
+    balloon 1 100 320 120 200 ハル: 締切は今夜だよ
+    balloon 2 700 40 140 260 ミオ: 知ってる
+    balloon se 400 100 100 100 効果音: ドン
+    attach 0 inset
+    unscripted se
+    page 2
+    panel R1 510 0 490 300
+    panel R2 510 320 490 300
+    panel L1 0 0 490 300
+    panel L2 0 320 490 300
+    balloon 1 800 20 140 200 ハル: 先生はどこ？
+    balloon 2 800 340 140 200 ミオ: 屋上で寝てる
+    balloon 3 300 20 140 200 ハル: 起こしてきて
+    balloon 4 300 340 140 200 ミオ: いやだよ
+    read R1 R2 L1 L2
+    """
+  summary = "7 script lines: 7 lettered, 0 lost. 1 unscripted balloon. No corrections.\n"
+  with_tool(() => {
+    expect check_files(script_file, pages) == CommandResult { stdout: summary }
+  })
+}
+
 test "dialogue can't control the terminal" with scenarios {
   with_tool(() => {
     expect check_files("A: \u{1b}[2J", "page 1").stdout.contains("A: \u{fffd}[2J")
@@ -113,6 +151,41 @@ test "a file that can't be read or understood exits with 2" with scenarios {
     expect check_files("A: Hi", "\npage") == refused("pages:2: expected a page number")
     expect check_files([0x82, 0xa0], "page 1").stderr.contains("UTF-8")
     expect run_command("script").exit_code == 2
+  })
+}
+
+test "so does a mark that breaks a rule" with scenarios {
+  part_of_group = """
+    page 1
+    panel A 0 0 1000 1000
+    panel clock 600 100 300 300
+    panel window 100 600 300 300
+    balloon 1 100 100 140 260 Haru: The deadline is tonight.
+    read clock A
+    """
+  skipping = """
+    page 1
+    panel R1 510 0 490 300
+    panel R2 510 320 490 300
+    panel L1 0 0 490 300
+    panel L2 0 320 490 300
+    read R1 R2
+    balloon 1 800 20 140 200 Haru: The deadline is tonight.
+    """
+  left_behind = """
+    page 1
+    panel A 510 0 490 600
+    panel B 0 0 490 600
+    attach 1 A
+    balloon 1 100 40 140 260 Haru: The deadline is tonight.
+    """
+  line = "Haru: The deadline is tonight."
+  rule = "a read row can't skip a panel, or name only part of an unclear group"
+  with_tool(() => {
+    expect check_files(line, part_of_group) == refused("pages:6: {rule}: add window")
+    expect check_files(line, skipping) == refused("pages:6: {rule}: add L1")
+    expect check_files(line, left_behind)
+      == refused("pages:4: balloon 1 lies in panel B, and no part of it is in A")
   })
 }
 

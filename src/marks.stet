@@ -1,18 +1,27 @@
 // The rows of the lettering list that record what was settled by eye. A mark may come before what
 // it names, so it's only checked once its whole page has been read.
 import ./entries { Mistake }
+import ./gutters { Group }
 import ./lettering { Balloon, Page }
 import ./reading
+import ./stretches
 
 pub data MarkRow { row: Int, mark: Mark }
 
-pub type Mark = attach(balloon: Text, panel: Text) | unscripted(balloons: List<Text>)
+pub type Mark =
+  | read(panels: List<Text>)
+  | attach(balloon: Text, panel: Text)
+  | unscripted(balloons: List<Text>)
 
 // Unscripted balloons are taken off the page, so that they can't affect any correction.
 pub fn apply(edit page: Page, rows: [MarkRow]) {
+  if rows.is_empty() { return }
+
+  drawn = reading.drawn_groups(page)
   var marked = Set<Size>(), unscripted = Set<Text>()
   for MarkRow { row, mark } in rows {
     match mark {
+      :read(panels) => page.read_rows.push(panels_to_read(page, drawn, row, panels))
       :attach(balloon, panel) => {
         at = mark_balloon(page, edit marked, row, balloon)
         page.balloons[at].attached_to = panel_to_attach(page, row, page.balloons[at], panel)
@@ -26,6 +35,27 @@ pub fn apply(edit page: Page, rows: [MarkRow]) {
 
   page.unscripted = page.balloons.count(balloon => unscripted.has(balloon.name))
   page.balloons.retain(balloon => not unscripted.has(balloon.name))
+}
+
+// `drawn` is the order that the page has with no marks.
+fn panels_to_read(page: Page, drawn: [Group], row: Int, names: [Text]) -> Group {
+  var named = Group()
+  for name in names {
+    panel = find_panel(page, row, name)
+    if named.has(panel) or page.read_rows.any(earlier => earlier.has(panel)) {
+      fail Mistake { row, message: "panel {name} is named twice among this page's read rows" }
+    }
+
+    named.push(panel)
+  }
+
+  missing = stretches.left_out(drawn, named).map(panel => page.panels[panel].name)
+  if not missing.is_empty() {
+    rule = "a read row can't skip a panel, or name only part of an unclear group"
+    fail Mistake { row, message: "{rule}: add {missing.join(", ")}" }
+  }
+
+  named
 }
 
 // A balloon that lies only in other panels has probably been moved since it was marked.

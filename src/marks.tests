@@ -134,3 +134,106 @@ test "a balloon that's in any panel must be partly in the one that it's attached
     == "6: balloon x lies in panel low, and no part of it is in R"
   expect attaching_to_right("0 920 50 50") == "accepted"
 }
+
+test "the script doesn't override the order that a read row gives" {
+  script_lines = """
+    Haru: The deadline is tonight.
+    Editor: Is anyone still awake?
+    Mio: Hide the last three pages!
+    Haru: Under the kotatsu, quick.
+    Editor: I can hear you both.
+    """
+  page = """
+    page 1
+    panel top 0 0 1000 300
+    panel A 0 320 1000 700
+    panel inset 50 680 300 300
+    panel bottom 0 1040 1000 300
+    read A inset
+    balloon 1 800 20 140 200 Haru: The deadline is tonight.
+    balloon 2 800 340 140 200 Mio: Hide the last three pages!
+    balloon 3 600 340 140 200 Haru: Under the kotatsu, quick.
+    balloon 4 100 700 140 200 Editor: Is anyone still awake?
+    balloon 5 800 1060 140 200 Editor: I can hear you both.
+    """
+  expected = """
+    Page 1
+      order      balloon 4 is read too late, and belongs before balloon 2
+                   Editor: Is anyone still awake?
+
+    5 script lines: 5 lettered, 0 lost. 1 correction.
+
+    """
+  expect printed(script_lines, page) == expected
+}
+
+test "ordered panels are judged for placement, and another unclear group is still flagged" {
+  script_lines = """
+    Haru: The deadline is tonight.
+    Mio: I was drawing in my dreams.
+    Haru: That doesn't count.
+    Sensei: I brought snacks.
+    Haru: We finally finished.
+    Mio: Look, it's morning.
+    """
+  page = """
+    page 1
+    panel A 300 0 600 300
+    panel B 0 0 300 600
+    panel C 600 300 300 600
+    panel D 0 600 600 300
+    panel E 0 920 900 600
+    panel inset 50 1200 300 280
+    read A B C D
+    balloon 1 760 20 120 150 Haru: The deadline is tonight.
+    balloon 2 620 190 100 200 Mio: I was drawing in my dreams.
+    balloon 3 100 100 120 200 Haru: That doesn't count.
+    balloon 4 200 650 120 200 Sensei: I brought snacks.
+    balloon 5 700 950 120 200 Haru: We finally finished.
+    balloon 6 100 1230 120 200 Mio: Look, it's morning.
+    """
+  expected = """
+    Page 1
+      layout     panels E, inset have no clear reading order
+                   check by eye that their balloons read as 5, 6
+      placement  balloon 2 could be read as part of panel A or panel C
+                   Mio: I was drawing in my dreams.
+
+    6 script lines: 6 lettered, 0 lost. 2 corrections.
+
+    """
+  expect printed(script_lines, page) == expected
+}
+
+// With no marks, it's read as R1, L1, R2, L2, and then A and its two insets. A mark that's added to
+// this is on row 9.
+const strips = """
+  page 1
+  panel R1 510 0 490 300
+  panel R2 510 320 490 300
+  panel L1 0 0 490 300
+  panel L2 0 320 490 300
+  panel A 0 1000 1000 1000
+  panel clock 600 1100 300 300
+  panel window 100 1600 300 300
+
+  """
+
+test "a bad read row is refused" {
+  expect refusal("read R1 L1\n{strips}") == "1: a mark needs a page above it"
+  expect refusal(strips + each("read", "read R1")) == "9: expected read PANEL PANEL …"
+  expect refusal("{strips}read R1 L１") == "9: page 1 has no panel L１"
+
+  twice = "is named twice among this page's read rows"
+  expect refusal("{strips}read R1 R1") == "9: panel R1 {twice}"
+  expect refusal("{strips}read L1 R1\nread R2 L1") == "10: panel L1 {twice}"
+}
+
+test "a read row that leaves panels out is told all that it has to add" {
+  add = "a read row can't skip a panel, or name only part of an unclear group: add"
+  expect refusal("{strips}read clock A") == "9: {add} window"
+  expect refusal("{strips}read R1 R2") == "9: {add} L1"
+  expect refusal("{strips}read clock L1") == "9: {add} R2, L2, A, window"
+  expect refusal("{strips}read R2 L1\nread R1 L2") == "10: {add} L1, R2"
+  expect refusal("{strips}read R2 L1\nread window L2 A clock") == "accepted"
+}

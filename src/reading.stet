@@ -3,6 +3,7 @@ import ./gutters { Group, members }
 import ./lettering { Balloon, Page }
 import ./orders
 import ./rects { Rect }
+import ./stretches
 import ./turns { Turn }
 
 pub data Reading { stops: List<Stop> = [], tangles: List<Tangle> = [] }
@@ -86,6 +87,11 @@ pub fn follow(pages: [Page]) -> Reading {
 
 // The page's panels in reading order. Those with no clear order among themselves share a group.
 pub fn panel_groups(page: Page) -> List<Group> {
+  stretches.reorder(drawn_groups(page), page.read_rows)
+}
+
+// The order that they have with no marks.
+pub fn drawn_groups(page: Page) -> List<Group> {
   gutters.reading_order(page.panels.map(panel => panel.rect))
 }
 
@@ -276,8 +282,9 @@ fn placement_of(page: Page, panel_order: [Group], homes: [Size?], balloon: Size)
   for group in panel_order {
     for rival in group {
       if rival == home or 3 * page.panels[rival].rect.shared_area(rect) <= 2 * held { continue }
+      if is_inset(page.panels[home].rect, page.panels[rival].rect) { continue }
       if group.has(home) {
-        if not is_inset(page.panels[home].rect, page.panels[rival].rect) { placement = :in_tangle }
+        placement = :in_tangle
       } else if shares_tangle(group, homes, rival)
           or changes_order(page, panel_order, homes, balloon, rival) {
         return :astride(page.panels[home].name, page.panels[rival].name)

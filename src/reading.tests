@@ -131,3 +131,25 @@ test "whether a split changes the order depends on the other balloons' marks" {
   expect placement_at("445 250 120 100", "{with_y}\nattach y L") == :inside("R")
   expect placement_at("445 250 120 100", "{with_y}\nunscripted y") == :inside("R")
 }
+
+test "a read row's panels are read in its order, in the stretch that they held" {
+  balloons: List<Str> = ["a 900 0 50 50", "b 650 350 50 50", "c 0 0 50 50"]
+  expect read_page("{with_inset}\nread R inset", balloons).sure_pairs() == "ab ac bc"
+  expect read_page("{with_inset}\nread inset R", balloons).sure_pairs() == "ba bc ac"
+
+  reading = read_page("{with_inset}\nread inset L R", balloons)
+  expect reading.sure_pairs() == "bc ba ca"
+  expect reading.tangles.is_empty()
+}
+
+test "once an inset is ordered, its own balloons aren't split, but one that sticks out may be" {
+  inset_first = "\npanel inset 600 300 200 200\nread inset R"
+  expect placement_at("650 350 50 50", inset_first) == :inside("inset")
+  expect placement_at("650 290 50 50", inset_first) == :astride("R", "inset")
+  expect placement_at("650 290 50 50", inset_first.replace("inset R", "R inset")) == :inside("R")
+}
+
+test "whether a split changes the order depends on the page's read rows" {
+  expect placement_at("445 250 120 100", "\nread R L") == :inside("R")
+  expect placement_at("445 250 120 100", "\nread L R") == :astride("R", "L")
+}
