@@ -56,6 +56,20 @@ expect unclear 1 "2,000 lettered, 0 lost. 650 corrections."
 [ "$(grep -c '^  wording ' out)" = 400 ]
 grep -q 'read as a8, a9, b9, a10, a11, b11, a12, a13, b13, a14, a15, b15$' out
 
+# Marks settle those pages, though each line now begins in the margin, and has a sound effect.
+awk '/^page / { printf "%s\nread behind", $0; for (n = 8 * $2 - 8; n < 8 * $2; n++) printf " p" n; print ""; next }
+  /^balloon a/ {
+    n = substr($2, 2)
+    $3 = 1020
+    print "attach a" n, "p" n
+    print "unscripted se" n
+    print "balloon se" n, 400, $4, 100, 80, "効果音: ドン"
+  }
+  { print }' unclear > marked
+expect marked 1 "2,000 lettered, 0 lost. 2,000 unscripted balloons. 400 corrections."
+sed 's/言葉/台詞/' marked > finished
+expect finished 0 "2,000 lettered, 0 lost. 2,000 unscripted balloons. No corrections."
+
 # Corrections that can't be written mustn't pass for corrections that were.
 if [ -w /dev/full ]; then
   code=0
