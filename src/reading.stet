@@ -64,6 +64,22 @@ pub fn follow(pages: [Page]) -> Reading {
     }
   }
 
+  // A group that's unclear as drawn is a tangle unless a row names it all, and no row names a
+  // tangle.
+  claim every at, page in pages {
+    every panels in drawn_groups(page) {
+      if panels.size > 1 {
+        result.tangles.any(tangle => tangle.page == at and tangle.panels == panels)
+          or any named in page.read_rows { stretches.names_all(named, panels) }
+      }
+    }
+  }
+
+  claim every tangle in result.tangles {
+    tangle.page < pages.size
+      and every named in pages[tangle.page].read_rows { stretches.names_none(named, tangle.panels) }
+  }
+
   var reading = Reading {}
   for page_at, page in pages {
     invariant every stop in reading.stops { stop.page < page_at }
@@ -144,6 +160,10 @@ pub proof fn reordering_reads_each_once(pages: [Page], stops: [Stop], reordered:
 }
 
 fn stops_on(page_at: Size, page: Page, panel_order: [Group]) -> List<Stop> {
+  require every balloon in page.balloons {
+    if balloon.attached_to is some(panel) { panel < page.panels.size }
+  }
+
   proved require is_permutation(members(panel_order), range_list(0, page.panels.size))
   claim every stop in result { stop.page == page_at }
   claim every stop in result {

@@ -64,7 +64,7 @@ pub fn check(lines: [Line], pages: [Page]) -> Review {
   // Of any two balloons that are surely read the wrong way round, at least one is reported.
   claim rules.covers_order(result.corrections, result.stops, result.pairing)
 
-  // Every group of panels that has no clear order is flagged, and no other.
+  // Every group of panels that the marks leave with no clear order is flagged, and no other.
   claim every at, page in pages {
     every panels in reading.panel_groups(page) {
       if panels.size > 1 {
@@ -82,6 +82,15 @@ pub fn check(lines: [Line], pages: [Page]) -> Review {
       each.page < pages.size
         and tangle.panels.size > 1
         and reading.panel_groups(pages[each.page]).has(tangle.panels)
+    }
+  }
+
+  // A group that's unclear as drawn is either flagged or wholly ordered by a row, and never both.
+  claim every at, page in pages {
+    every panels in reading.drawn_groups(page) {
+      if panels.size > 1 {
+        rules.is_flagged_or_ordered(result.corrections, at, page, panels)
+      }
     }
   }
 

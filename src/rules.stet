@@ -1,10 +1,13 @@
 // What a review's corrections have to say, in the terms that the claims on review.check use. This
 // is written apart from the code that finds them, and is never built.
+import ./gutters { Group }
+import ./lettering { Page }
 import ./misplacement { Misplaced }
 import ./pairing { Pairing }
 import ./reading { Stop, Tangle }
 import ./review { Correction }
 import ./script { Line }
+import ./stretches
 
 // Whether a correction says something that's so, under the right page.
 pub spec fn is_true(
@@ -140,6 +143,23 @@ pub spec fn flags_come_first(corrections: [Correction]) -> Bool {
 
 pub spec fn flags(corrections: [Correction], tangle: Tangle) -> Bool {
   corrections.any(each => each.problem is :unclear_layout(flagged) and flagged == tangle)
+}
+
+pub spec fn is_flagged_or_ordered(
+  corrections: [Correction],
+  at: Int,
+  page: Page,
+  panels: Group,
+) -> Bool {
+  is_flagged = corrections.any(
+    each => each.page == at and each.problem is :unclear_layout(tangle) and tangle.panels == panels
+  )
+
+  if is_flagged {
+    every named in page.read_rows { stretches.names_none(named, panels) }
+  } else {
+    any named in page.read_rows { stretches.names_all(named, panels) }
+  }
 }
 
 // Whether `first` is surely read before `second`, though the script has it after.

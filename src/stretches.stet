@@ -1,6 +1,6 @@
 // A `read` row gives a new order to one stretch of a page's panels. The stretch runs from the first
 // group that it names a panel of to the last.
-import ./gutters { Group }
+import ./gutters { Group, members }
 
 // The panels that a row has to name, besides the ones that it does.
 pub fn left_out(order: [Group], named: Group) -> List<Size> {
@@ -9,22 +9,78 @@ pub fn left_out(order: [Group], named: Group) -> List<Size> {
 }
 
 // Each panel that a row names gets a group of its own.
-pub fn reorder(take drawn: List<Group>, rows: [Group]) -> List<Group> {
-  var order = drawn
-  for named in rows { order = reorder_one(order, named) }
+pub fn reorder(drawn: [Group], rows: [Group]) -> List<Group> {
+  claim is_permutation(members(result), members(drawn))
+  claim settles_whole_groups(drawn, rows, result)
+
+  var order = copy drawn
+  for done, named in rows {
+    invariant is_permutation(members(order), members(drawn))
+    invariant settles_whole_groups(drawn, rows[..done], order)
+
+    order = reorder_one(order, named)
+  }
+
   order
 }
 
+// Each unclear group is either left alone and named by no row, or wholly named by one.
+spec fn settles_whole_groups(drawn: [Group], rows: [Group], order: [Group]) -> Bool {
+  (every group in order {
+    if group.size > 1 {
+      drawn.has(group) and every named in rows { names_none(named, group) }
+    }
+  })
+    and every group in drawn {
+      order.has(group) or any named in rows { names_all(named, group) }
+    }
+}
+
+pub spec fn names_all(named: Group, group: Group) -> Bool {
+  every panel in group { named.has(panel) }
+}
+
+pub spec fn names_none(named: Group, group: Group) -> Bool {
+  every panel in group { not named.has(panel) }
+}
+
 fn reorder_one(order: [Group], named: Group) -> List<Group> {
+  claim is_permutation(members(result), members(order))
+  claim every group in result {
+    if group.size > 1 { order.has(group) and names_none(named, group) }
+  }
+
+  claim every group in order { result.has(group) or names_all(named, group) }
+
   (start, end) = stretch_of(order, named)
   if order[start..end].flat_map(group => group).sorted() != named.sorted() {
     panic("a row that doesn't name each panel of its stretch once was refused")
   }
 
-  order[..start] + named.map(panel => List.filled(1, panel)) + order[end..]
+  prove members(order)
+    == members(order[..start]) + members(order[start..end]) + members(order[end..])
+  prove is_permutation(members(order[start..end]), named)
+  order[..start] + one_by_one(named) + order[end..]
+}
+
+fn one_by_one(panels: Group) -> List<Group> {
+  claim members(result) == panels
+  claim result.size == panels.size and every at, group in result { group == [panels[at]] }
+
+  var groups = List<Group>()
+  for at, panel in panels {
+    invariant members(groups) == panels[..at]
+
+    groups.push([panel])
+  }
+
+  groups
 }
 
 fn stretch_of(order: [Group], named: Group) -> (Size, Size) {
+  claim result.0 < result.1 <= order.size
+  claim every at, group in order { result.0 <= at < result.1 or names_none(named, group) }
+
   is_named = order.map(group => group.any(panel => named.has(panel)))
   (some(first), some(last)) = (is_named.find(true), is_named.find_last_where(each => each))
     else panic("a row names panels of its page")
