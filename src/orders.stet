@@ -17,3 +17,10 @@ pub proof fn has_each_once(order: [Int], count: Int) {
 
   range_has_each_once(count)
 }
+
+pub proof fn found_in_place(order: [Size]) {
+  require every at in order { order.count_of(at) == 1 }
+  claim every place, at in order { order.find_where(each => each == at) == some(place) }
+
+  if order.size > 0 { found_in_place(order[..order.size - 1]) }
+}

@@ -42,6 +42,8 @@ pub data Tangle { page: Size, group: Size, panels: Group }
 
 pub fn follow(pages: [Page]) -> Reading {
   claim reads_each_once(pages, result.stops)
+  claim every stop in result.stops { obeys_attach_row(stop) }
+  claim every at, page in pages { obeys_read_rows(result.stops, at, page) }
 
   // The tangles are just the groups of two panels or more.
   claim every at, page in pages {
@@ -87,6 +89,7 @@ pub fn follow(pages: [Page]) -> Reading {
       is_permutation(balloons_on(reading.stops, done), pages[done].balloons)
     }
 
+    invariant every done in 0..page_at { obeys_read_rows(reading.stops, done, pages[done]) }
     invariant every tangle in reading.tangles {
       tangle.page < page_at
         and tangle.panels.size > 1
@@ -103,6 +106,11 @@ pub fn follow(pages: [Page]) -> Reading {
 
 // The page's panels in reading order. Those with no clear order among themselves share a group.
 pub fn panel_groups(page: Page) -> List<Group> {
+  claim is_permutation(members(result), range_list(0, page.panels.size))
+  claim stretches.settles_whole_groups(drawn_groups(page), page.read_rows, result)
+  claim every named in page.read_rows { stretches.follows(result, named) }
+
+  proof orders.range_has_each_once(page.panels.size)
   stretches.reorder(drawn_groups(page), page.read_rows)
 }
 
@@ -135,8 +143,7 @@ pub spec fn is_in(tangle: Tangle, stop: Stop) -> Bool {
   stop.page == tangle.page and stop.panel is some(panel) and tangle.panels.has(panel)
 }
 
-// Each balloon in the lettering list has exactly one stop, on its own page, and there are no
-// others.
+// Each of the pages' balloons has exactly one stop, on its own page, and there are no others.
 pub spec fn reads_each_once(pages: [Page], stops: [Stop]) -> Bool {
   (every stop in stops { stop.page < pages.size })
     and every at, page in pages { is_permutation(balloons_on(stops, at), page.balloons) }
@@ -144,6 +151,29 @@ pub spec fn reads_each_once(pages: [Page], stops: [Stop]) -> Bool {
 
 pub spec fn balloons_on(stops: [Stop], page: Int) -> [Balloon] {
   stops.filter(stop => stop.page == page).map(stop => stop.balloon)
+}
+
+// An attached balloon is read in the panel that's named, and is neither outside nor split.
+pub spec fn obeys_attach_row(stop: Stop) -> Bool {
+  stop.balloon.attached_to is none
+    or (stop.panel == stop.balloon.attached_to and stop.placement is :inside(_))
+}
+
+// The balloons on this page are read in the order that its `read` rows give their panels.
+pub spec fn obeys_read_rows(stops: [Stop], at: Int, page: Page) -> Bool {
+  every first in stops {
+    every second in stops {
+      if is_marked_before(at, page, first, second) { first.group < second.group }
+    }
+  }
+}
+
+pub spec fn is_marked_before(at: Int, page: Page, first: Stop, second: Stop) -> Bool {
+  first.page == at
+    and second.page == at
+    and first.panel is some(one)
+    and second.panel is some(other)
+    and any named in page.read_rows { stretches.puts_before(named, one, other) }
 }
 
 pub proof fn reordering_reads_each_once(pages: [Page], stops: [Stop], reordered: [Stop]) {
@@ -173,6 +203,12 @@ fn stops_on(page_at: Size, page: Page, panel_order: [Group]) -> List<Stop> {
   }
 
   claim is_permutation(result.map(stop => stop.balloon), page.balloons)
+  claim every stop in result { obeys_attach_row(stop) }
+  claim every stop in result {
+    if stop.panel is some(panel) {
+      stop.group < panel_order.size and panel_order[stop.group].has(panel)
+    }
+  }
 
   homes = page.balloons.map(balloon => balloon.attached_to else drawn_home(page, balloon))
   groups = balloons_by_group(page, panel_order, homes)
@@ -196,10 +232,12 @@ fn stops_on(page_at: Size, page: Page, panel_order: [Group]) -> List<Stop> {
   for group, balloons in groups {
     invariant stops.map(stop => stop.balloon)
       == members(groups[..group]).map(at => page.balloons[at])
+    invariant every stop in stops { obeys_attach_row(stop) }
 
     for position, at in balloons {
       invariant stops.map(stop => stop.balloon)
         == (members(groups[..group]) + balloons[..position]).map(each => page.balloons[each])
+      invariant every stop in stops { obeys_attach_row(stop) }
 
       stops.push(Stop {
         page: page_at,
@@ -291,6 +329,10 @@ fn balloons_in(page: Page, homes: [Size?], home: Size?) -> Group {
 }
 
 fn placement_of(page: Page, panel_order: [Group], homes: [Size?], balloon: Size) -> Placement {
+  claim if homes[balloon] is not none and page.balloons[balloon].attached_to is not none {
+    result is :inside(_)
+  }
+
   rect = page.balloons[balloon].rect
   home = homes[balloon] else return :outside
   if page.balloons[balloon].attached_to is not none { return :inside(page.panels[home].name) }

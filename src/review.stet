@@ -40,8 +40,12 @@ pub data Companions { previous: Item?, next: Item? }
 pub fn check(lines: [Line], pages: [Page]) -> Review {
   require pages.size > 0
 
-  // Every balloon in the lettering list is read exactly once, on its own page.
+  // Every balloon but the unscripted ones is read exactly once, on its own page.
   claim reading.reads_each_once(pages, result.stops)
+
+  // They're read as they're marked, whatever the script says.
+  claim every stop in result.stops { reading.obeys_attach_row(stop) }
+  claim every at, page in pages { reading.obeys_read_rows(result.stops, at, page) }
 
   claim result.pairing.pieces.size == lines.size
     and result.pairing.line_of.size == result.stops.size
@@ -63,6 +67,13 @@ pub fn check(lines: [Line], pages: [Page]) -> Review {
 
   // Of any two balloons that are surely read the wrong way round, at least one is reported.
   claim rules.covers_order(result.corrections, result.stops, result.pairing)
+
+  // No book passes if its script goes against a `read` row.
+  claim if result.corrections.is_empty() {
+    every at, page in pages {
+      rules.agrees_with_read_rows(result.stops, result.pairing, at, page)
+    }
+  }
 
   // Every group of panels that the marks leave with no clear order is flagged, and no other.
   claim every at, page in pages {

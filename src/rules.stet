@@ -105,6 +105,19 @@ pub spec fn covers_order(corrections: [Correction], stops: [Stop], pairing: Pair
   }
 }
 
+// Whether the script has this page's balloons in the order that its `read` rows give them.
+pub spec fn agrees_with_read_rows(stops: [Stop], pairing: Pairing, at: Int, page: Page) -> Bool {
+  every first in 0..stops.size {
+    every second in 0..stops.size {
+      if reading.is_marked_before(at, page, stops[first], stops[second]) {
+        pairing.rank(first) is some(first_rank)
+          and pairing.rank(second) is some(second_rank)
+          and first_rank <= second_rank
+      }
+    }
+  }
+}
+
 pub spec fn moves(corrections: [Correction], balloon: Int) -> Bool {
   corrections.any(
     each => each.problem is :out_of_order(misplaced, _) and misplaced.mark().balloon == balloon
