@@ -15,11 +15,26 @@ pub type Mark =
 
 // Unscripted balloons are taken off the page, so that they can't affect any correction.
 pub fn apply(edit page: Page, rows: [MarkRow]) {
+  // A balloon stays just when no row calls it unscripted, and each of the others is counted.
+  claim if succeeds {
+    every balloon in page.balloons { not is_unscripted(rows, balloon.name) }
+  }
+
+  claim every balloon in (old page).balloons {
+    is_unscripted(rows, balloon.name) or page.balloons.any(kept => kept.name == balloon.name)
+  }
+
+  claim page.balloons.size + page.unscripted == (old page).balloons.size + (old page).unscripted
+
   if rows.is_empty() { return }
 
   drawn = reading.drawn_groups(page)
   var marked = Set<Size>(), unscripted = Set<Text>()
-  for MarkRow { row, mark } in rows {
+  for done, MarkRow { row, mark } in rows {
+    invariant every name: Text { unscripted.has(name) == is_unscripted(rows[..done], name) }
+    invariant page.balloons.size == (old page).balloons.size
+      and every at, balloon in page.balloons { balloon.name == (old page).balloons[at].name }
+
     match mark {
       :read(panels) => page.read_rows.push(panels_to_read(page, drawn, row, panels))
       :attach(balloon, panel) => {
@@ -33,8 +48,12 @@ pub fn apply(edit page: Page, rows: [MarkRow]) {
     }
   }
 
-  page.unscripted = page.balloons.count(balloon => unscripted.has(balloon.name))
+  page.unscripted += page.balloons.count(balloon => unscripted.has(balloon.name))
   page.balloons.retain(balloon => not unscripted.has(balloon.name))
+}
+
+spec fn is_unscripted(rows: [MarkRow], name: Text) -> Bool {
+  rows.any(each => each.mark is :unscripted(names) and names.has(name))
 }
 
 // `drawn` is the order that the page has with no marks.
