@@ -89,13 +89,6 @@ pub fn follow(pages: [Page]) -> Reading {
       is_permutation(balloons_on(reading.stops, done), pages[done].balloons)
     }
 
-    invariant every done in 0..page_at { obeys_read_rows(reading.stops, done, pages[done]) }
-    invariant every tangle in reading.tangles {
-      tangle.page < page_at
-        and tangle.panels.size > 1
-        and panel_groups(pages[tangle.page]).has(tangle.panels)
-    }
-
     panel_order = panel_groups(page)
     reading.stops.append(stops_on(page_at, page, panel_order))
     reading.tangles.append(tangles_on(page_at, panel_order))
@@ -110,7 +103,6 @@ pub fn panel_groups(page: Page) -> List<Group> {
   claim stretches.settles_whole_groups(drawn_groups(page), page.read_rows, result)
   claim every named in page.read_rows { stretches.follows(result, named) }
 
-  proof orders.range_has_each_once(page.panels.size)
   stretches.reorder(drawn_groups(page), page.read_rows)
 }
 

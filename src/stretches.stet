@@ -24,6 +24,7 @@ pub fn reorder(drawn: [Group], rows: [Group]) -> List<Group> {
 
   var order = copy drawn
   for done, named in rows {
+    // Each claim holds of the rows so far, since no later row names their panels.
     invariant is_permutation(members(order), members(drawn))
     invariant settles_whole_groups(drawn, rows[..done], order)
     invariant every earlier in 0..done { follows(order, rows[earlier]) }
@@ -86,7 +87,7 @@ fn reorder_one(order: [Group], named: Group) -> List<Group> {
 
   (start, end) = stretch_of(order, named)
   if order[start..end].flat_map(group => group).sorted() != named.sorted() {
-    panic("a row that doesn't name each panel of its stretch once was refused")
+    panic("a row is refused unless it names each panel of its stretch once")
   }
 
   prove members(order)
@@ -102,11 +103,7 @@ fn one_by_one(panels: Group) -> List<Group> {
   claim result.size == panels.size and every at, group in result { group == [panels[at]] }
 
   var groups = List<Group>()
-  for at, panel in panels {
-    invariant members(groups) == panels[..at]
-
-    groups.push([panel])
-  }
+  for panel in panels { groups.push([panel]) }
 
   groups
 }
