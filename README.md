@@ -67,6 +67,10 @@ A mark is a row of the lettering list that records what you've settled by eye, s
 chapter can pass. It belongs to the page above it, and may come before or after what it names. **A mark
 that isn't refused is trusted, so look at it again when its page is redrawn.**
 
+A mark is refused, with its row and exit code 2, if it has no page above it, has too few or too many
+names, names something that its page doesn't have, or breaks a rule below. A balloon may only be named
+once among its page's `attach` and `unscripted` rows.
+
 **`read PANEL PANEL …`** gives the order of two or more panels, unclear or not, such as an inset and its
 panel, or two strips that are read downward.
 
@@ -120,16 +124,23 @@ A balloon is named by the page that it's on now. Lost lines that are neighbors g
 rows. In a book with no layout or placement flags, making the corrections leaves the dialogue in the
 script's order, with no second run.
 
-Panels are read in tiers from the top, and each tier from the right. So are the balloons in a panel.
-A line may span any number of balloons. [NOTES.md](NOTES.md) has the finer rules.
+Panels are read in tiers from the top, and each tier from the right, unless a `read` row says otherwise.
+The balloons in a panel are read in tiers too. A line may span any number of balloons.
+[NOTES.md](NOTES.md) has the finer rules.
 
 ## What's proved, and what's tested
 
 Proved of the list of corrections, for every run that finishes. The claims are on `check` in
 src/review.stet, in terms that src/rules.stet defines.
 
-- **Reading.** Every balloon in the lettering list is read exactly once, on its own page, also after
-  unclear panels are put in the script's order.
+- **Unscripted balloons.** A balloon is left out of the check just when an `unscripted` row names it,
+  and each page counts those that are. This one is claimed on `apply` in src/marks.stet, and the rest
+  are about the balloons that remain.
+- **Reading.** Every balloon is read exactly once, on its own page, also after unclear panels are put
+  in the script's order.
+- **Marks.** Whatever the script says, the balloons of a `read` row's panels are read in that row's
+  order, and no book passes if they're paired with the script in another. An attached balloon is read
+  in its panel, and is never outside or split.
 - **Pairing.** A balloon is paired with at most one line. A line is reported lost just when it has no
   balloon, and a balloon is reported extra just when it has no line.
 - **Speakers.** A paired balloon gets a speaker correction just when its line has another speaker.
@@ -141,9 +152,10 @@ src/review.stet, in terms that src/rules.stet defines.
   means on an earlier page, in an earlier panel or group of unclear panels, or earlier in the same
   panel. A balloon that's flagged for its placement is sure only of its page, and one that's split
   between two unclear panels only of its group.
-- **Layout.** Every group of panels that's found to be unclear gets a flag, and no other does. The flag
-  comes before every other kind of correction on its page. Balloons in different panels of the group
-  are never called out of order against one another.
+- **Layout.** Every group of panels that's found to be unclear either gets a flag or is wholly named by
+  a `read` row, and never both. No other group gets a flag. The flag comes before every other kind of
+  correction on its page. Balloons in different panels of a flagged group are never called out of order
+  against one another.
 - **Placement.** A balloon gets a placement correction just when it's found to be outside the panels
   or misleadingly split.
 - **Pages.** A flag is under its panels' page, and a correction to a balloon is under that balloon's.
@@ -161,6 +173,10 @@ only tested:
   order that a layout flag advises.
 - The geometry: the order of the panels, which of them are unclear, which panel a balloon is in and
   how clearly, and the order of a panel's balloons.
+- Which marks are refused, finding the panels and balloons that `read` and `attach` rows name, that a
+  row's panels keep the stretch that they held, and the last row's count of unscripted balloons.
+  Generated pages check against a plain model which `read` rows are refused, which balloons are astray
+  and which pages pass. They also check that marking a balloon unscripted is the same as deleting it.
 - Choosing the order of unclear panels, which balloons go with which line, and where a line is divided
   among them. Generated books, with clear and unclear pages and with lines that repeat, check that
   faithful lettering gets no corrections but the flags, and that one slip gets one correction. On a
@@ -176,6 +192,6 @@ The pairing is a best guess where a line was both moved and rewritten, a very sh
 the same words are said nearby. That may get more corrections than it needs, such as a lost line and
 an extra balloon. After mending a layout or a placement that was flagged, run the check again.
 
-A volume of 2,000 lines takes under a tenth of a second, and about a second if every page is unclear
-and has a slip. If no line matches, as with the wrong script or other names for all the speakers, it
-takes 1 to 12 seconds.
+A volume of 2,000 lines takes under a tenth of a second, with or without marks, and about a second if
+every page is left unclear and has a slip. If no line matches, as with the wrong script or other names
+for all the speakers, it takes 1 to 12 seconds.
