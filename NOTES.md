@@ -9,7 +9,8 @@ None.
 1. A balloon is paired with at most one script line.
 2. Every script line is accounted for: it's reported lost, or all of it is shared among its balloons.
 3. A line passes without a correction only if its balloons have its words and its speaker.
-4. Adding a line break, or a guide that rule 9 allows, never changes the wording.
+4. Adding a line break, or a guide that rule 9 allows, never changes the wording. So a row may end
+   with one of the script's own hyphens, as in `well-` above `known`.
 5. A balloon is called out of order only if it's surely read on the wrong side of another, and of any
    two balloons that are, at least one is reported.
 6. Every unclear group of panels is either flagged or wholly ordered by one `read` row, and never both.
@@ -25,6 +26,9 @@ None.
     order of their rows.
 11. The script never overrides a mark. A book passes only if its balloons, apart from the unscripted
     ones, give the script's words and speakers when they're read as marked.
+12. A book that passes still passes when any number of its balloons' words are broken. A break is a
+    hyphen that the letterer adds at the end of a row of dialogue, between two letters that have case.
+13. A wrong, missing or added letter is still reported, wherever its word is broken.
 
 ## Other rules
 
@@ -39,7 +43,7 @@ Wording
 - Full-width and half-width Latin letters, digits and signs are the same. Invisible characters and
   bars (`｜`, `|`) are ignored. Every other difference counts, such as case, or `…` against `...`.
 - Half-width katakana differs from full-width, so `ﾀﾞﾒ` against `ダメ` gets a correction.
-- A space isn't wording, so "no where" passes for "nowhere". A hyphen is, even at the end of a row.
+- A space isn't wording, so "no where" passes for "nowhere". A hyphen is, unless it's a break.
 - Round brackets are wording, and so is the text in them.
 - Speakers' names are compared in the same way, except that their case doesn't count.
 - A guide that isn't closed is refused, since it could hide dialogue. So is one straight after another.
@@ -47,6 +51,15 @@ Wording
 - Before a guide, a kanji's radical such as `⺅` counts as a kanji, and a letter counts whatever accents
   it has. `Ⓐ`, `Ⅷ` and `①` aren't letters or digits, so they need a bar.
 - A balloon may be blank, and a script line may not.
+
+Broken words
+- A hyphen that could be a break only stands for the script's own if it's the same character, so `‐`
+  (U+2010) at the end of a row still differs from the script's `-`.
+- Beside a break, letters count as they do before a guide: with any accents, but not `Ⓐ` or `Ⅷ`.
+  Guides, bars and invisible characters beside it make no difference.
+- A hyphen that has a row to itself comes after a space, and so isn't a break.
+- In a correction, the script's own hyphen ends a word wherever it falls, so `well- [liked]` is
+  bracketed against `well-[known]`.
 
 Reading order
 - Pages are read in the order of their numbers. A list with no pages is refused, and so is a page
