@@ -110,9 +110,11 @@ fn ends_in_word(chars: [Char]) -> Bool {
 // A kanji, a letter that has case or a digit. After anything else, 《…》 is likelier a quotation.
 fn takes_guide(char: Char) -> Bool {
   // Unicode doesn't count 〆 among the kanji, as it does 々 and 〇.
-  unicode.script(char) == :han
-    or char is '〆' | '0'..='9'
-    or unicode.category(char) is :uppercase_letter | :lowercase_letter | :titlecase_letter
+  unicode.script(char) == :han or char is '〆' | '0'..='9' or has_case(char)
+}
+
+fn has_case(char: Char) -> Bool {
+  unicode.category(char) is :uppercase_letter | :lowercase_letter | :titlecase_letter
 }
 
 // An accent or a voicing mark is part of the character before it.
@@ -171,6 +173,17 @@ pub fn Wording.is_inside_word(self, at: Size) -> Bool {
   0 < at < @size()
     and not @has_space_before(at)
     and @chars[at - 1..at + 1].all(char => unicode.is_upper(char) or unicode.is_lower(char))
+}
+
+// Whether the character at `at` ends a row, straight after a letter that has case, and the next row
+// begins with another.
+pub fn Wording.ends_row_between_letters(self, at: Size) -> Bool {
+  at + 1 < @size()
+    and @written[at].gap_before == :nothing
+    and @written[at + 1].gap_before == :line_break
+    and @chars[..at].last_where(char => not is_accent(char)) is some(before)
+    and has_case(before)
+    and has_case(@chars[at + 1])
 }
 
 // Whether a new balloon could begin at `at` without breaking into a phrase.

@@ -1,0 +1,40 @@
+// A letterer may break a word with a hyphen at the end of a row. But a row may also end with one of
+// the script's own hyphens, as in "well-known", and only the script can tell which it is. So a
+// balloon is compared as glyphs, which say a text with or without each such hyphen.
+import ./wording { Wording }
+
+// A character of a balloon, and any hyphen just before it that could be a break.
+pub data Glyph { char: Char, hyphen: Char? = none }
+  where hyphen is not some(mark) or (is_hyphen(mark) and not is_hyphen(char))
+
+// A Wording has already turned the full-width hyphen into the first of these.
+pub fn is_hyphen(char: Char) -> Bool { char is '-' | '\u{2010}' }
+
+pub fn find(lettered: Wording) -> List<Glyph> {
+  var glyphs = List<Glyph>(), hyphen: Char? = none
+  for at, char in lettered.chars {
+    if is_hyphen(char) and lettered.ends_row_between_letters(at) {
+      hyphen = char
+    } else {
+      glyphs.push(Glyph { char, hyphen })
+      hyphen = none
+    }
+  }
+
+  glyphs
+}
+
+// Whether the glyphs say just this text.
+pub fn says(glyphs: [Glyph], text: [Char]) -> Bool { end_in(glyphs, text) == some(text.size) }
+
+// Where the glyphs end in `text`, if they say the start of it.
+pub fn end_in(glyphs: [Glyph], text: [Char]) -> Size? {
+  var at = 0
+  for glyph in glyphs {
+    if glyph.hyphen is not none and text.get(at) == glyph.hyphen { at += 1 }
+    if text.get(at) != some(glyph.char) { return none }
+    at += 1
+  }
+
+  at
+}
