@@ -24,6 +24,16 @@ pub fn find(lettered: Wording) -> List<Glyph> {
   glyphs
 }
 
+pub fn unbroken(text: [Char]) -> List<Glyph> { text.map(char => Glyph { char }) }
+
+// What the glyphs say if every hyphen that could be a break is one.
+pub fn joined(glyphs: [Glyph]) -> List<Char> { glyphs.map(glyph => glyph.char) }
+
+// How many characters they say if none is.
+pub fn full_size(glyphs: [Glyph]) -> Size {
+  glyphs.size + glyphs.count(glyph => glyph.hyphen is not none)
+}
+
 // Whether the glyphs say just this text.
 pub fn says(glyphs: [Glyph], text: [Char]) -> Bool { end_in(glyphs, text) == some(text.size) }
 

@@ -1,4 +1,5 @@
 // Compares a script line with the balloons that it's paired with.
+import ./breaks
 import ./lettering { Balloon }
 import ./script { Line }
 import ./shares
@@ -105,7 +106,7 @@ fn wording_faults(line: Line, pieces: [List<Char>]) -> List<Fault> {
   var faults = List<Fault>()
   if pieces.flat_map(piece => piece) == line.wording.chars { return faults }
 
-  cuts = shares.cuts(line.wording, pieces)
+  cuts = shares.cuts(line.wording, pieces.map(chars => breaks.unbroken(chars)))
   for piece, chars in pieces {
     invariant every done in 0..piece {
       not differs(line, cuts[done], cuts[done + 1], pieces[done])

@@ -1,5 +1,6 @@
 // The lettering list: each page's panels, balloons and marks, in any order.
 import unicode
+import ./breaks { Glyph }
 import ./entries { Mistake, Speaker }
 import ./gutters { Group }
 import ./marks { Mark, MarkRow }
@@ -20,7 +21,8 @@ pub data Balloon {
   name: Text,
   rect: Rect,
   speaker: Speaker,
-  wording: Wording,
+  wording: Wording,           // Its text as it's shown, with every hyphen.
+  glyphs: List<Glyph>,        // Its text as it's compared.
   attached_to: Size? = none,  // The position of the panel that its `attach` row names.
 }
 
@@ -77,7 +79,8 @@ fn Page.add_balloon(edit self, edit fields: Fields) {
     fail fields.mistake("page {@number} already has a balloon {name}")
   }
 
-  @balloons.push(Balloon { name, rect, speaker: speech.speaker, wording: speech.wording })
+  glyphs = breaks.find(speech.wording)
+  @balloons.push(Balloon { name, rect, speaker: speech.speaker, wording: speech.wording, glyphs })
 }
 
 // The part of an entry that hasn't been read yet.

@@ -1,7 +1,9 @@
 // Counts the characters that a line has in common with some lettering, in order: the size of their
 // longest common subsequence. Matching asks this of many pairs, so it's done for 64 of the line's
 // characters at a time (Hyyrö, "Bit-parallel LCS-length computation revisited", 2004).
+import ./breaks { Glyph }
 
+// A hyphen that could be a break is only counted as lettered if that adds to what's common.
 pub data Likeness { common: Size, line_size: Size, lettered_size: Size }
 
 pub fn Likeness.is_exact(self) -> Bool { @common == @line_size and @common == @lettered_size }
@@ -17,6 +19,9 @@ pub type Comparison {
   places: Map<Char, List<u64>>,  // For each character, a 1 wherever the line has it.
   steps: List<u64>,              // A 0 at each character of the line that raises the common count.
   lettered_size: Size = 0,
+
+  // The steps if no hyphen is a break. It's empty until that could make a difference.
+  hyphen_steps: List<u64> = [],
 }
 
 pub fn Comparison.new(line: [Char]) -> Comparison {
@@ -33,30 +38,45 @@ pub fn Comparison.new(line: [Char]) -> Comparison {
 // Forgets the lettering, and keeps the line.
 pub fn Comparison.restart(edit self) {
   for edit word in @steps { word = u64.max_value() }
+  @hyphen_steps.clear()
   @lettered_size = 0
 }
 
-pub fn Comparison.add(edit self, lettered: [Char]) {
+pub fn Comparison.add(edit self, lettered: [Glyph]) {
   @lettered_size += lettered.size
-  for char in lettered {
-    places = @places.get(char) else continue
-    var carry: u64 = 0
-    for at, place in places {
-      word = @steps[at]
-      partial = word +% (word & place)
-      sum = partial +% carry
-      carry = if partial < word or sum < partial { 1 } else { 0 }
-      @steps[at] = sum | (word & ~place)
+  for glyph in lettered {
+    if glyph.hyphen is some(hyphen) and @places.get(hyphen) is some(hyphens) {
+      if @hyphen_steps.is_empty() { @hyphen_steps.extend(@steps) }
+      advance(edit @hyphen_steps, hyphens)
     }
+
+    places = @places.get(glyph.char) else continue
+    advance(edit @steps, places)
+    if not @hyphen_steps.is_empty() { advance(edit @hyphen_steps, places) }
   }
 }
 
-pub fn Comparison.likeness(self) -> Likeness {
-  common = @steps.sum(word => (~word).count_ones())
-  Likeness { common, line_size: @line_size, lettered_size: @lettered_size }
+// Adds a lettered character that the line has at `places`.
+fn advance(edit steps: [u64], places: [u64]) {
+  var carry: u64 = 0
+  for at, place in places {
+    word = steps[at]
+    partial = word +% (word & place)
+    sum = partial +% carry
+    carry = if partial < word or sum < partial { 1 } else { 0 }
+    steps[at] = sum | (word & ~place)
+  }
 }
 
-pub fn of(line: [Char], lettered: [Char]) -> Likeness {
+fn common_count(steps: [u64]) -> Size { steps.sum(word => (~word).count_ones()) }
+
+pub fn Comparison.likeness(self) -> Likeness {
+  if_joined = common_count(@steps)
+  common = if @hyphen_steps.is_empty() { if_joined } else { common_count(@hyphen_steps) }
+  Likeness { common, line_size: @line_size, lettered_size: @lettered_size + common - if_joined }
+}
+
+pub fn of(line: [Char], lettered: [Glyph]) -> Likeness {
   var comparison = Comparison(line)
   comparison.add(lettered)
   comparison.likeness()
@@ -65,7 +85,7 @@ pub fn of(line: [Char], lettered: [Char]) -> Likeness {
 // Item n is how many characters `line[..n]` has in common with `lettered`.
 pub fn common_by_prefix(line: [Char], lettered: [Char]) -> List<Int> {
   var comparison = Comparison(line), counts: List<Int> = [0]
-  comparison.add(lettered)
+  comparison.add(breaks.unbroken(lettered))
   for at in 0..line.size {
     is_step = ((comparison.steps[at / 64] >> (at % 64)) & 1) == 0
     counts.push(counts[at] + if is_step { 1 } else { 0 })

@@ -2,6 +2,7 @@
 // it left, so the surest evidence goes first.
 part runs, in_order, moves, pieces, repeats
 
+import ./breaks { Glyph }
 import ./likeness { Comparison, Likeness }
 import ./pairing { Pairing }
 import ./reading { Stop }
@@ -27,7 +28,7 @@ type Matcher { lines: [Line], stops: [Stop], pairing: Pairing }
 
 fn Matcher.is_unpaired(self, line: Size) -> Bool { @pairing.pieces[line].is_empty() }
 
-fn Matcher.chars(self, balloon: Size) -> [Char] { @stops[balloon].balloon.wording.chars }
+fn Matcher.glyphs(self, balloon: Size) -> [Glyph] { @stops[balloon].balloon.glyphs }
 
 fn Matcher.has_speaker(self, line: Size, balloon: Size) -> Bool {
   @lines[line].speaker.key == @stops[balloon].balloon.speaker.key
@@ -36,7 +37,7 @@ fn Matcher.has_speaker(self, line: Size, balloon: Size) -> Bool {
 // How like these balloons the comparison's line is.
 fn Matcher.compare(self, edit comparison: Comparison, balloons: [Size]) -> Likeness {
   comparison.restart()
-  for balloon in balloons { comparison.add(@chars(balloon)) }
+  for balloon in balloons { comparison.add(@glyphs(balloon)) }
   comparison.likeness()
 }
 

@@ -130,3 +130,30 @@ test "a reworded piece is found beyond an interruption" {
     "A:I said, watch me!/B:Huh?/A:I'll finish all twenty pages by dawn.",
   ) == "1+3 2"
 }
+
+test "a line is found however often its words are broken" {
+  expect paired("A:Help/B:Where are you?", "B:Where are you?/C:H-\n e-\n l-\n d") == "2 1"
+  expect paired("A:I-I-I-I/B:Where are you?", "B:Where are you?/C:I-\n I-\n I-\n A") == "2 1"
+}
+
+test "breaks don't make a short piece distinctive" {
+  // This is too much for one run to span.
+  between = "B:{"ん".repeat(100)}//B:はい"
+  piece = each("Immediately!", "I-\n m-\n m-\n e-\n d-\n i-\n ately!")
+  expect paired("A:Put down that pen. Immediately!", "A:Put down that pen.//{between}//A:{piece}")
+    == "1"
+}
+
+test "its place settles which line a balloon says, if its hyphen could be a break or not" {
+  lines = "A:I will resign tomorrow morning./A:I will re-sign tomorrow morning."
+  first = each("resign", "re-\n sign")
+  second = each("re-sign", "re-\n sign")
+  expect paired(lines, "A:I will {first} tomorrow morning./A:I will {second} tomorrow morning.")
+    == "1 2"
+}
+
+test "so it does when the other line is lost" {
+  lines = "A:I will resign tomorrow morning./B:No!/A:I will re-sign tomorrow morning."
+  expect paired(lines, "A:I will re-\n sign tomorrow morning./B:No!") == "1 2 -"
+  expect paired(lines, "B:No!/A:I will re-\n sign tomorrow morning.") == "- 1 2"
+}

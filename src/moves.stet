@@ -9,29 +9,15 @@ fn is_distinctive(chars: [Char]) -> Bool {
   chars.sum(char => char.utf8_size()) >= distinctive_bytes
 }
 
+fn Matcher.has_distinctive_text(self, balloon: Size) -> Bool {
+  @glyphs(balloon).sum(glyph => glyph.char.utf8_size()) >= distinctive_bytes
+}
+
 // Pairs each distinctive line that's in the script once and lettered exactly once, by its speaker.
 // That's most lines, which leaves only small gaps for the slower passes. Another speaker's balloon
 // waits for those, since the line in its own place may have a better claim.
 fn Matcher.pair_unique(edit self) {
-  var lines_with = Map<List<Char>, List<Size>>(), sizes = Set<Int>(), longest = 0
-  for at, line in @lines {
-    if not is_distinctive(line.wording.chars) { continue }
-    lines_with.get_or_insert(line.wording.chars, []).push(at)
-    _ = sizes.add(line.wording.size())
-    longest = max(longest, line.wording.size())
-  }
-
-  var runs_of = List.filled(@lines.size, List<List<Size>>())
-  for first in 0..@stops.size {
-    var text = List<Char>()
-    for last in first..@stops.size {
-      text.extend(@chars(last))
-      if @chars(last).is_empty() or text.size > longest { break }
-      if sizes.has(text.size) and lines_with.get(text) is some([line]) {
-        runs_of[line].push(numbers(first, last + 1))
-      }
-    }
-  }
+  runs_of = @exact_runs()
 
   // A lost line may happen to equal a piece of a longer one, so the longer has first choice.
   for line in numbers(0, @lines.size).sorted_by(line => -@lines[line].wording.size()) {
@@ -40,6 +26,48 @@ fn Matcher.pair_unique(edit self) {
       @pairing.append(line, run)
     }
   }
+}
+
+// For each distinctive line, the runs that say just that. A line gets none if it can't be told from
+// another, as when it's repeated, or a run with a break could be "resign" or "re-sign".
+fn Matcher.exact_runs(self) -> List<List<List<Size>>> {
+  // The lines that differ only in their hyphens, leaving out repeats.
+  var lines_with = Map<List<Char>, List<Size>>()
+  var ambiguous = Set<Size>(), sizes = Set<Int>(), longest = 0
+  for at, line in @lines {
+    chars = line.wording.chars
+    if not is_distinctive(chars) { continue }
+    key = chars.filter(char => not breaks.is_hyphen(char))
+    _ = sizes.add(key.size)
+    longest = max(longest, chars.size)
+    edit alike = lines_with.get_or_insert(key, [])
+    if alike.first_where(other => @lines[other].wording.chars == chars) is some(earlier) {
+      _ = ambiguous.add(earlier)
+    } else {
+      alike.push(at)
+    }
+  }
+
+  var runs_of = List.filled(@lines.size, List<List<Size>>())
+  for first in 0..@stops.size {
+    var text = List<Glyph>(), key = List<Char>()
+    for last in first..@stops.size {
+      text.extend(@glyphs(last))
+      if @glyphs(last).is_empty() or text.size > longest { break }
+      for glyph in @glyphs(last) {
+        if not breaks.is_hyphen(glyph.char) { key.push(glyph.char) }
+      }
+
+      if sizes.has(key.size) and lines_with.get(key) is some(alike) {
+        said = alike.filter(line => breaks.says(text, @lines[line].wording.chars))
+        for line in said { runs_of[line].push(numbers(first, last + 1)) }
+        if said.size > 1 { ambiguous.extend(said) }
+      }
+    }
+  }
+
+  for line in ambiguous { runs_of[line].clear() }
+  runs_of
 }
 
 // Pairs the lines that are left with close runs anywhere, the best match first.

@@ -24,7 +24,7 @@ fn Matcher.best_piece(self, line: Size, home: Home, free: [Size], standard: Stan
   for balloon in free {
     if not @pairing.is_free(balloon) { continue }
     is_likely = @is_likely_piece(line, home, balloon)
-    if not is_likely and not is_distinctive(@chars(balloon)) { continue }
+    if not is_likely and not @has_distinctive_text(balloon) { continue }
 
     needed_percent = if is_likely and standard == :rewritten {
       rewritten_percent
@@ -68,17 +68,17 @@ fn Matcher.adds_words(
   needed_percent: Int,
 ) -> Bool {
   wanted = @lines[line].wording
-  chars = @chars(pieces[position])
-  if gain == 0 or 2 * gain < chars.size { return false }
+  glyphs = @glyphs(pieces[position])
+  if gain == 0 or 2 * gain < glyphs.size { return false }
 
-  is_quoted = gain == chars.size and has_part(wanted.chars, chars)
+  is_quoted = gain >= glyphs.size and has_part(wanted.chars, glyphs)
   if pieces.size == 1 {
-    return is_quoted and (3 * gain >= wanted.size() or is_distinctive(chars))
+    return is_quoted and (3 * gain >= wanted.size() or @has_distinctive_text(pieces[position]))
   }
 
   if is_quoted { return true }
 
-  likeness.of(@shares_of(line, pieces)[position], chars).percent() >= needed_percent
+  likeness.of(@shares_of(line, pieces)[position], glyphs).percent() >= needed_percent
 }
 
 // Whether the new piece could be an outdated part of the line: the same speaker says it right
@@ -88,5 +88,5 @@ fn Matcher.fills_room(self, line: Size, pieces: [Size], position: Size, others: 
   is_beside = (position > 0 and pieces[position - 1] == balloon - 1)
     or (position + 1 < pieces.size and pieces[position + 1] == balloon + 1)
   room = others.line_size - others.lettered_size
-  is_beside and @has_speaker(line, balloon) and room > 0 and 2 * room >= @chars(balloon).size
+  is_beside and @has_speaker(line, balloon) and room > 0 and 2 * room >= @glyphs(balloon).size
 }

@@ -35,10 +35,10 @@ fn Matcher.each_run(self, line: Size, edit comparison: Comparison, first: Size, 
   comparison.restart()
   var has_speaker = true
   for balloon in first..@stops.size {
-    is_blank = @chars(balloon).is_empty()
+    is_blank = @glyphs(balloon).is_empty()
     if not @pairing.is_free(balloon) or (is_blank and balloon > first) { return }
 
-    comparison.add(@chars(balloon))
+    comparison.add(@glyphs(balloon))
     has_speaker = has_speaker and @has_speaker(line, balloon)
     alike = comparison.likeness()
     visit(Run { first, count: balloon + 1 - first, likeness: alike, has_speaker })
@@ -52,15 +52,15 @@ fn Matcher.each_run(self, line: Size, edit comparison: Comparison, first: Size, 
 fn Matcher.pair_run(edit self, line: Size, run: [Size], standard: Standard) {
   for at, share in @shares_of(line, run) {
     balloon = run[at]
-    chars = @chars(balloon)
+    glyphs = @glyphs(balloon)
     alone = Run {
       first: balloon,
       count: 1,
-      likeness: likeness.of(share, chars),
+      likeness: likeness.of(share, glyphs),
       has_speaker: @has_speaker(line, balloon),
     }
 
-    is_quoted = not chars.is_empty() and has_part(share, chars)
+    is_quoted = not glyphs.is_empty() and has_part(share, glyphs)
     if is_quoted or (not share.is_empty() and standard.score(alone) is not none) {
       @pairing.append(line, [balloon])
     }
@@ -70,13 +70,13 @@ fn Matcher.pair_run(edit self, line: Size, run: [Size], standard: Standard) {
 // What each balloon should say, if they letter the line between them.
 fn Matcher.shares_of(self, line: Size, balloons: [Size]) -> List<List<Char>> {
   wanted = @lines[line].wording
-  cuts = shares.cuts(wanted, balloons.map(balloon => copy @chars(balloon)))
+  cuts = shares.cuts(wanted, balloons.map(balloon => copy @glyphs(balloon)))
   List.filled_by(balloons.size, at => copy wanted.chars[cuts[at]..cuts[at + 1]])
 }
 
-fn has_part(text: [Char], part: [Char]) -> Bool {
-  for end in part.size..=text.size {
-    if text[end - part.size..end] == part { return true }
+fn has_part(text: [Char], part: [Glyph]) -> Bool {
+  for start in 0..=text.size - part.size {
+    if breaks.end_in(part, text[start..]) is not none { return true }
   }
 
   false

@@ -1,11 +1,12 @@
 // Divides a line among the balloons that it spans, so that each can be told what it should say.
+import ./breaks { Glyph }
 import ./likeness
 import ./wording { Wording }
 
 // Returns one more cut than there are pieces. Piece n should say the characters of the line from
 // cut n to cut n + 1. The cuts keep as many of the lettered characters as can be kept without
 // breaking a word that the letterer left whole.
-pub fn cuts(line: Wording, pieces: [List<Char>]) -> List<Size> {
+pub fn cuts(line: Wording, pieces: [List<Glyph>]) -> List<Size> {
   require pieces.size > 0
 
   // Every character of the line goes to exactly one piece.
@@ -25,17 +26,22 @@ pub fn cuts(line: Wording, pieces: [List<Char>]) -> List<Size> {
 }
 
 // Where the share of `piece` should end, if it begins at `start` and `rest` is lettered after it.
-fn best_cut(line: Wording, start: Size, piece: [Char], rest: [Char]) -> Size {
+fn best_cut(line: Wording, start: Size, piece: [Glyph], rest: [Glyph]) -> Size {
   claim start <= result <= line.chars.size
 
   remaining = line.chars[start..]
-  kept_before = likeness.common_by_prefix(remaining, piece)
-  kept_after = likeness.common_by_prefix(remaining.reversed(), rest.reversed()).reversed()
+  kept_before = likeness.common_by_prefix(remaining, breaks.joined(piece))
+  kept_after =
+    likeness.common_by_prefix(remaining.reversed(), breaks.joined(rest).reversed()).reversed()
+  piece_end = breaks.end_in(piece, remaining)
+  longest_rest = breaks.full_size(rest)
 
   // Words that are missing between two balloons could go in either. So prefer the cut that leaves
   // one side as it is, then one at a pause, and then the latest.
   size = List.filled_by(remaining.size + 1, size => size).find_max_by(size => {
-    leaves_one_side = remaining[..size] == piece or remaining[size..] == rest
+    leaves_one_side = piece_end == size
+      or (rest.size <= remaining.size - size <= longest_rest
+        and breaks.says(rest, remaining[size..]))
     breaks_word = line.is_inside_word(start + size) and not leaves_one_side
     (
       not breaks_word,

@@ -1,7 +1,7 @@
 // A slash separates the balloons, both in `lettered` and in the result.
 fn divide(line: Str, lettered: Str) -> Text {
   wanted = Wording.read(line)
-  found = cuts(wanted, lettered.split('/').map(piece => Wording.read(piece).chars))
+  found = cuts(wanted, lettered.split('/').map(piece => breaks.find(Wording.read(piece))))
   List.filled_by(found.size - 1, at => wanted.show(found[at], found[at + 1])).join("/")
 }
 
@@ -34,4 +34,10 @@ test "a word is only broken where the letterer broke it" {
   expect divide("Ink before the sun comes up.", "Ink by dawn./Where's my script?")
     == "Ink before/the sun comes up."
   expect divide("Unbelievable?", "Unbe/lievable!") == "Unbe/lievable?"
+}
+
+test "a hyphen at the end of a row moves no cut" {
+  expect divide("Unbelievable?", "Un-\nbe/liev-\nable!") == "Unbe/lievable?"
+  expect divide("Mother-in-law", "Mother-\ni/n-\nlaw") == "Mother-i/n-law"
+  expect divide("Mother-in-law", "Father-\ni/n-\nlaw") == "Mother-i/n-law"
 }
