@@ -48,3 +48,15 @@ pub fn end_in(glyphs: [Glyph], text: [Char]) -> Size? {
 
   at
 }
+
+// Whether some choice of which hyphens are breaks gives this text.
+pub spec fn reads_as(glyphs: [Glyph], text: [Char]) -> Bool {
+  last = glyphs.last() else return text.is_empty()
+  if text.last() != some(last.char) { return false }
+  earlier = glyphs[..glyphs.size - 1]
+  before = text[..text.size - 1]
+  reads_as(earlier, before)
+    or (last.hyphen is not none
+      and before.last() == last.hyphen
+      and reads_as(earlier, before[..before.size - 1]))
+}

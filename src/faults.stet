@@ -1,5 +1,5 @@
 // Compares a script line with the balloons that it's paired with.
-import ./breaks
+import ./breaks { Glyph }
 import ./lettering { Balloon }
 import ./script { Line }
 import ./shares
@@ -22,9 +22,10 @@ pub fn of_line(line: Line, balloons: [Balloon]) -> List<Fault> {
 
   // Wording is corrected just when the balloons, read one after another, don't spell the line.
   claim if not balloons.is_empty() {
-    result.any(fault => fault is :outdated(_, _, _))
-      == (balloons.map(balloon => balloon.wording.chars).flat_map(chars => chars)
-        != line.wording.chars)
+    result.any(fault => fault is :outdated(_, _, _)) == not breaks.reads_as(
+      balloons.map(balloon => balloon.glyphs).flat_map(glyphs => glyphs),
+      line.wording.chars,
+    )
   }
 
   // A fault is in one of the balloons, and never asks it to say what it says already.
@@ -33,30 +34,30 @@ pub fn of_line(line: Line, balloons: [Balloon]) -> List<Fault> {
       :lost => true
       :wrong_speaker(piece) => piece < balloons.size
       :outdated(piece, start, end) =>
-        piece < balloons.size and differs(line, start, end, balloons[piece].wording.chars)
+        piece < balloons.size and differs(line, start, end, balloons[piece].glyphs)
     }
   }
 
   // Each balloon that doesn't say its share of the line is told to say just that.
   claim if result.any(fault => fault is :outdated(_, _, _)) {
     any cuts: List<Size> {
-      corrects_shares(result, line, balloons.map(balloon => balloon.wording.chars), cuts)
+      corrects_shares(result, line, balloons.map(balloon => balloon.glyphs), cuts)
     }
   }
 
   if balloons.is_empty() { return [:lost] }
-  speaker_faults(line, balloons)
-    + wording_faults(line, balloons.map(balloon => balloon.wording.chars))
+  speaker_faults(line, balloons) + wording_faults(line, balloons.map(balloon => balloon.glyphs))
 }
 
-spec fn differs(line: Line, start: Size, end: Size, lettered: [Char]) -> Bool {
-  start <= end <= line.wording.chars.size and lettered != line.wording.chars[start..end]
+spec fn differs(line: Line, start: Size, end: Size, lettered: [Glyph]) -> Bool {
+  start <= end <= line.wording.chars.size
+    and not breaks.reads_as(lettered, line.wording.chars[start..end])
 }
 
 pub spec fn corrects_shares(
   faults: [Fault],
   line: Line,
-  pieces: [List<Char>],
+  pieces: [List<Glyph>],
   cuts: [Size],
 ) -> Bool {
   cuts.size == pieces.size + 1
@@ -65,8 +66,8 @@ pub spec fn corrects_shares(
     and (every piece in 0..pieces.size {
       cuts[piece] <= cuts[piece + 1] <= line.wording.chars.size
     })
-    and every piece, chars in pieces {
-      not differs(line, cuts[piece], cuts[piece + 1], chars)
+    and every piece, glyphs in pieces {
+      not differs(line, cuts[piece], cuts[piece + 1], glyphs)
         or faults.has(:outdated(piece, cuts[piece], cuts[piece + 1]))
     }
 }
@@ -90,7 +91,7 @@ fn speaker_faults(line: Line, balloons: [Balloon]) -> List<Fault> {
   faults
 }
 
-fn wording_faults(line: Line, pieces: [List<Char>]) -> List<Fault> {
+fn wording_faults(line: Line, pieces: [List<Glyph>]) -> List<Fault> {
   require pieces.size > 0
   claim every fault in result {
     fault is :outdated(piece, start, end)
@@ -98,28 +99,30 @@ fn wording_faults(line: Line, pieces: [List<Char>]) -> List<Fault> {
       and differs(line, start, end, pieces[piece])
   }
 
-  claim result.is_empty() == (pieces.flat_map(piece => piece) == line.wording.chars)
+  claim result.is_empty() == breaks.reads_as(pieces.flat_map(piece => piece), line.wording.chars)
   claim if not result.is_empty() {
     any cuts: List<Size> { corrects_shares(result, line, pieces, cuts) }
   }
 
   var faults = List<Fault>()
-  if pieces.flat_map(piece => piece) == line.wording.chars { return faults }
+  if breaks.says(pieces.flat_map(piece => piece), line.wording.chars) { return faults }
 
-  cuts = shares.cuts(line.wording, pieces.map(chars => breaks.unbroken(chars)))
-  for piece, chars in pieces {
+  cuts = shares.cuts(line.wording, pieces)
+  for piece, glyphs in pieces {
     invariant every done in 0..piece {
       not differs(line, cuts[done], cuts[done + 1], pieces[done])
         or faults.has(:outdated(done, cuts[done], cuts[done + 1]))
     }
 
     invariant if faults.is_empty() {
-      pieces[..piece].flat_map(each => each) == line.wording.chars[..cuts[piece]]
+      breaks.reads_as(pieces[..piece].flat_map(each => each), line.wording.chars[..cuts[piece]])
     }
 
     start = cuts[piece]
     end = cuts[piece + 1]
-    if chars != line.wording.chars[start..end] { faults.push(:outdated(piece, start, end)) }
+    if not breaks.says(glyphs, line.wording.chars[start..end]) {
+      faults.push(:outdated(piece, start, end))
+    }
   }
 
   faults

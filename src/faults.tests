@@ -15,3 +15,9 @@ test "only the balloons that are wrong are corrected" {
   expect faults_of("A:おはよう、元気？", "A:おはよう、/A:元気！") == [:outdated(1, 5, 8)]
   expect faults_of("A:おはよう", "B:おはよ") == [:wrong_speaker(0), :outdated(0, 0, 4)]
 }
+
+test "a broken word is no fault, even if another balloon of its line has one" {
+  line = "A:The well-known manuscript is late."
+  expect faults_of(line, "A:The well-\n known manu-\n script/A:is late.").is_empty()
+  expect faults_of(line, "A:The well-\n known manu-\n script/A:is lost.") == [:outdated(1, 23, 30)]
+}

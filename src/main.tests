@@ -134,6 +134,46 @@ test "a finished chapter passes once it's marked" with scenarios {
   })
 }
 
+test "broken words pass" with scenarios {
+  script_file = """
+    Narrator: Meanwhile, upstairs.
+    Haru: It's a misunderstanding! Read my résumé.
+    Mio: IMPOSSIBLE!
+    """
+  pages = """
+    page 1
+    panel A 0 0 1000 600
+    balloon 0 1020 0 70 400 Narrator: Mean-{"  "}
+      while,
+      up\u{2010}
+      stairs.
+    attach 0 A
+    balloon 1 800 40 150 300 Haru: It's a mis-
+      under-
+      stand-
+      ing!
+    balloon 2 600 40 150 300 Haru: Read my ré-
+      sumé.
+    balloon 3 400 40 150 300 Mio: ＩＭＰＯＳ－
+      ＳＩＢＬＥ！
+    """
+  with_tool(() => {
+    expect check_files(script_file, pages)
+      == CommandResult { stdout: "3 script lines: 3 lettered, 0 lost. No corrections.\n" }
+    expect check_files(
+      "Haru: That's unbelievable!",
+      samples.lettering_file("Haru: That's unbe-\n  lievable!"),
+    ) == CommandResult { stdout: "1 script line: 1 lettered, 0 lost. No corrections.\n" }
+  })
+}
+
+test "a speaker's name can't be broken" with scenarios {
+  with_tool(() => {
+    expect check_files("Haru: Hi", samples.lettering_file("Ha-\n  ru: Hi")).stdout
+      .contains("balloon 1 should be spoken by Haru")
+  })
+}
+
 test "dialogue can't control the terminal" with scenarios {
   with_tool(() => {
     expect check_files("A: \u{1b}[2J", "page 1").stdout.contains("A: \u{fffd}[2J")

@@ -141,3 +141,49 @@ test "balloons that leave unclear panels are told their order, which skips an ex
     """
   expect printed(scene.join("/"), pages) == expected
 }
+
+test "a balloon is shown with its breaks" {
+  lines = "Haru: Where's the manuscript?/Mio: Underneath the cat./Haru: Then move the cat."
+  balloons = "Mio: Where's the manu-\n  script?/Mio: Under-\n  neath the cat."
+  expected = """
+    Page 1
+      speaker    balloon 1 should be spoken by Haru (script row 1)
+                   Mio: Where's the manu- script?
+      lost       script row 3 has no balloon, and belongs after balloon 2
+                   Haru: Then move the cat.
+
+    3 script lines: 2 lettered, 1 lost. 2 corrections.
+
+    """
+  expect printed(lines, samples.lettering_file(balloons)) == expected
+}
+
+test "a hyphen or a dash that isn't a break is corrected" {
+  lines = "Haru: We sold 1020 copies./Mio: Wait for me here./Haru: Then draw faster."
+    + "/Mio: I can do that./ハル「締切は今夜だよ」"
+  balloons =
+    "Haru: We sold 10-\n  20 copies./Mio: Wait--\n  for me here./Haru: Then -\n  draw faster."
+      + "/Mio: I can—\n  do that./ハル: 締切は-\n  今夜だよ"
+  expected = """
+    Page 1
+      wording    balloon 1 differs from script row 1
+                   lettered: We sold 10[-] 20 copies.
+                   script:   We sold 10[]20 copies.
+      wording    balloon 2 differs from script row 2
+                   lettered: Wait[--] for me here.
+                   script:   Wait[] for me here.
+      wording    balloon 3 differs from script row 3
+                   lettered: Then [-] draw faster.
+                   script:   Then[] draw faster.
+      wording    balloon 4 differs from script row 4
+                   lettered: I can[—] do that.
+                   script:   I can[] do that.
+      wording    balloon 5 differs from script row 5
+                   lettered: 締切は[-]今夜だよ
+                   script:   締切は[]今夜だよ
+
+    5 script lines: 5 lettered, 0 lost. 5 corrections.
+
+    """
+  expect printed(lines, samples.lettering_file(balloons)) == expected
+}

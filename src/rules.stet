@@ -1,5 +1,6 @@
 // What a review's corrections have to say, in the terms that the claims on review.check use. This
 // is written apart from the code that finds them, and is never built.
+import ./breaks { Glyph }
 import ./gutters { Group }
 import ./lettering { Page }
 import ./misplacement { Misplaced }
@@ -31,7 +32,7 @@ pub spec fn is_true(
       and letters(lines, pairing, balloon, line)
       and not spells(stops, pairing.pieces[line], lines[line])
       and start <= end <= lines[line].wording.chars.size
-      and stops[balloon].balloon.wording.chars != lines[line].wording.chars[start..end]
+      and not breaks.reads_as(words(stops, balloon), lines[line].wording.chars[start..end])
   }
 }
 
@@ -76,7 +77,7 @@ pub spec fn restores_by(
     and cuts[balloons.size] == chars.size
     and every piece, balloon in balloons {
       cuts[piece] <= cuts[piece + 1] <= chars.size
-        and (words(stops, balloon) == chars[cuts[piece]..cuts[piece + 1]]
+        and (breaks.reads_as(words(stops, balloon), chars[cuts[piece]..cuts[piece + 1]])
           or corrections.any(
             each => each.problem is :outdated(outdated, of, start, end)
               and outdated == balloon
@@ -211,9 +212,10 @@ spec fn letters(lines: [Line], pairing: Pairing, balloon: Size, line: Size) -> B
 
 // Whether these balloons, one after another, have just the line's words.
 pub spec fn spells(stops: [Stop], balloons: [Size], line: Line) -> Bool {
-  balloons.map(at => words(stops, at)).flat_map(chars => chars) == line.wording.chars
+  lettered = balloons.map(at => words(stops, at)).flat_map(glyphs => glyphs)
+  breaks.reads_as(lettered, line.wording.chars)
 }
 
-pub spec fn words(stops: [Stop], balloon: Size) -> [Char] {
-  if balloon < stops.size { stops[balloon].balloon.wording.chars } else { [] }
+pub spec fn words(stops: [Stop], balloon: Size) -> [Glyph] {
+  if balloon < stops.size { stops[balloon].balloon.glyphs } else { [] }
 }
