@@ -10,10 +10,14 @@ pub data Glyph { char: Char, hyphen: Char? = none }
 // A Wording has already turned the full-width hyphen into the first of these.
 pub fn is_hyphen(char: Char) -> Bool { char is '-' | '\u{2010}' }
 
+pub fn could_be_break(lettered: Wording, at: Size) -> Bool {
+  is_hyphen(lettered.chars[at]) and lettered.ends_row_between_letters(at)
+}
+
 pub fn find(lettered: Wording) -> List<Glyph> {
   var glyphs = List<Glyph>(), hyphen: Char? = none
   for at, char in lettered.chars {
-    if is_hyphen(char) and lettered.ends_row_between_letters(at) {
+    if could_be_break(lettered, at) {
       hyphen = char
     } else {
       glyphs.push(Glyph { char, hyphen })

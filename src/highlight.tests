@@ -24,3 +24,48 @@ test "only the balloon's share of the line is shown" {
   expect differences(Wording.read("Go home."), Wording.read("Wait. Go back. Now."), 5, 12)
     == Highlighted { lettered: "Go [home].", wanted: "Go [back]." }
 }
+
+test "a broken word that differs is marked whole" {
+  expect marked("It's un-\nbe-\nleivable!", "It's unbelievable!")
+    == "It's [un- be- leivable]! / It's [unbelievable]!"
+  expect marked("the dead-\nline", "the dead") == "the [dead- line] / the [dead]"
+  expect marked("a dead-\nline", "a line") == "a [dead- line] / a [line]"
+  expect marked("ＩＭＰＯＳ－\nＩＢＬＥ！", "IMPOSSIBLE!")
+    == "[ＩＭＰＯＳ－ＩＢＬＥ]！ / [IMPOSSIBLE]!"
+}
+
+test "the script's own hyphen ends a word, even at the end of a row" {
+  expect marked("well-\nliked", "well-known") == "well- [liked] / well-[known]"
+  expect marked("half-\nkno-\nwn", "well-known") == "[half]- kno- wn / [well]-known"
+  expect marked("we-\nll-\nkno-\nwn?", "well-known!") == "we- ll- kno- wn[?] / well-known[!]"
+  expect marked("re-\nsign or re-\nsign?", "resign or re-sign!")
+    == "re- sign or re- sign[?] / resign or re-sign[!]"
+}
+
+test "a break isn't taken for a hyphen that the script has nearby" {
+  expect marked("wel-\nlknown", "well-known") == "[wel- lknown] / [well-known]"
+  expect marked("ca-\nrt", "x-ray") == "[ca- rt] / [x-ray]"
+  expect marked("mother-\ns-in-law", "mother-in-law") == "[mother- s]-in-law / [mother]-in-law"
+}
+
+type Typed = a | b | broken_a | broken_b | space | comma
+
+fn typed(pieces: [Typed], word_break: Str) -> Text {
+  var text = "a"
+  for piece in pieces {
+    if piece is :broken_a | :broken_b and text[text.size - 1].is_letter() { text.add(word_break) }
+    text.push(match piece {
+      :a | :broken_a => 'a'
+      :b | :broken_b => 'b'
+      :space => ' '
+      :comma => ','
+    })
+  }
+
+  text
+}
+
+test "breaks move no brackets" (lettered: List<Typed>, wanted: List<Typed>) {
+  line = typed(wanted, "")
+  expect marked(typed(lettered, "-\n"), line).replace("- ", "") == marked(typed(lettered, ""), line)
+}

@@ -187,3 +187,39 @@ test "a hyphen or a dash that isn't a break is corrected" {
     """
   expect printed(lines, samples.lettering_file(balloons)) == expected
 }
+
+test "a word that differs is bracketed whole, and a break alone isn't" {
+  lines = "Haru: The manuscript needs three pages./Mio: That's unbelievable!"
+  balloons = "Haru: The manu-\n  script needs\n  two pages./Mio: That's umbe-\n  leivable!"
+  expected = """
+    Page 1
+      wording    balloon 1 differs from script row 1
+                   lettered: The manu- script needs [two] pages.
+                   script:   The manuscript needs [three] pages.
+      wording    balloon 2 differs from script row 2
+                   lettered: That's [umbe- leivable]!
+                   script:   That's [unbelievable]!
+
+    2 script lines: 2 lettered, 0 lost. 2 corrections.
+
+    """
+  expect printed(lines, samples.lettering_file(balloons)) == expected
+}
+
+test "a hyphen in the middle of a row or at the end of a balloon is corrected" {
+  lines = "Haru: The deadline is tonight./Mio: That's impossible!"
+  balloons = "Haru: The dead-line\n  is to-\n  night./Mio: That's impos-/Mio: sible!"
+  expected = """
+    Page 1
+      wording    balloon 1 differs from script row 1
+                   lettered: The [dead-line] is to- night.
+                   script:   The [deadline] is tonight.
+      wording    balloon 2 differs from script row 2
+                   lettered: That's [impos-]
+                   script:   That's [impos]
+
+    2 script lines: 2 lettered, 0 lost. 2 corrections.
+
+    """
+  expect printed(lines, samples.lettering_file(balloons)) == expected
+}
