@@ -2,8 +2,8 @@
 // that no order spells it. It's an edit distance, which also knows of lost lines, wrong speakers
 // and swapped balloons.
 
-// One character of dialogue, and its speaker's key.
-pub data Sound { char: Char, speaker: Str }
+// One character of dialogue, and its speaker's key. A hyphen that could be a break is optional.
+pub data Sound { char: Char, speaker: Str, is_optional: Bool = false }
 
 // A script line or a balloon.
 pub type Speech = List<Sound>
@@ -146,11 +146,16 @@ fn Search.read_on(edit self, before: Costs, balloons: [Speech]) -> Costs? {
 }
 
 fn Search.read_balloon(edit self, before: Costs, balloon: Speech) -> Costs? {
-  @comparisons += (balloon.size + 1) * before.size
+  @comparisons += (balloon.count(sound => not sound.is_optional) + 1) * before.size
   if @comparisons > max_comparisons { return none }
 
   var costs = copy before
   for offset, sound in balloon {
+    if sound.is_optional {
+      @read_optional(edit costs, sound.char)
+      continue
+    }
+
     var diagonal = costs[0], at = 0
     costs[0] += gap_cost
     for line in @script {
@@ -166,6 +171,17 @@ fn Search.read_balloon(edit self, before: Costs, balloon: Speech) -> Costs? {
   }
 
   costs
+}
+
+// An optional character costs nothing, whether or not the script has it next.
+fn Search.read_optional(self, edit costs: Costs, char: Char) {
+  var at = costs.size - 1
+  for _, line in reverse @script {
+    for _, wanted in reverse line {
+      if wanted.char == char { costs[at] = min(costs[at], costs[at - 1]) }
+      at -= 1
+    }
+  }
 }
 
 // A wrong speaker is one slip too, so it only counts once for each balloon.

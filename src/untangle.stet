@@ -1,6 +1,7 @@
 // The panels of a tangle can be read in any order, so this picks the one that the script has in
 // mind. With a wrong guess, a line that's said twice could be paired with the other's balloons, and
 // lettering that's right would get corrections.
+import ./breaks
 import ./closest { Fit, Sound, Speech }
 import ./entries { Speaker }
 import ./lettering { Balloon }
@@ -40,7 +41,7 @@ pub fn by_script(lines: [Line], stops: [Stop]) -> List<Stop> {
       expected = fit.end
     } else {
       ordered.extend(in_group)
-      expected += char_count(in_group)
+      expected = search.end_of(in_group, expected) else (expected + char_count(in_group))
     }
   }
 
@@ -52,7 +53,8 @@ fn openings(group: [Stop]) -> List<[Stop]> {
   group.chunks_by(stop => stop.panel).map(panel => panel.first_items(lead_out_balloons))
 }
 
-fn char_count(stops: [Stop]) -> Size { stops.sum(stop => stop.balloon.wording.size()) }
+// This leaves out the hyphens that could be breaks, so the script may have a few more.
+fn char_count(stops: [Stop]) -> Size { stops.sum(stop => stop.balloon.glyphs.size) }
 
 // One character of the script.
 data Spot { line: Size, offset: Size }
@@ -78,7 +80,12 @@ type Search {
 fn Search.best_fit(edit self, expected: Int, lead_in: [Stop]) -> Fit? {
   start =
     @nearest_start(expected) else return @closest_fit(@landmark(expected) else expected, lead_in)
-  exact = Fit { order: @order, end: start + @char_count(), cost: 0 }
+  var end = start
+  for panel in @order {
+    end = @end_of(@panels[panel], end) else panic("the order fits")
+  }
+
+  exact = Fit { order: @order, end, cost: 0 }
 
   // An exact fit may be a coincidence, unless it carries on from the dialogue before it.
   if @leads_to(lead_in, start) { exact } else { @closest_fit(start, lead_in) else exact }
@@ -86,8 +93,12 @@ fn Search.best_fit(edit self, expected: Int, lead_in: [Stop]) -> Fit? {
 
 fn Search.leads_to(self, lead_in: [Stop], start: Int) -> Bool {
   if lead_in.is_empty() { return start == 0 }
-  Size.of(start - char_count(lead_in)) is some(lead_start)
-    and @end_of(lead_in, lead_start) is not none
+  longest = lead_in.sum(stop => breaks.full_size(stop.balloon.glyphs))
+  for size in char_count(lead_in)..=min(longest, start) {
+    if @end_of(lead_in, start - size) == start { return true }
+  }
+
+  false
 }
 
 fn Search.char_count(self) -> Size { @panels.sum(panel => char_count(panel)) }
@@ -115,7 +126,12 @@ fn sounds(speaker: Speaker, wording: Wording) -> Speech {
 }
 
 fn sounds_of(stops: [Stop]) -> List<Speech> {
-  stops.map(stop => sounds(stop.balloon.speaker, stop.balloon.wording))
+  stops.map(stop => {
+    lettered = stop.balloon.wording
+    var found = sounds(stop.balloon.speaker, lettered)
+    for at in 0..found.size { found[at].is_optional = breaks.could_be_break(lettered, at) }
+    found
+  })
 }
 
 // Where the script has the longest balloon that it has at all. Slips on earlier pages may have put
@@ -164,10 +180,9 @@ fn Search.end_of(self, panel: [Stop], start: Size) -> Size? {
   for stop in panel {
     spot = try @spots.get(at)
     line = @lines[spot.line]
-    chars = stop.balloon.wording.chars
-    if line.wording.chars[spot.offset..].first_items(chars.size) != chars { return none }
+    size = try breaks.end_in(stop.balloon.glyphs, line.wording.chars[spot.offset..])
     if line.speaker.key != stop.balloon.speaker.key { return none }
-    at += chars.size
+    at += size
   }
 
   at

@@ -52,3 +52,9 @@ test "nor do panels that are too long to compare" {
   long = "あ".repeat(2000)
   expect order("A:一{long}/A:二{long}", ["A:弐{long}", "A:一{long}"]) == "0 1"
 }
+
+test "a hyphen at the end of a row may be a break or the script's own" {
+  last = each("A:Now!", "A:Now?")
+  expect order("A:re-sign/A:resign/A:Now!", ["A:resign", "A:re-\n sign", last]) == "1 0 2"
+  expect order("A:resign/A:re-sign/A:Now!", ["A:re-sign", "A:re-\n sign", last]) == "1 0 2"
+}
