@@ -77,3 +77,21 @@ if [ -w /dev/full ]; then
   [ "$code" = 3 ]
   grep -q '^balloons: the output is incomplete' errors
 fi
+
+# An English edition, with broken words in every balloon and rows that end in the script's hyphens.
+awk 'BEGIN {
+  for (n = 0; n < 2000; n++) {
+    if (n % 8 == 0) print "page " (n / 8 + 1) > "broken"
+    y = n % 8 * 100
+    print "Haru: Manuscript " n " is well-known, and needs " n " unbelievable pages." > "script"
+    print "panel p" n, 0, y, 1000, 90 > "broken"
+    print "balloon a" n, 800, y, 100, 80, "Haru: Manu-\n  script " n " is well-\n  known," > "broken"
+    print "balloon b" n, 100, y, 100, 80, "Haru: and needs " n " un-\n  be-\n  lievable pages." > "broken"
+  }
+}'
+expect broken 0 "2,000 lettered, 0 lost. No corrections."
+
+awk '/lievable/ && ++count % 5 == 0 { sub(/liev/, "leiv") } { print }
+  /^page / { print "panel behind 0 0 1000 800" }' broken > misspelled
+expect misspelled 1 "2,000 lettered, 0 lost. 650 corrections."
+[ "$(grep -c 'lettered: and needs [0-9]* \[un- be- leivable\] pages.$' out)" = 400 ]
