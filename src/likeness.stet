@@ -20,19 +20,27 @@ pub type Comparison {
   steps: List<u64>,              // A 0 at each character of the line that raises the common count.
   lettered_size: Size = 0,
 
-  // The steps if no hyphen is a break. It's empty until that could make a difference.
+  // The line's pairs of neighbors that include a hyphen.
+  hyphen_pairs: Set<(Char, Char)>,
+
+  // The steps if the hyphens that could be breaks are the line's own, wherever they make such a
+  // pair. It's empty until one does.
   hyphen_steps: List<u64> = [],
 }
 
 pub fn Comparison.new(line: [Char]) -> Comparison {
   word_count = line.size.ceil_div(64)
-  var places = Map<Char, List<u64>>()
+  var places = Map<Char, List<u64>>(), hyphen_pairs = Set<(Char, Char)>()
   for at, char in line {
     edit words = places.get_or_insert_by(char, () => List.filled(word_count, u64(0)))
     words[at / 64] |= u64(1) << (at % 64)
+    if at > 0 and line[at - 1..at + 1].any(breaks.is_hyphen) {
+      _ = hyphen_pairs.add((line[at - 1], char))
+    }
   }
 
-  Comparison { line_size: line.size, places, steps: List.filled(word_count, u64.max_value()) }
+  steps = List.filled(word_count, u64.max_value())
+  Comparison { line_size: line.size, places, steps, hyphen_pairs }
 }
 
 // Forgets the lettering, and keeps the line.
@@ -44,8 +52,18 @@ pub fn Comparison.restart(edit self) {
 
 pub fn Comparison.add(edit self, lettered: [Glyph]) {
   @lettered_size += lettered.size
+  if not @hyphen_pairs.is_empty() { return @add_with_hyphens(lettered) }
   for glyph in lettered {
-    if glyph.hyphen is some(hyphen) and @places.get(hyphen) is some(hyphens) {
+    if @places.get(glyph.char) is some(places) { advance(edit @steps, places) }
+  }
+}
+
+fn Comparison.add_with_hyphens(edit self, lettered: [Glyph]) {
+  for at, glyph in lettered {
+    if glyph.hyphen is some(hyphen)
+        and (@hyphen_pairs.has((hyphen, glyph.char))
+          or (at > 0 and @hyphen_pairs.has((lettered[at - 1].char, hyphen))))
+        and @places.get(hyphen) is some(hyphens) {
       if @hyphen_steps.is_empty() { @hyphen_steps.extend(@steps) }
       advance(edit @hyphen_steps, hyphens)
     }

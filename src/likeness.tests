@@ -50,6 +50,12 @@ test "a hyphen at the end of a row only counts if the line has it" {
     == Likeness { common: 10, line_size: 11, lettered_size: 10 }
 }
 
+test "and only if it's beside the same letter there" {
+  line = "well-known".char_list()
+  expect of(line, breaks.find(Wording.read("ca-\nt"))).common == 0
+  expect of(line, breaks.find(Wording.read(each("cal-\nt", "ca-\nkt")))).common == 2
+}
+
 test "broken lettering is exactly like a line just when it says it" {
   joints = ["", "-", "-\n", "\u{2010}\n", "a"]
   texts = joints.flat_map(first => joints.map(second => Wording.read("a{first}a{second}a")))
