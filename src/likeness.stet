@@ -50,9 +50,14 @@ pub fn Comparison.restart(edit self) {
   @lettered_size = 0
 }
 
-pub fn Comparison.add(edit self, lettered: [Glyph]) {
+// When no line matches exactly, nearly all of the time is spent here.
+pub inline fn Comparison.add(edit self, lettered: [Glyph]) {
   @lettered_size += lettered.size
-  if not @hyphen_pairs.is_empty() { return @add_with_hyphens(lettered) }
+  if not @hyphen_pairs.is_empty()
+      and (not @hyphen_steps.is_empty() or lettered.any(glyph => glyph.hyphen is not none)) {
+    return @add_with_hyphens(lettered)
+  }
+
   for glyph in lettered {
     if @places.get(glyph.char) is some(places) { advance(edit @steps, places) }
   }
@@ -62,10 +67,9 @@ fn Comparison.add_with_hyphens(edit self, lettered: [Glyph]) {
   for at, glyph in lettered {
     if glyph.hyphen is some(hyphen)
         and (@hyphen_pairs.has((hyphen, glyph.char))
-          or (at > 0 and @hyphen_pairs.has((lettered[at - 1].char, hyphen))))
-        and @places.get(hyphen) is some(hyphens) {
+          or (at > 0 and @hyphen_pairs.has((lettered[at - 1].char, hyphen)))) {
       if @hyphen_steps.is_empty() { @hyphen_steps.extend(@steps) }
-      advance(edit @hyphen_steps, hyphens)
+      advance(edit @hyphen_steps, @places[hyphen])
     }
 
     places = @places.get(glyph.char) else continue
