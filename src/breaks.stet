@@ -15,11 +15,32 @@ pub fn could_be_break(lettered: Wording, at: Size) -> Bool {
 }
 
 pub fn find(lettered: Wording) -> List<Glyph> {
+  // A row may end with the script's own hyphen, so a balloon always says just what's typed in it.
+  claim reads_as(result, lettered.chars)
+
   var glyphs = List<Glyph>(), hyphen: Char? = none
+  spec var done = 0
   for at, char in lettered.chars {
+    invariant 0 <= done <= at and reads_as(glyphs, lettered.chars[..done])
+    invariant if hyphen is some(mark) {
+      done == at - 1
+        and mark == lettered.chars[done]
+        and at < lettered.chars.size
+        and not is_hyphen(lettered.chars[at])
+    } else {
+      done == at
+    }
+
     if could_be_break(lettered, at) {
       hyphen = char
     } else {
+      proof reads_on(
+        glyphs,
+        lettered.chars[..done],
+        [Glyph { char, hyphen }],
+        lettered.chars[done..at + 1],
+      )
+      spec done = at + 1
       glyphs.push(Glyph { char, hyphen })
       hyphen = none
     }
@@ -39,12 +60,21 @@ pub fn full_size(glyphs: [Glyph]) -> Size {
 }
 
 // Whether the glyphs say just this text.
-pub fn says(glyphs: [Glyph], text: [Char]) -> Bool { end_in(glyphs, text) == some(text.size) }
+pub fn says(glyphs: [Glyph], text: [Char]) -> Bool {
+  claim result == reads_as(glyphs, text)
+
+  end_in(glyphs, text) == some(text.size)
+}
 
 // Where the glyphs end in `text`, if they say the start of it.
 pub fn end_in(glyphs: [Glyph], text: [Char]) -> Size? {
+  claim reads_as(glyphs, text) == (result == some(text.size))
+
   var at = 0
-  for glyph in glyphs {
+  for done, glyph in glyphs {
+    invariant 0 <= at <= text.size
+      and reads_as(glyphs, text) == reads_as(glyphs[done..], text[at..])
+
     if glyph.hyphen is not none and text.get(at) == glyph.hyphen { at += 1 }
     if text.get(at) != some(glyph.char) { return none }
     at += 1
@@ -55,12 +85,50 @@ pub fn end_in(glyphs: [Glyph], text: [Char]) -> Size? {
 
 // Whether some choice of which hyphens are breaks gives this text.
 pub spec fn reads_as(glyphs: [Glyph], text: [Char]) -> Bool {
-  last = glyphs.last() else return text.is_empty()
-  if text.last() != some(last.char) { return false }
-  earlier = glyphs[..glyphs.size - 1]
-  before = text[..text.size - 1]
-  reads_as(earlier, before)
-    or (last.hyphen is not none
-      and before.last() == last.hyphen
-      and reads_as(earlier, before[..before.size - 1]))
+  first = glyphs.first() else return text.is_empty()
+  (text.get(0) == some(first.char) and reads_as(glyphs[1..], text[1..]))
+    or (text.get(1) == some(first.char)
+      and text.get(0) == first.hyphen
+      and reads_as(glyphs[1..], text[2..]))
+}
+
+spec fn without_hyphens(text: [Char]) -> [Char] {
+  text.filter(char => char != '-' and char != '\u{2010}')
+}
+
+// A balloon never passes with a wrong, missing or added character, other than a hyphen.
+pub proof fn breaks_hide_no_letter(lettered: Wording, text: [Char]) {
+  claim if says(find(lettered), text) { without_hyphens(lettered.chars) == without_hyphens(text) }
+
+  keeps_letters(find(lettered), lettered.chars)
+  keeps_letters(find(lettered), text)
+}
+
+proof fn keeps_letters(glyphs: [Glyph], text: [Char]) {
+  claim if reads_as(glyphs, text) {
+    without_hyphens(text) == without_hyphens(glyphs.map(glyph => glyph.char))
+  }
+
+  if glyphs.size > 0 and text.size > 0 { keeps_letters(glyphs[1..], text[1..]) }
+  if glyphs.size > 0 and text.size > 1 { keeps_letters(glyphs[1..], text[2..]) }
+}
+
+// Glyphs that say a text still say it with any number of breaks added.
+pub proof fn breaks_never_count(glyphs: [Glyph], broken: [Glyph], text: [Char]) {
+  require broken.size == glyphs.size
+  require every at, glyph in glyphs {
+    broken[at].char == glyph.char and (glyph.hyphen is none or broken[at].hyphen == glyph.hyphen)
+  }
+
+  claim if reads_as(glyphs, text) { reads_as(broken, text) }
+
+  if glyphs.size > 0 and text.size > 0 { breaks_never_count(glyphs[1..], broken[1..], text[1..]) }
+  if glyphs.size > 0 and text.size > 1 { breaks_never_count(glyphs[1..], broken[1..], text[2..]) }
+}
+
+pub proof fn reads_on(glyphs: [Glyph], text: [Char], more: [Glyph], rest: [Char]) {
+  claim if reads_as(glyphs, text) and reads_as(more, rest) { reads_as(glyphs + more, text + rest) }
+
+  if glyphs.size > 0 and text.size > 0 { reads_on(glyphs[1..], text[1..], more, rest) }
+  if glyphs.size > 0 and text.size > 1 { reads_on(glyphs[1..], text[2..], more, rest) }
 }

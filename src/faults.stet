@@ -120,6 +120,12 @@ fn wording_faults(line: Line, pieces: [List<Glyph>]) -> List<Fault> {
 
     start = cuts[piece]
     end = cuts[piece + 1]
+    proof breaks.reads_on(
+      pieces[..piece].flat_map(each => each),
+      line.wording.chars[..start],
+      glyphs,
+      line.wording.chars[start..end],
+    )
     if not breaks.says(glyphs, line.wording.chars[start..end]) {
       faults.push(:outdated(piece, start, end))
     }
