@@ -101,7 +101,7 @@ pub proof fn breaks_hide_no_letter(lettered: Wording, text: [Char]) {
   claim if says(find(lettered), text) { without_hyphens(lettered.chars) == without_hyphens(text) }
 
   keeps_letters(find(lettered), lettered.chars)
-  keeps_letters(find(lettered), text)
+  keeps_letters(find(lettered), text)  // So both have the letters of the same glyphs.
 }
 
 proof fn keeps_letters(glyphs: [Glyph], text: [Char]) {
