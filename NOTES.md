@@ -58,8 +58,10 @@ Broken words
 - Beside a break, letters count as they do before a guide: with any accents, but not `Ⓐ` or `Ⅷ`.
   Guides, bars and invisible characters beside it make no difference.
 - A hyphen that has a row to itself comes after a space, and so isn't a break.
-- In a correction, the script's own hyphen ends a word wherever it falls, so `well- [liked]` is
-  bracketed against `well-[known]`.
+- In a correction, a hyphen that could be a break is taken for the script's own if the script has it
+  beside the same word. So `well-known` gives `well- [liked]`, but `[x- ray]`.
+- In pairing, it only counts as one of the balloon's characters if the line has it beside the same
+  letter.
 
 Reading order
 - Pages are read in the order of their numbers. A list with no pages is refused, and so is a page

@@ -61,6 +61,27 @@ two-page spread as one page.
     balloon 1 820 40 140 260 ハル: 締切は
       今夜だよ
 
+## Broken words
+
+The letterer may break a word with a hyphen at the end of a row. This passes for `That's unbelievable!`:
+
+    balloon 1 800 40 150 300 Haru: That's unbe-
+      lievable!
+
+A break is `-`, `－` or `‐` (U+2010), between two letters that have case. A word may be broken anywhere,
+and more than once: **syllables aren't checked.** A row may also end with the script's own hyphen, as
+in `well-known`.
+
+Any other added hyphen or dash gets a correction: one in the middle of a row, after a space, beside a
+digit or Japanese text or at the very end of a balloon, and `--` or `—`. In the script and in speakers'
+names, every hyphen counts.
+
+A correction shows the balloon with its hyphens. A word that differs is bracketed whole, and a break
+alone isn't.
+
+    lettered: The manu- script needs [two] pages.
+    script:   The manuscript needs [three] pages.
+
 ## Marks
 
 A mark is a row of the lettering list that records what you've settled by eye, so that a finished
@@ -146,7 +167,7 @@ src/review.stet, in terms that src/rules.stet defines.
 - **Speakers.** A paired balloon gets a speaker correction just when its line has another speaker.
 - **Wording.** A line gets wording corrections just when its balloons don't spell it. The whole line
   is then shared among them, and each that doesn't say its share is told to. None is told to say what
-  it already says.
+  it already says. Each hyphen that could be a break may be read as one, or as the script's own.
 - **Order.** A balloon is called out of order only if it's surely read on the wrong side of the one
   that the correction names. Of any two paired balloons that are, at least one is reported. "Surely"
   means on an earlier page, in an earlier panel or group of unclear panels, or earlier in the same
@@ -165,6 +186,11 @@ unless the text is refused for a guide. It's refused just when its `《》` nest
 guide follows neither a word that a bar marks nor a character that may take one. Which characters may,
 and which count as invisible or as accents, is only tested.
 
+src/breaks.stet proves three things about comparing a balloon with a text. It always passes for just
+what's typed in it, with every hyphen. If it passes, it still does with more breaks. And it never
+passes with a wrong, missing or added character other than a hyphen. Which hyphens could be breaks is
+only tested.
+
 The proofs start from the two files as they were read, and end before printing. They take the
 geometry and the choice of pairing as given, so they'd hold even if nothing were paired. These are
 only tested:
@@ -182,7 +208,10 @@ only tested:
   faithful lettering gets no corrections but the flags, and that one slip gets one correction. On a
   repeated line, that's only tested for a wrong speaker, and for a move on clear pages. They also check
   that the corrections give each line its words and speaker, and leave the unmoved balloons in order.
-- Where a lost line or a moved balloon is said to belong, with its "put it" row. On generated books
+- That breaks don't mislead those choices, so that a whole book that passes still does when its words
+  are broken. Generated books check that, with lines that differ only in their hyphens. They also check
+  that if the script has no hyphens, breaks change no correction.
+ a moved balloon is said to belong, with its "put it" row. On generated books
   with no flags, there's just one way to obey what's printed, and it gives the script.
 - That no correction is listed twice.
 - That as few balloons as possible are called out of order, which is compared with trying every
@@ -193,5 +222,5 @@ the same words are said nearby. That may get more corrections than it needs, suc
 an extra balloon. After mending a layout or a placement that was flagged, run the check again.
 
 A volume of 2,000 lines takes under a tenth of a second, with or without marks, and about a second if
-every page is left unclear and has a slip. If no line matches, as with the wrong script or other names
-for all the speakers, it takes 1 to 12 seconds.
+every page is left unclear and has a slip, or six with the longer lines of an English edition. If no
+line matches, as with the wrong script or other names for all the speakers, it takes 1 to 12 seconds.
