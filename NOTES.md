@@ -10,7 +10,8 @@ None.
 2. Every script line is accounted for: it's reported lost, or all of it is shared among its balloons.
 3. A line passes without a correction only if its balloons have its words and its speaker.
 4. Adding a line break, or a guide that rule 9 allows, never changes the wording. So a row may end
-   with one of the script's own hyphens, as in `well-` above `known`.
+   with one of the script's own hyphens, as in `well-` above `known`. Where a row ends only matters to
+   a hyphen that the letterer added (rule 12).
 5. A balloon is called out of order only if it's surely read on the wrong side of another, and of any
    two balloons that are, at least one is reported.
 6. Every unclear group of panels is either flagged or wholly ordered by one `read` row, and never both.
@@ -59,7 +60,7 @@ Broken words
   Guides, bars and invisible characters beside it make no difference.
 - A hyphen that has a row to itself comes after a space, and so isn't a break.
 - In a correction, a hyphen that could be a break is taken for the script's own if the script has it
-  beside the same word. So `well-known` gives `well- [liked]`, but `[x- ray]`.
+  beside the same word. So against `well-known`, balloons show as `well- [liked]` and `[x- ray]`.
 - In pairing, it only counts as one of the balloon's characters if the line has it beside the same
   letter.
 
