@@ -151,12 +151,16 @@ The balloons in a panel are read in tiers too. A line may span any number of bal
 
 ## What's proved, and what's tested
 
-Proved of the list of corrections, for every run that finishes. The claims are on `check` in
-src/review.stet, in terms that src/rules.stet defines.
+The proofs start from the two files as they were read, and end before printing. **They take two things
+on trust: the geometry, and the pairing,** which is the choice of balloons for each line and of their
+order within it. If either is wrong, a correction can be wrong or a flag missing while every rule below
+holds. [REVIEWS.md](REVIEWS.md) has a case of each.
+
+Given those, these rules are proved for every run that finishes. The claims are on `apply` in
+src/marks.stet and `check` in src/review.stet, in terms that src/rules.stet defines.
 
 - **Unscripted balloons.** A balloon is left out of the check just when an `unscripted` row names it,
-  and each page counts those that are. This one is claimed on `apply` in src/marks.stet, and the rest
-  are about the balloons that remain.
+  and each page counts those that are. The other rules are about the balloons that remain.
 - **Reading.** Every balloon is read exactly once, on its own page, also after unclear panels are put
   in the script's order.
 - **Marks.** Whatever the script says, the balloons of a `read` row's panels are read in that row's
@@ -165,14 +169,14 @@ src/review.stet, in terms that src/rules.stet defines.
 - **Pairing.** A balloon is paired with at most one line. A line is reported lost just when it has no
   balloon, and a balloon is reported extra just when it has no line.
 - **Speakers.** A paired balloon gets a speaker correction just when its line has another speaker.
-- **Wording.** A line gets wording corrections just when its balloons don't spell it. The whole line
-  is then shared among them, and each that doesn't say its share is told to. None is told to say what
-  it already says. Each hyphen that could be a break may be read as one, or as the script's own.
-- **Order.** A balloon is called out of order only if it's surely read on the wrong side of the one
-  that the correction names. Of any two paired balloons that are, at least one is reported. "Surely"
-  means on an earlier page, in an earlier panel or group of unclear panels, or earlier in the same
-  panel. A balloon that's flagged for its placement is sure only of its page, and one that's split
-  between two unclear panels only of its group.
+- **Wording.** A line that has balloons gets wording corrections just when they don't spell it. The
+  whole line is then shared among them, and each that doesn't say its share is told to. None is told to
+  say what it already says. A hyphen that could be a break may be read as one, or as the script's own.
+- **Order.** A balloon is called out of order only if it's surely read on one side of the balloon that
+  the correction names, and the pairing puts it on the other. Of any two such balloons, at least one is
+  reported. "Surely" leaves out two balloons in different panels of an unclear group. It also leaves
+  out a balloon with a placement correction against the rest of its page, and one that's split between
+  two unclear panels against the rest of their group.
 - **Layout.** Every group of panels that's found to be unclear either gets a flag or is wholly named by
   a `read` row, and never both. No other group gets a flag. The flag comes before every other kind of
   correction on its page. Balloons in different panels of a flagged group are never called out of order
@@ -181,20 +185,20 @@ src/review.stet, in terms that src/rules.stet defines.
   or misleadingly split.
 - **Pages.** A flag is under its panels' page, and a correction to a balloon is under that balloon's.
 
-It's also proved that adding a line break or a guide doesn't change the characters that are compared,
-unless the text is refused for a guide. It's refused just when its `《》` nest or don't pair up, or a
-guide follows neither a word that a bar marks nor a character that may take one. Which characters may,
-and which count as invisible or as accents, is only tested.
+These are proved of a single text, in src/wording.stet and src/breaks.stet:
 
-src/breaks.stet proves three things about comparing a balloon with a text. It always passes for just
-what's typed in it, with every hyphen. If it passes, it still does with more breaks. And it never
-passes with a wrong, missing or added character other than a hyphen. Which hyphens could be breaks is
-only tested.
+- **Line breaks and guides.** Adding one doesn't change a text's characters, unless the text is then
+  refused. A line break can still change whether a hyphen is a break.
+- **Refused guides.** A text is refused for its `《》` just when they nest or don't pair up, or a guide
+  follows neither a word that a bar marks nor a character that may take one.
+- **Broken words.** A balloon never passes with a wrong, missing or added character, apart from hyphens
+  and what's never compared: spaces, guides, bars and invisible characters. It always passes for just
+  what's typed in it. If it passes, it still does with more hyphens that are found to be breaks.
 
-The proofs start from the two files as they were read, and end before printing. They take the
-geometry and the choice of pairing as given, so they'd hold even if nothing were paired. These are
-only tested:
+These are only tested:
 
+- Finding the hyphens that could be breaks, and so that a broken word passes at all.
+- Which characters may take a guide, and which count as invisible or as accents.
 - Reading the files, which characters and names count as the same, printing, the exit codes and the
   order that a layout flag advises.
 - The geometry: the order of the panels, which of them are unclear, which panel a balloon is in and
@@ -211,7 +215,7 @@ only tested:
 - That breaks don't mislead those choices, so that a whole book that passes still does when its words
   are broken. Generated books check that, with lines that differ only in their hyphens. They also check
   that if the script has no hyphens, breaks change no correction.
- a moved balloon is said to belong, with its "put it" row. On generated books
+- Where a lost line or a moved balloon is said to belong, with its "put it" row. On generated books
   with no flags, there's just one way to obey what's printed, and it gives the script.
 - That no correction is listed twice.
 - That as few balloons as possible are called out of order, which is compared with trying every
