@@ -1,4 +1,4 @@
-import random
+import random { Rng }
 
 // Each letter in a picture marks the cells of one rectangle, with "a" as the first. Returns the
 // letters in reading order, with brackets around those whose order is unclear.
@@ -66,6 +66,63 @@ test "a gutter that nearly lines up could be read across or down" {
   expect grid_with_left_gutter_at(515) == "acbd"
   expect grid_with_left_gutter_at(560) == "[abcd]"
   expect grid_with_left_gutter_at(700) == "abcd"
+}
+
+// By how much the boxes on either side of a gutter overlap, if they're 1000 across.
+fn any_overlap(edit rng: Rng) -> Int {
+  if rng.chance(0.3) { -10 } else { rng.below(160) }
+}
+
+// A grid, a tier at a time. Every other column has its inner gutters `miss` lower down.
+fn grid(edit rng: Rng, width: Size, height: Size, miss: Int) -> List<Rect> {
+  overlaps = List.filled_by(width, column => if column == 0 { 0 } else { any_overlap(edit rng) })
+  List.filled_by(width * height, at => {
+    (tier, column) = (at / width, at % width)
+    top = if tier == 0 { 0 } else { 1000 * tier + column % 2 * miss }
+    bottom = 1000 * (tier + 1) + if tier == height - 1 { 0 } else { column % 2 * miss }
+    box(1000 * (width - 1 - column), top, 1000 + overlaps[column], bottom - top)
+  })
+}
+
+type Side = above | right | below | left
+
+// A panel all along one side of `area`, and the area that they cover together.
+fn beside(area: Rect, side: Side, overlap: Int) -> (Rect, Rect) {
+  added = 1000 - overlap
+  both = match side {
+    :above => Rect { ..area, top: area.top - added, height: area.height + added }
+    :right => Rect { ..area, width: area.width + added }
+    :below => Rect { ..area, height: area.height + added }
+    :left => Rect { ..area, left: area.left - added, width: area.width + added }
+  }
+
+  panel = match side {
+    :above => Rect { ..both, height: 1000 }
+    :right => Rect { ..both, left: both.right() - 1000, width: 1000 }
+    :below => Rect { ..both, top: both.bottom() - 1000, height: 1000 }
+    :left => Rect { ..both, width: 1000 }
+  }
+
+  (panel, both)
+}
+
+test "a grid is unclear just when it's staggered, whatever slants within or around it" (seed: u32) {
+  var rng = random.new(seed)
+  for miss in [0, rng.between(30, 150), -rng.between(30, 150)] {
+    (width, height) = (rng.between(2, 4), rng.between(2, 4))
+    var boxes = grid(edit rng, width, height, miss), area = box(0, 0, 1000 * width, 1000 * height)
+    in_grid = List.filled_by<Size>(boxes.size, at => at)
+    var expected: List<Group> = if miss == 0 { in_grid.map(at => [at]) } else { [in_grid] }
+    for _ in 0..rng.below(5) {
+      side = Side.all[rng.below(4)]
+      (panel, both) = beside(area, side, any_overlap(edit rng))
+      expected.insert(if side is :above | :right { 0 } else { expected.size }, [boxes.size])
+      boxes.push(panel)
+      area = both
+    }
+
+    expect reading_order(boxes).map(group => group.sorted()) == expected
+  }
 }
 
 type Cell = Int where 0 <= it <= 9
