@@ -14,8 +14,8 @@ None.
    a hyphen that the letterer added (rule 12).
 5. A balloon is called out of order only if it's surely read on the wrong side of another, and of any
    two balloons that are, at least one is reported.
-6. Every unclear group of panels is either flagged or wholly ordered by one `read` row, and never both.
-   Its flag comes before any dialogue there is called misplaced.
+6. Every unclear group of panels is either flagged or wholly ordered by one `read` row, and never both,
+   before any dialogue there is called misplaced.
 7. Lettering that follows the script gets no corrections, however its lines are split among balloons.
 8. Every balloon in the lettering list is exactly one of paired, reported as extra, or counted as
    unscripted. Marking it unscripted gives the same corrections as deleting it, and any other is read
@@ -70,7 +70,8 @@ Reading order
 - Positions and sizes are rounded to 0.001, and may be up to 1,000,000 from 0.
 - Across a slanted gutter, two rectangles may overlap by a fifth of the smaller.
 - Panels are unclear if no gutter divides them, or if a gutter that misses by between a fiftieth and
-  a fifth leaves them readable as either tiers or columns.
+  a fifth leaves them readable as either tiers or columns. A slanted gutter within or around them
+  doesn't make them clear, and a wide panel beyond one keeps its own turn.
 - An even grid of panels is clear, and is read a row at a time unless a `read` row says otherwise.
 - "Flagged before" means both first and instead. The flag comes first on its page, and balloons in
   different panels of an unclear group are never called out of order against each other. One that's

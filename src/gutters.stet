@@ -16,14 +16,19 @@ table Gutter | percent: Int {
   buried     | 80
 }
 
+// Tiers that overlap a little may be staggered columns instead, which rectangles can't show.
+pub type Aim =
+  | sure    // Any of them that could be are unclear. That's for panels, which can be flagged.
+  | likely  // They're taken for tiers, unless a straight gutter runs down through them all.
+
 // Returns every rectangle once, in reading order. Each is in a group of its own, except that those
 // with no clear order among themselves share one, where they're in the likeliest order.
-pub fn reading_order(boxes: [Rect]) -> List<Group> {
+pub fn reading_order(boxes: [Rect], aim: Aim = :sure) -> List<Group> {
   claim is_permutation(members(result), range_list(0, boxes.size))
 
   var order = List<Group>()
   if not boxes.is_empty() {
-    add_in_order(edit order, boxes, List.filled_by(boxes.size, at => at))
+    add_in_order(edit order, boxes, List.filled_by(boxes.size, at => at), aim)
   }
 
   order
@@ -42,24 +47,24 @@ pub proof fn one_group_each(groups: [Group]) {
   if groups.size > 0 { one_group_each(groups[..groups.size - 1]) }
 }
 
-fn add_in_order(edit order: List<Group>, boxes: [Rect], group: Group) {
+fn add_in_order(edit order: List<Group>, boxes: [Rect], group: Group, aim: Aim) {
   claim is_permutation(members(order), members(old order) + group)
 
-  parts = divide(boxes, group)
+  parts = divide(boxes, group, aim)
   if parts.size == 1 {
     order.push(likeliest_order(boxes, group))
   } else {
-    add_parts(edit order, boxes, parts)
+    add_parts(edit order, boxes, parts, aim)
   }
 }
 
-fn add_parts(edit order: List<Group>, boxes: [Rect], parts: [Group]) {
+fn add_parts(edit order: List<Group>, boxes: [Rect], parts: [Group], aim: Aim) {
   claim is_permutation(members(order), members(old order) + members(parts))
 
   for at, part in parts {
     invariant is_permutation(members(order), members(old order) + members(parts[..at]))
 
-    add_in_order(edit order, boxes, part)
+    add_in_order(edit order, boxes, part, aim)
   }
 }
 
@@ -75,7 +80,7 @@ fn likeliest_order(boxes: [Rect], group: Group) -> Group {
     parts = if across.size > 1 { across } else { down }
     if parts.size > 1 {
       var order = List<Group>()
-      add_parts(edit order, boxes, parts)
+      add_parts(edit order, boxes, parts, :likely)
       return order.flat_map(each => each)
     }
   }
@@ -84,7 +89,7 @@ fn likeliest_order(boxes: [Rect], group: Group) -> Group {
 }
 
 // Returns the group whole if there's no clear place to cut it.
-fn divide(boxes: [Rect], group: Group) -> List<Group> {
+fn divide(boxes: [Rect], group: Group, aim: Aim) -> List<Group> {
   claim is_permutation(members(result), group)
 
   straight_tiers = tiers(boxes, group, :straight)
@@ -93,8 +98,38 @@ fn divide(boxes: [Rect], group: Group) -> List<Group> {
   slanted_tiers = tiers(boxes, group, :slanted)
   if slanted_tiers.size == 1 { return join_grids(boxes, columns(boxes, group, :slanted)) }
 
-  // Tiers that overlap a little may be staggered columns instead, which rectangles can't show.
-  if disagree(slanted_tiers, columns(boxes, group, :straight)) { [group] } else { slanted_tiers }
+  match aim {
+    :sure => join_staggered(boxes, slanted_tiers)
+    :likely if disagree(slanted_tiers, columns(boxes, group, :straight)) => [group]
+    :likely => slanted_tiers
+  }
+}
+
+// Joins each run of tiers that would be read in another order if it were columns.
+fn join_staggered(boxes: [Rect], all_tiers: [Group]) -> List<Group> {
+  claim members(result) == members(all_tiers)
+
+  var blocks = List<Group>(), block_end = 0
+  for at, tier in all_tiers {
+    invariant members(blocks) == members(all_tiers[..at])
+
+    if edit blocks.last() is some(block) and at < block_end {
+      block.extend(tier)
+    } else {
+      blocks.push(tier)
+      block_end = at + 1
+    }
+
+    for end in reverse block_end + 1..=all_tiers.size {
+      run = all_tiers[at..end]
+      if disagree(run, columns(boxes, run.flat_map(each => each), :slanted)) {
+        block_end = end
+        break
+      }
+    }
+  }
+
+  blocks
 }
 
 // A grid beside a tall panel is still read a tier at a time, so its columns have to stay together.

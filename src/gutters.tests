@@ -131,9 +131,10 @@ data Cells { left: Cell, top: Cell, extra_width: Cell, extra_height: Cell }
 test "any rectangles are each read once, and never against both directions" (
   drawn: List<Cells>,
   seed: u8,
+  aim: Aim,
 ) {
   boxes = drawn.map(it => box(it.left * 3, it.top * 3, it.extra_width + 1, it.extra_height + 1))
-  groups = reading_order(boxes)
+  groups = reading_order(boxes, aim)
   expect groups.flat_map(group => group).sorted() == List.filled_by<Size>(boxes.size, at => at)
 
   for turn, group in groups {
@@ -147,23 +148,24 @@ test "any rectangles are each read once, and never against both directions" (
   // The order of the list makes no difference.
   var shuffled = copy boxes, rng = random.new(seed)
   rng.shuffle(edit shuffled)
-  again = reading_order(shuffled)
+  again = reading_order(shuffled, aim)
   expect again.size == groups.size
   for turn, group in groups {
     expect group.all(at => again[turn].any(to => shuffled[to] == boxes[at]))
   }
 }
 
-fn first_of(one: Rect, other: Rect) -> Rect {
-  if reading_order([one, other])[0][0] == 0 { one } else { other }
+fn first_of(one: Rect, other: Rect, aim: Aim) -> Rect {
+  if reading_order([one, other], aim)[0][0] == 0 { one } else { other }
 }
 
 test "whatever their sizes, none is read after one that begins below it and to its left" (
   drawn: List<Cells>,
   seed: u8,
+  aim: Aim,
 ) {
   boxes = drawn.map(it => box(it.left, it.top, it.extra_width + 1, it.extra_height + 1))
-  in_order = reading_order(boxes).flat_map(group => group.map(at => boxes[at]))
+  in_order = reading_order(boxes, aim).flat_map(group => group.map(at => boxes[at]))
   for turn, earlier in in_order {
     for later in in_order[turn + 1..] {
       expect earlier.top < later.top
@@ -175,11 +177,12 @@ test "whatever their sizes, none is read after one that begins below it and to i
   // The order of the list makes no difference, even where no gutter divides them.
   var shuffled = copy boxes, rng = random.new(seed)
   rng.shuffle(edit shuffled)
-  expect reading_order(shuffled).flat_map(group => group.map(at => shuffled[at])) == in_order
+  expect reading_order(shuffled, aim).flat_map(group => group.map(at => shuffled[at])) == in_order
 }
 
 test "two that are side by side or stacked keep their order when they're pushed together" (
   seed: u32,
+  aim: Aim,
 ) {
   var rng = random.new(seed)
   (first, second) = (rng.between(50, 400), rng.between(50, 400))
@@ -192,8 +195,8 @@ test "two that are side by side or stacked keep their order when they're pushed 
   [(start, size), (other_start, other_size)] = extents
 
   right = box(second - overlap, start, first, size)
-  expect first_of(box(0, other_start, second, other_size), right) == right
+  expect first_of(box(0, other_start, second, other_size), right, aim) == right
 
   upper = box(start, 0, size, first)
-  expect first_of(box(other_start, first - overlap, other_size, second), upper) == upper
+  expect first_of(box(other_start, first - overlap, other_size, second), upper, aim) == upper
 }

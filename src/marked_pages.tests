@@ -104,7 +104,7 @@ fn Sketch.home(self, balloon: Drawn) -> Size {
 fn Sketch.read_as_marked(self) -> List<Drawn> {
   @panel_order().flat_map(panel => {
     held = @balloons.filter(balloon => balloon.mark != :unscripted and @home(balloon) == panel)
-    order = gutters.reading_order(held.map(balloon => balloon.rect))
+    order = gutters.reading_order(held.map(balloon => balloon.rect), :likely)
     order.flat_map(group => group).map(at => held[at])
   })
 }

@@ -315,7 +315,7 @@ fn balloons_in(page: Page, homes: [Size?], home: Size?) -> Group {
     if each_home == home { held.push(at) }
   }
 
-  order = gutters.reading_order(held.map(at => page.balloons[at].rect))
+  order = gutters.reading_order(held.map(at => page.balloons[at].rect), :likely)
   proof orders.keeps_items(held, members(order))
   order.flat_map(group => group).map(at => held[at])
 }

@@ -46,6 +46,12 @@ test "two balloons that are equally near the top right are read the same way how
   expect read_page(two_panels, balloons.reversed()).names() == "a b"
 }
 
+test "staggered balloons are read in tiers, though such panels would be unclear" {
+  expect read_page(two_panels, ["a 520 0 200 100", "b 700 90 200 100"]).names() == "a b"
+  under_wide = ["a 520 0 420 100", "b 520 90 200 100", "c 740 180 200 100"]
+  expect read_page(two_panels, under_wide).names() == "a b c"
+}
+
 test "pages are read in the order of their numbers" {
   reading =
     read_page("page 2\npanel A 0 0 9 9\nballoon b 0 0 9 9 A: Hi\n{two_panels}", ["a 0 0 9 9"])
