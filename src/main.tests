@@ -341,3 +341,20 @@ test "straight tiers are clear among slanted gutters" with scenarios {
       == CommandResult { stdout: "4 script lines: 4 lettered, 0 lost. No corrections.\n" }
   })
 }
+
+test "one outdated word doesn't move the correct balloon beside it" with scenarios {
+  pages = samples.lettering_file("Haru: Wait!/Haru: He's a famous man!")
+  expected = """
+    Page 1
+      wording    balloon 2 differs from script row 1
+                   lettered: He's a famous [man!]
+                   script:   He's a famous [editor.]
+
+    1 script line: 1 lettered, 0 lost. 1 correction.
+
+    """
+  with_tool(() => {
+    expect check_files("Haru: Wait! He's a famous editor.", pages)
+      == CommandResult { exit_code: 1, stdout: expected }
+  })
+}
