@@ -1,3 +1,4 @@
+import random { Rng }
 import ./lettering
 import ./samples
 
@@ -103,6 +104,48 @@ test "a line's pieces are gathered when they're interrupted or swapped" {
   expect paired(line, "A:好きでした/A:ずっと前から、") == "2+1"
   expect paired(line, "A:でした/A:前から、好き/A:ずっと") == "3+2+1"
   expect paired(line, "A:好きでしたよ/A:ずっと前から、") == "2+1"
+}
+
+const vocabulary: List<Text> = [
+  "Wait!", "He's", "a", "famous", "editor.", "man!", "The", "deadline", "is", "tonight.", "not",
+  "today,", "tomorrow.", "No!", "I", "never", "said", "that.",
+]
+
+fn any_words(edit rng: Rng, count: Size) -> List<Text> {
+  List.filled_by(count, _ => vocabulary[rng.below(vocabulary.size)])
+}
+
+// One line, in balloons that may be reworded or out of order.
+fn expect_ends_keep_their_places(edit rng: Rng) {
+  var parts = List.filled_by(rng.between(2, 4), _ => any_words(edit rng, rng.between(1, 4)))
+  lines = script.read("A:{parts.flat_map(words => words).join(" ")}")
+  for edit words in parts {
+    if rng.chance(0.4) { words[rng.below(words.size)] = any_words(edit rng, 1)[0] }
+  }
+
+  if rng.chance(0.3) { rng.shuffle(edit parts) }
+  file = samples.lettering_file(parts.map(words => "A:{words.join(" ")}").join("/"))
+  stops = reading.follow(lettering.read(file)).stops
+  pieces = pair(lines, stops).pieces[0]
+  said = stops.map(stop => Text.from_chars(stop.balloon.wording.chars))
+  line = Text.from_chars(lines[0].wording.chars)
+  if pieces.map(at => said[at]).join("") == line { return }
+
+  if pieces.min() is some(first) and line.starts_with(said[first]) {
+    expect pieces.first() == first
+  }
+
+  if pieces.max() is some(last) and line.ends_with(said[last]) { expect pieces.last() == last }
+}
+
+test "a line's first and last balloons keep their places if they say its ends" (seed: u32) {
+  var rng = random.new(seed)
+  for _ in 0..20 { expect_ends_keep_their_places(edit rng) }
+}
+
+test "they don't if another order spells the line" {
+  expect paired("A:No! I never said that. No!", "A:No!/A:No! I never said that.") == "2+1"
+  expect paired("A:No! I never said that. No!", "A:I never said that. No!/A:No!") == "2+1"
 }
 
 test "a piece may be rewritten or blank" {
