@@ -108,6 +108,8 @@ Pairing
   and not one for their order.
 - A balloon that holds two lines pairs with one and gets a wording correction. The other line is lost.
 - If one of a line's balloons is missing, its words are a wording correction to a balloon beside it.
+- A balloon that's read first of its line's, and says just the line's start, keeps that place among
+  them, unless another order spells the line exactly. Likewise the last, and the line's end.
 - A lost line is listed under the page of the dialogue before it.
 - Unclear panels are paired in the order that spells the script, or else in the order that comes
   closest. If they hold too much dialogue to compare (roughly 1,000 characters, or fewer in many

@@ -66,6 +66,19 @@ pub fn says(glyphs: [Glyph], text: [Char]) -> Bool {
   end_in(glyphs, text) == some(text.size)
 }
 
+// Whether they say just the start of this text. A blank balloon says no part of it.
+pub fn says_start(glyphs: [Glyph], text: [Char]) -> Bool {
+  not glyphs.is_empty() and end_in(glyphs, text) is not none
+}
+
+pub fn says_end(glyphs: [Glyph], text: [Char]) -> Bool {
+  for size in glyphs.size..=full_size(glyphs) {
+    if size > 0 and says(glyphs, text.last_items(size)) { return true }
+  }
+
+  false
+}
+
 // Where the glyphs end in `text`, if they say the start of it.
 pub fn end_in(glyphs: [Glyph], text: [Char]) -> Size? {
   claim reads_as(glyphs, text) == (result == some(text.size))

@@ -143,6 +143,11 @@ test "a line's first and last balloons keep their places if they say its ends" (
   for _ in 0..20 { expect_ends_keep_their_places(edit rng) }
 }
 
+test "so they do if their words are broken" {
+  expect paired("A:Wait! He's a famous editor.", "A:Wa-\n it!/A:He's a famous man!") == "1+2"
+  expect paired("A:Editor, he's a famous X-ray", "A:Man! he's a famous/A:X-\n ra-\n y") == "1+2"
+}
+
 test "they don't if another order spells the line" {
   expect paired("A:No! I never said that. No!", "A:No!/A:No! I never said that.") == "2+1"
   expect paired("A:No! I never said that. No!", "A:I never said that. No!/A:No!") == "2+1"

@@ -12,7 +12,25 @@ fn Matcher.gather_pieces(edit self, standard: Standard) {
     while @best_piece(line, homes[line], free, standard) is some(piece) {
       @pairing.insert(line, piece.position, piece.balloon)
     }
+
+    @keep_ends_in_place(line)
   }
+}
+
+// A reworded piece may happen to look closer on the wrong side of a correct one. So unless the
+// pieces spell the line, the one that's read first stays first if it says the line's start, and
+// likewise the last.
+fn Matcher.keep_ends_in_place(edit self, line: Size) {
+  wanted = @lines[line].wording.chars
+  pieces = @pairing.pieces[line]
+  [first, .., last] = pieces.sorted() else return
+  if breaks.says(pieces.flat_map(piece => copy @glyphs(piece)), wanted) { return }
+
+  opens = breaks.says_start(@glyphs(first), wanted)
+  closes = breaks.says_end(@glyphs(last), wanted)
+  in_order = pieces.sorted_by(piece => (not (opens and piece == first), closes and piece == last))
+  @pairing.release(line)
+  @pairing.append(line, in_order)
 }
 
 fn Matcher.best_piece(self, line: Size, home: Home, free: [Size], standard: Standard) -> Piece? {
