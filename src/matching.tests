@@ -153,6 +153,32 @@ test "they don't if another order spells the line" {
   expect paired("A:No! I never said that. No!", "A:I never said that. No!/A:No!") == "2+1"
 }
 
+test "a reworded piece doesn't push a correct one out of the middle of its line" {
+  expect paired(
+    "A:Oh, hello? Who's drawing this background?",
+    "A:Oh,/A:hello?/A:Who's drawing this editor.",
+  ) == "1+2+3"
+}
+
+test "one outdated word never reorders a line's balloons" {
+  phrases = ["Oh,", "Hello?", "Wait!", "Who's drawing this background?", "Then why are you asleep?"]
+  picks = [each(0..5), each(0..5), each(0..5)]
+  if Set.of(picks).size < 3 { return }
+
+  parts = picks.map(at => phrases[at].words().map(word => Text(word)))
+  line = "A:{parts.flat_map(words => words).join(" ")}"
+  for part, words in parts {
+    for at in 0..words.size {
+      for word in vocabulary {
+        var lettered = copy parts
+        lettered[part][at] = word
+        found = paired(line, lettered.map(said => "A:{said.join(" ")}").join("/"))
+        expect found.split('+').list().is_sorted()
+      }
+    }
+  }
+}
+
 test "a piece may be rewritten or blank" {
   line = "A:ずっと前から、好きでした"
   expect paired(line, "A:ずっと前から、/A:愛してる") == "1+2"
