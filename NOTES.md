@@ -110,6 +110,8 @@ Pairing
 - If one of a line's balloons is missing, its words are a wording correction to a balloon beside it.
 - A balloon that's read first of its line's, and says just the line's start, keeps that place among
   them, unless another order spells the line exactly. Likewise the last, and the line's end.
+- If the rest of a line's balloons are in order, a reworded one only goes elsewhere among them if they
+  then have more in common with the line.
 - A lost line is listed under the page of the dialogue before it.
 - Unclear panels are paired in the order that spells the script, or else in the order that comes
   closest. If they hold too much dialogue to compare (roughly 1,000 characters, or fewer in many

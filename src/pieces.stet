@@ -10,16 +10,32 @@ fn Matcher.gather_pieces(edit self, standard: Standard) {
   free = numbers(0, @stops.size).filter(balloon => @pairing.is_free(balloon))
   for line in 0..@lines.size {
     while @best_piece(line, homes[line], free, standard) is some(piece) {
-      @pairing.insert(line, piece.position, piece.balloon)
+      @pairing.insert(line, @position_for(line, piece), piece.balloon)
     }
 
     @keep_ends_in_place(line)
   }
 }
 
-// A reworded piece may happen to look closer on the wrong side of a correct one. So unless the
-// pieces spell the line, the one that's read first stays first if it says the line's start, and
-// likewise the last.
+// A reworded piece may be more like its share on the wrong side of a correct one, just because the
+// share is smaller there. So it goes where it's read, unless that has less in common with the line.
+fn Matcher.position_for(self, line: Size, piece: Piece) -> Size {
+  pieces = @pairing.pieces[line]
+  as_read = pieces.count(other => other < piece.balloon)
+  if as_read == piece.position or not pieces.is_sorted() { return piece.position }
+
+  var comparison = Comparison(@lines[line].wording.chars)
+  if_left = @compare(edit comparison, with_piece(pieces, as_read, piece.balloon))
+  if_moved = @compare(edit comparison, with_piece(pieces, piece.position, piece.balloon))
+  if if_left.common < if_moved.common { piece.position } else { as_read }
+}
+
+fn with_piece(pieces: [Size], position: Size, balloon: Size) -> List<Size> {
+  pieces[..position] + [balloon] + pieces[position..]
+}
+
+// Unless the pieces spell the line, the one that's read first stays first if it says the line's
+// start, and likewise the last.
 fn Matcher.keep_ends_in_place(edit self, line: Size) {
   wanted = @lines[line].wording.chars
   pieces = @pairing.pieces[line]
@@ -51,7 +67,7 @@ fn Matcher.best_piece(self, line: Size, home: Home, free: [Size], standard: Stan
     }
 
     for position in 0..=pieces.size {
-      extended = pieces[..position] + [balloon] + pieces[position..]
+      extended = with_piece(pieces, position, balloon)
       gain = @compare(edit comparison, extended).common - so_far.common
       fits = @adds_words(line, extended, position, gain, needed_percent)
         or (standard == :rewritten and @fills_room(line, extended, position, so_far))
