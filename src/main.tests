@@ -358,3 +358,16 @@ test "one outdated word doesn't move the correct balloon beside it" with scenari
       == CommandResult { exit_code: 1, stdout: expected }
   })
 }
+
+test "the indented row of a line that's cut with # is refused, in either file" with scenarios {
+  cut_line =
+    "Haru: Good morning.\n# Old Man: You'll never\n  make it in time.\nMio: Sorry I'm late.\n"
+  cut_balloon = samples.lettering_file("Haru: Good morning.")
+    + "# balloon 2 820 40 150 300 Old Man: You'll never\n\n  make it in time.\n"
+  advice = "an indented row can't follow a # row: begin it with # too, or move the # row"
+  with_tool(() => {
+    expect check_files(cut_line, samples.lettering_file("Haru: Good morning./Mio: Sorry I'm late."))
+      == refused("script:3: {advice}")
+    expect check_files("Haru: Good morning.\n", cut_balloon) == refused("pages:6: {advice}")
+  })
+}
