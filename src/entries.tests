@@ -26,3 +26,27 @@ test "the entries don't depend on how the files were saved or joined" (
 
   expect split(saved) == split(plain)
 }
+
+// The entries, or the row that's refused.
+type Outcome = accepted(List<Entry>) | refused(row: Int)
+
+fn outcome(file: Str) -> Outcome {
+  entries = split(file) catch e { return :refused(e.row) }
+  :accepted(entries)
+}
+
+test "no entry continues across a # row, and no indented row is dropped" (drawn: List<Row>) {
+  rows = [Row.entry] + drawn
+  stranded = List.filled_by(rows.size, at => at).first_where(at => {
+    rows[at] == :indented and rows[..at].last_where(row => row != :blank) is some(:comment)
+  })
+
+  match outcome(rows.map(row => row.text).join("\n")) {
+    :refused(row) => expect stranded == row - 1
+    :accepted(entries) => {
+      expect stranded is none
+      expect entries.flat_map(entry => entry.text.lines())
+        == rows.filter(row => row is :entry | :indented).map(row => row.text.trim())
+    }
+  }
+}
