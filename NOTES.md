@@ -30,6 +30,7 @@ None.
 12. A book that passes still passes when any number of its balloons' words are broken. A break is a
     hyphen that the letterer adds at the end of a row of dialogue, between two letters that have case.
 13. A wrong, missing or added letter is still reported, wherever its word is broken.
+14. No dialogue continues across a `#` row.
 
 ## Other rules
 
@@ -38,7 +39,8 @@ Files
 - Rows end with LF or CR LF, or with CR alone in a file that has no others. A byte order mark may
   begin any row, so that chapters can be joined.
 - `NAME「words」` is refused if a second `「…」` follows it, on its row or on an indented one.
-- A mistake on an indented row is reported at the row that it continues.
+- A mistake on an indented row is reported at the row that it continues. One that follows a `#` row
+  continues nothing, so it's refused by its own number.
 
 Wording
 - Full-width and half-width Latin letters, digits and signs are the same. Invisible characters and

@@ -32,7 +32,9 @@ understood, and 3 if the output was lost.
 ## The two files
 
 Both are UTF-8 text. Blank rows are skipped, and so are rows that begin with `#`, which is the place
-for headings and stage directions. An indented row continues the one above, as a line break.
+for headings and stage directions. An indented row continues the one above, as a line break. It's
+refused if the nearest row above that isn't blank begins with `#`, so to cut a line, put `#` at the very
+start of each of its rows.
 
 **The script** has the dialogue in order, in either of these forms. `：` does as well as `:`.
 

@@ -14,14 +14,22 @@ pub data Speech { speaker: Speaker, wording: Wording }
 // `name` is for showing, and `key` is the same for every way of typing it.
 pub type Speaker { pub readonly name: Text, pub readonly key: Text }
 
+const after_comment = "an indented row can't follow a # row: begin it with # too, or move the # row"
+
 pub fn split(file: Str) -> List<Entry> {
-  var entries = List<Entry>()
+  var entries = List<Entry>(), follows_comment = false
   for index, text in rows(file) {
     row = index + 1
     trimmed = unicode.trim(text)
-    if trimmed.is_empty() or text.starts_with("#") { continue }
-    if text.starts_with(trimmed) {
+    if trimmed.is_empty() { continue }
+    if text.starts_with("#") {
+      follows_comment = true
+    } else if text.starts_with(trimmed) {
       entries.push(Entry { row, text: trimmed })
+      follows_comment = false
+    } else if follows_comment {
+      // It may be the rest of a line that was cut, but skipping it could hide dialogue.
+      fail Mistake { row, message: after_comment }
     } else if entries.is_empty() {
       fail Mistake { row, message: "an indented row continues the one above, but there is none" }
     } else {

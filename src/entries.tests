@@ -22,9 +22,8 @@ test "the entries don't depend on how the files were saved or joined" (
   for each in rows {
     plain.add("{each.row.text}\n")
     saved.add("{if each.begins_file { "\u{feff}" } else { "" }}{each.row.text}{end.text}")
+    expect outcome(saved) == outcome(plain)
   }
-
-  expect split(saved) == split(plain)
 }
 
 // The entries, or the row that's refused.

@@ -13,6 +13,11 @@ test "comments and blank rows are skipped, and indented rows continue a line" {
   expect summary("").is_empty()
 }
 
+test "only a # at the start of a row stops a line from continuing" {
+  expect summary("A: We're\n  #1\n  now!") == ["1 A/We're #1 now!"]
+  expect read("# Page 1\n \n\t# Night") fails Mistake { row: 3, .. }
+}
+
 test "a speaker's name is the same whatever its case, spaces and guides" {
   lines = read("Old Man: a\nＯＬＤ　ＭＡＮ: a\n春《はる》: a\n春: a")
   expect lines[0].speaker.key == lines[1].speaker.key
