@@ -371,3 +371,23 @@ test "the indented row of a line that's cut with # is refused, in either file" w
     expect check_files("Haru: Good morning.\n", cut_balloon) == refused("pages:6: {advice}")
   })
 }
+
+test "a rewritten line is divided where it could be lettered" with scenarios {
+  pages = samples.lettering_file("ミオ: ごめん。/ミオ: 行ってくる。")
+  expected = """
+    Page 1
+      wording    balloon 1 differs from script row 1
+                   lettered: [ごめん]。
+                   script:   [ちょっと待って]。
+      wording    balloon 2 differs from script row 1
+                   lettered: [行ってく]る。
+                   script:   [すぐ戻]る。
+
+    1 script line: 1 lettered, 0 lost. 2 corrections.
+
+    """
+  with_tool(() => {
+    expect check_files("ミオ: ちょっと待って。すぐ戻る。", pages)
+      == CommandResult { exit_code: 1, stdout: expected }
+  })
+}

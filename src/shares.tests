@@ -41,3 +41,9 @@ test "a hyphen at the end of a row moves no cut" {
   expect divide("Mother-in-law", "Mother-\ni/n-\nlaw") == "Mother-i/n-law"
   expect divide("Mother-in-law", "Father-\ni/n-\nlaw") == "Mother-i/n-law"
 }
+
+test "a rewritten line isn't cut at an apostrophe, or before its last sign" {
+  expect divide("She didn't come.", "This is bad./That's not what I meant.") == "She/didn't come."
+  expect divide("Who's there? Don't touch that!", "Did you hear that?/No way!")
+    == "Who's there? Don't touch/that!"
+}
