@@ -1,3 +1,6 @@
+import random { Rng }
+import unicode
+
 // A slash separates the balloons, both in `lettered` and in the result.
 fn divide(line: Str, lettered: Str) -> Text {
   wanted = Wording.read(line)
@@ -46,4 +49,60 @@ test "a rewritten line isn't cut at an apostrophe, or before its last sign" {
   expect divide("She didn't come.", "This is bad./That's not what I meant.") == "She/didn't come."
   expect divide("Who's there? Don't touch that!", "Did you hear that?/No way!")
     == "Who's there? Don't touch/that!"
+}
+
+// A line may be divided between any two of these.
+const english: List<Text> = [
+  "She ", "didn't ", "won’t ", "come. ", "that?! ", "\"No,\" ", "(well) ", "'em ", "goin' ", "a\n",
+  "well-known ", "1,000 ", "$3.50 ", "...and ", "so... ", "Quoi ? ", "“Go!” ", "아버지가 ",
+]
+
+const japanese: List<Text> = [
+  "ちょっと待って。", "すぐ戻る！？", "ごめん、", "行ってくる\n", "「はい。」", "待て……",
+  "コーヒー　",
+]
+
+fn any_parts(edit rng: Rng, parts: [Text], most: Size) -> List<Text> {
+  List.filled_by(rng.between(1, most), _ => parts[rng.below(parts.size)])
+}
+
+fn expect_good_division(edit rng: Rng, is_japanese: Bool) {
+  language = if is_japanese { japanese } else { english }
+  parts = any_parts(edit rng, language, 5)
+  line = Wording.read(parts.join(""))
+  edges = List.filled_by(parts.size + 1, count => Wording.read(parts[..count].join("")).size())
+  pieces = List.filled_by(rng.between(2, 4), _ => {
+    breaks.find(Wording.read(any_parts(edit rng, language, 3).join("")))
+  })
+
+  found = cuts(line, pieces)
+  right = List
+    .filled_by(pieces.size, at => at)
+    .filter(at => breaks.says(pieces[at], line.chars[found[at]..found[at + 1]]))
+  kept_ends = List.filled_by(pieces.size - 1, at => at + 1).filter(at => {
+    line.chars.get(found[at] - 1) == pieces[at - 1].last()?.char
+      or line.chars.get(found[at]) == pieces[at][0].char
+  })
+
+  for cut in found {
+    expect edges.has(cut)
+      or right.any(at => found[at..at + 2].has(cut))
+      or (is_japanese
+        and kept_ends.any(at => found[at] == cut)
+        and not "。!?、」…".contains("{line.chars[cut]}"))
+  }
+
+  // If there are words enough and every balloon has to change, each gets some.
+  if right.is_empty() and parts.size >= pieces.size {
+    for at in 0..pieces.size {
+      expect line.chars[found[at]..found[at + 1]].any(
+        char => unicode.is_letter(char) or char.is_digit()
+      )
+    }
+  }
+}
+
+test "whatever the balloons say, a line is divided where it could be lettered" (seed: u32) {
+  var rng = random.new(seed)
+  for round in 0..20 { expect_good_division(edit rng, is_japanese: round % 2 == 0) }
 }
