@@ -118,7 +118,7 @@ fn has_case(char: Char) -> Bool {
 }
 
 // An accent or a voicing mark is part of the character before it.
-fn is_accent(char: Char) -> Bool { unicode.category(char) == :nonspacing_mark }
+pub fn is_accent(char: Char) -> Bool { unicode.category(char) == :nonspacing_mark }
 
 // A bar marks where a guide's word begins.
 fn is_bar(char: Char) -> Bool { char is '｜' | '|' }
@@ -157,6 +157,9 @@ pub fn Wording.show(self, start: Size, end: Size) -> Text {
 }
 
 pub fn Wording.show_all(self) -> Text { @show(0, @size()) }
+
+// Whether a space or a line break was typed before the character at `at`.
+pub fn Wording.has_gap_before(self, at: Size) -> Bool { @written[at].gap_before != :nothing }
 
 // A line break stands for a space between English words, and for nothing in Japanese.
 pub fn Wording.has_space_before(self, at: Size) -> Bool {
