@@ -16,7 +16,8 @@ None.
    two balloons that are, at least one is reported.
 6. Every unclear group of panels is either flagged or wholly ordered by one `read` row, and never both,
    before any dialogue there is called misplaced.
-7. Lettering that follows the script gets no corrections, however its lines are split among balloons.
+7. Lettering that follows the script gets no corrections but its flags, wherever the letterer divided
+   its lines.
 8. Every balloon in the lettering list is exactly one of paired, reported as extra, or counted as
    unscripted. Marking it unscripted gives the same corrections as deleting it, and any other is read
    exactly once.
@@ -66,6 +67,13 @@ Broken words
 - In pairing, it only counts as one of the balloon's characters if the line has it beside the same
   letter.
 
+Dividing a line
+- A number such as `1,000` and a word such as `well-known` aren't divided, and an opening bracket or
+  quote stays with what it opens. An ellipsis that opens a word, as in `No. ...Yes`, may begin a share.
+- Leaving words for each balloon that has to change, even a blank one, counts for more than keeping
+  lettered characters. Signs alone aren't words, except for a balloon that has only signs now.
+- A balloon that already says its share doesn't give up words to one that has none.
+
 Reading order
 - Pages are read in the order of their numbers. A list with no pages is refused, and so is a page
   number that's used twice, or a panel's or a balloon's name that's used twice on a page.
@@ -103,7 +111,8 @@ Marks
 
 Pairing
 - A line pairs with balloons that have 70% of its characters in common with it. In the line's own
-  place, 50% will do, or just the same speaker. Each of its balloons is held to that for its own share.
+  place, 50% will do, or just the same speaker. Each of its balloons is held to that for the part of
+  the line that it's closest to, wherever a correction then divides the line.
 - A line under about six Japanese characters or four English words is only looked for within a page
   of its place. Farther off, it's reported as lost, and its balloon as extra.
 - Two neighboring balloons with the same words and each other's speakers get two speaker corrections,

@@ -147,6 +147,13 @@ A balloon is named by the page that it's on now. Lost lines that are neighbors g
 rows. In a book with no layout or placement flags, making the corrections leaves the dialogue in the
 script's order, with no second run.
 
+A wording correction may divide a line anew. Unless a balloon beside it already says its share, a
+division never falls inside a word, or just before closing punctuation. It leaves each balloon some
+words where it can. **Japanese words have no visible edges,** so there a division follows a space, a line
+break or punctuation, or keeps one balloon's last character or the next one's first, which may still be
+inside a word. If there's no such place, one balloon gets all the words. A line break in the script
+gives it one.
+
 Panels are read in tiers from the top, and each tier from the right, unless a `read` row says otherwise.
 The balloons in a panel are read in tiers too. A line may span any number of balloons.
 [NOTES.md](NOTES.md) has the finer rules.

@@ -67,10 +67,10 @@ fn Matcher.pair_run(edit self, line: Size, run: [Size], standard: Standard) {
   }
 }
 
-// What each balloon should say, if they letter the line between them.
+// The part of the line that each balloon is closest to, if they letter it between them.
 fn Matcher.shares_of(self, line: Size, balloons: [Size]) -> List<List<Char>> {
   wanted = @lines[line].wording
-  cuts = shares.cuts(wanted, balloons.map(balloon => copy @glyphs(balloon)))
+  cuts = shares.closest_cuts(wanted, balloons.map(balloon => copy @glyphs(balloon)))
   List.filled_by(balloons.size, at => copy wanted.chars[cuts[at]..cuts[at + 1]])
 }
 

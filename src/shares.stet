@@ -1,12 +1,99 @@
 // Divides a line among the balloons that it spans, so that each can be told what it should say.
 import ./breaks { Glyph }
+import ./edges
 import ./likeness
 import ./wording { Wording }
 
 // Returns one more cut than there are pieces. Piece n should say the characters of the line from
-// cut n to cut n + 1. The cuts keep as many of the lettered characters as can be kept without
-// breaking a word that the letterer left whole.
+// cut n to cut n + 1. A piece that says its closest share keeps it, and what lies between such
+// pieces is divided where a letterer could divide it.
 pub fn cuts(line: Wording, pieces: [List<Glyph>]) -> List<Size> {
+  require pieces.size > 0
+
+  // Every character of the line goes to exactly one piece.
+  claim result.size == pieces.size + 1 and result[0] == 0 and result[pieces.size] == line.chars.size
+  claim every at in 0..pieces.size { result[at] <= result[at + 1] <= line.chars.size }
+
+  closest = closest_cuts(line, pieces)
+  is_right = List.filled_by(pieces.size, at => {
+    not pieces[at].is_empty() and breaks.says(pieces[at], line.chars[closest[at]..closest[at + 1]])
+  })
+
+  var found: List<Size> = [0]
+  for end in 1..=pieces.size {
+    invariant 0 < found.size <= end and found[0] == 0 and found[found.size - 1] <= closest[end - 1]
+
+    if end < pieces.size and not is_right[end - 1] and not is_right[end] { continue }
+    for at in found.size - 1..end - 1 {
+      found.push(neatest_cut(line, found[at], closest[end], pieces[at..end]))
+    }
+
+    found.push(closest[end])
+  }
+
+  found
+}
+
+// Where the first piece's share should end, if they all have to change to say `start..end`.
+fn neatest_cut(line: Wording, start: Size, end: Size, pieces: [List<Glyph>]) -> Size {
+  require start <= end
+  claim start <= result <= end
+
+  rest = pieces[1..].flat_map(piece => piece)
+  kept = kept_by_cut(line.chars[start..end], pieces[0], rest)
+  latest = latest_cut(line, start, end, pieces)
+  choices = List.filled_by<Size>(end - start + 1, size => start + size)
+    .filter(cut => cut == start or cut == end or may_divide(line, cut, pieces[0], pieces[1]))
+
+  best = choices.max_by(cut => {
+    (share, left) = (line.chars[start..cut], line.chars[cut..end])
+    both_have_words = is_enough(share, pieces[0]) and is_enough(left, rest)
+    (
+      both_have_words,
+      both_have_words and cut <= latest,
+      kept[cut - start],
+      breaks.says(pieces[0], share) or breaks.says_start(pieces[1], left),
+      line.is_pause(cut),
+      cut,
+    )
+  })
+
+  best else panic("there's always a cut to choose")
+}
+
+// The last cut after the first piece that leaves words for each of the others, or else `start`.
+fn latest_cut(line: Wording, start: Size, end: Size, pieces: [List<Glyph>]) -> Size {
+  var cut = end
+  for next in reverse 1..pieces.size {
+    share_end = cut
+    while cut > start
+        and not (is_enough(line.chars[cut..share_end], pieces[next])
+          and may_divide(line, cut, pieces[next - 1], pieces[next])) {
+      cut -= 1
+    }
+  }
+
+  cut
+}
+
+fn may_divide(line: Wording, cut: Size, before: [Glyph], after: [Glyph]) -> Bool {
+  match edges.before(line, cut) {
+    :visible => true
+    :joined => false
+    // The letterer has already ended or begun a balloon with that character.
+    :hidden => before.last()?.char == line.chars[cut - 1] or after.first()?.char == line.chars[cut]
+  }
+}
+
+// A share needs words, except that signs will do for a balloon that has only signs now.
+fn is_enough(share: [Char], lettered: [Glyph]) -> Bool {
+  share.any(char => not edges.is_sign(char))
+    or (share.size > 0 and lettered.size > 0 and lettered.all(glyph => edges.is_sign(glyph.char)))
+}
+
+// The cuts that keep as many of the lettered characters as can be kept without breaking a word that
+// the letterer left whole. They show how like the line each piece is, but may not suit lettering.
+pub fn closest_cuts(line: Wording, pieces: [List<Glyph>]) -> List<Size> {
   require pieces.size > 0
 
   // Every character of the line goes to exactly one piece.
@@ -18,7 +105,7 @@ pub fn cuts(line: Wording, pieces: [List<Glyph>]) -> List<Size> {
   for at in 0..pieces.size - 1 {
     piece = pieces[at]
     done += piece.size
-    found.push(best_cut(line, found[at], piece, lettered[done..]))
+    found.push(closest_cut(line, found[at], piece, lettered[done..]))
   }
 
   found.push(line.chars.size)
@@ -26,13 +113,11 @@ pub fn cuts(line: Wording, pieces: [List<Glyph>]) -> List<Size> {
 }
 
 // Where the share of `piece` should end, if it begins at `start` and `rest` is lettered after it.
-fn best_cut(line: Wording, start: Size, piece: [Glyph], rest: [Glyph]) -> Size {
+fn closest_cut(line: Wording, start: Size, piece: [Glyph], rest: [Glyph]) -> Size {
   claim start <= result <= line.chars.size
 
   remaining = line.chars[start..]
-  kept_before = likeness.common_by_prefix(remaining, breaks.joined(piece))
-  kept_after =
-    likeness.common_by_prefix(remaining.reversed(), breaks.joined(rest).reversed()).reversed()
+  kept = kept_by_cut(remaining, piece, rest)
   piece_end = breaks.end_in(piece, remaining)
   longest_rest = breaks.full_size(rest)
 
@@ -43,14 +128,16 @@ fn best_cut(line: Wording, start: Size, piece: [Glyph], rest: [Glyph]) -> Size {
       or (rest.size <= remaining.size - size <= longest_rest
         and breaks.says(rest, remaining[size..]))
     breaks_word = line.is_inside_word(start + size) and not leaves_one_side
-    (
-      not breaks_word,
-      kept_before[size] + kept_after[size],
-      leaves_one_side,
-      line.is_pause(start + size),
-      size,
-    )
+    (not breaks_word, kept[size], leaves_one_side, line.is_pause(start + size), size)
   })
 
   start + (size else panic("there's always a cut to choose"))
+}
+
+// Item n is how many lettered characters stay if `piece` is to say `text[..n]`, and `rest` the
+// rest.
+fn kept_by_cut(text: [Char], piece: [Glyph], rest: [Glyph]) -> List<Int> {
+  before = likeness.common_by_prefix(text, breaks.joined(piece))
+  after = likeness.common_by_prefix(text.reversed(), breaks.joined(rest).reversed())
+  List.filled_by(text.size + 1, size => before[size] + after[text.size - size])
 }

@@ -46,9 +46,30 @@ test "a hyphen at the end of a row moves no cut" {
 }
 
 test "a rewritten line isn't cut at an apostrophe, or before its last sign" {
-  expect divide("She didn't come.", "This is bad./That's not what I meant.") == "She/didn't come."
+  expect divide("She didn't come.", "This is bad./That's not what I meant.") == "She didn't/come."
   expect divide("Who's there? Don't touch that!", "Did you hear that?/No way!")
     == "Who's there? Don't touch/that!"
+}
+
+test "Japanese is only cut in a phrase where a balloon keeps its end, or else not at all" {
+  expect divide("明日は晴れるね", "今日は/雨だね") == "明日は/晴れるね"
+  expect divide("明日は晴れるね", "今日も/晴れたね") == "明日は/晴れるね"
+  expect divide("明日は\n晴れるね", "今日も/曇れるね") == "明日は/晴れるね"
+  expect divide("明日は晴れるね", "今日も/曇れるね") == "/明日は晴れるね"
+}
+
+test "each balloon that changes gets some words, if there are enough" {
+  expect divide("Go home now.", "Go home!/X/Y") == "Go/home/now."
+  expect divide("Wait. Go home.", "/Go home!") == "Wait./Go home."
+  expect divide("……そうか、わかった", "……え/そうか、わかる") == "……そうか、/わかった"
+  expect divide("……そうか、わかった", "………/そうか、わかる") == "……/そうか、わかった"
+}
+
+test "a balloon that says its share keeps it, however that leaves the others" {
+  expect divide("Don't go!", "Don'/t stay!") == "Don'/t go!"
+  expect divide("Go home.", "Go home./Now!") == "Go home./"
+  expect divide("今日は晴れ、明日は雨", "あ/い/晴れ、明日は雨") == "今日は//晴れ、明日は雨"
+  expect divide("はい、先生、どうぞ", "ええ/、先生/、これ") == "はい/、先生/、どうぞ"
 }
 
 // A line may be divided between any two of these.
