@@ -1,4 +1,5 @@
 // Unclear pages that hold too much dialogue to compare the orders of their panels.
+import random
 import ./lettering
 import ./report
 import ./review
@@ -99,4 +100,49 @@ test "one typo doesn't swap two speakers who say the same" {
 
     """
   expect printed(scene, crowded_page(scattered, scene.replace("laugh", "lauhg"))) == expected
+}
+
+// Each correction's label and what it's about, as in "wording balloon 29", leaving out the flag.
+fn headlines(output: Str) -> List<Text> {
+  output.lines()
+    .filter(
+      row => row.starts_with("  ")
+        and not row.starts_with("   ")
+        and not row.starts_with("  layout")
+    )
+    .map(row => row.words().list()[..3].join(" "))
+}
+
+type Slip = typo | wrong_speaker | lost_twin
+
+test "wherever the insets are, one slip gets one correction and changes no advice" (
+  seed: u32,
+  slip: Slip,
+) {
+  var rng = random.new(seed), cells = copy scattered
+  rng.shuffle(edit cells)
+
+  // Besides the lines that two people say, one person now has two that are nearly the same.
+  var lines = scene.replace("Right now?!", "Huh?!").lines().map(line => Text(line))
+  var balloons = copy lines
+  at = rng.below(lines.size)
+  words = lines[at].cut(':').1 else panic("a line has a speaker")
+  expected: Text = match slip {
+    :typo => {
+      balloons[at].add("x")
+      "wording balloon {at + 1}"
+    }
+    :wrong_speaker => {
+      balloons[at] = "Cat:{words}"
+      "speaker balloon {at + 1}"
+    }
+    :lost_twin => {
+      lines.insert(rng.below(lines.size), "Cat:{words}")
+      "lost script row"
+    }
+  }
+
+  output = printed(lines.join("\n"), crowded_page(cells, balloons.join("\n")))
+  expect headlines(output) == [expected]
+  expect output.contains("read as {in_order}\n")
 }
