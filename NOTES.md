@@ -126,4 +126,5 @@ Pairing
 - A lost line is listed under the page of the dialogue before it.
 - Unclear panels are paired in the order that spells the script, or else in the order that comes
   closest. If they hold too much dialogue to compare (roughly 1,000 characters, or fewer in many
-  panels), they're paired as though their lines had moved.
+  panels), they're paired as though their lines had moved. If several of their balloons have a line's
+  exact words, one with its speaker is preferred.

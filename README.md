@@ -234,6 +234,11 @@ The pairing is a best guess where a line was both moved and rewritten, a very sh
 the same words are said nearby. That may get more corrections than it needs, such as a lost line and
 an extra balloon. After mending a layout or a placement that was flagged, run the check again.
 
+**Pairing is also a guess where unclear panels have a slip and hold too much dialogue to compare,**
+roughly 1,000 characters. Of the balloons there that have a line's exact words, it prefers one with the
+line's speaker. But if one person says the same thing twice, there or nearby, a correct balloon may still
+be called out of order. A `read` row settles it.
+
 A volume of 2,000 lines takes under a tenth of a second, with or without marks, and about a second if
 every page is left unclear and has a slip, or six with the longer lines of an English edition. If no
 line matches, as with the wrong script or other names for all the speakers, it takes 1 to 12 seconds.

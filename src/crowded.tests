@@ -146,3 +146,12 @@ test "wherever the insets are, one slip gets one correction and changes no advic
   expect headlines(output) == [expected]
   expect output.contains("read as {in_order}\n")
 }
+
+test "a read row settles the pairing, even of what one person says twice" (seed: u32) {
+  var rng = random.new(seed), cells = copy scattered
+  rng.shuffle(edit cells)
+  dialogue = scene.replace("Sensei:", "Haru:")
+  row = "read bg {List.filled_by(cells.size, at => "P{at + 1}").join(" ")}"
+  expect headlines(printed(dialogue, crowded_page(cells, dialogue.replace("laugh", "lauhg")) + row))
+    == ["wording balloon 29"]
+}

@@ -10,12 +10,14 @@ import ./rising
 import ./script { Line }
 import ./shares
 
-pub fn pair(lines: [Line], stops: [Stop]) -> Pairing {
+// `guessed` has the page and the group of any panels whose order among the stops is only a guess.
+pub fn pair(lines: [Line], stops: [Stop], take guessed: Set<(Size, Size)> = Set()) -> Pairing {
   claim result.pieces.size == lines.size and result.line_of.size == stops.size
 
-  var matcher = Matcher { lines, stops, pairing: Pairing(lines.size, stops.size) }
+  var matcher = Matcher { lines, stops, guessed, pairing: Pairing(lines.size, stops.size) }
   matcher.pair_unique()
   matcher.pair_in_order(:close)
+  matcher.release_guesses()
   matcher.pair_moved()
   matcher.gather_pieces(:close)
   matcher.pair_in_order(:rewritten)
@@ -24,7 +26,7 @@ pub fn pair(lines: [Line], stops: [Stop]) -> Pairing {
   take matcher.pairing
 }
 
-type Matcher { lines: [Line], stops: [Stop], pairing: Pairing }
+type Matcher { lines: [Line], stops: [Stop], guessed: Set<(Size, Size)>, pairing: Pairing }
 
 fn Matcher.is_unpaired(self, line: Size) -> Bool { @pairing.pieces[line].is_empty() }
 
@@ -32,6 +34,10 @@ fn Matcher.glyphs(self, balloon: Size) -> [Glyph] { @stops[balloon].balloon.glyp
 
 fn Matcher.has_speaker(self, line: Size, balloon: Size) -> Bool {
   @lines[line].speaker.key == @stops[balloon].balloon.speaker.key
+}
+
+fn Matcher.spells(self, line: Size, balloons: [Size]) -> Bool {
+  breaks.says(balloons.flat_map(balloon => copy @glyphs(balloon)), @lines[line].wording.chars)
 }
 
 // How like these balloons the comparison's line is.

@@ -70,6 +70,21 @@ fn Matcher.exact_runs(self) -> List<List<List<Size>>> {
   runs_of
 }
 
+fn Matcher.has_guessed_place(self, balloon: Size) -> Bool {
+  @guessed.has((@stops[balloon].page, @stops[balloon].group))
+}
+
+// A place that's only a guess is no reason to settle for another speaker or other words. So a line
+// that did so starts again, as though it had moved.
+fn Matcher.release_guesses(edit self) {
+  for line in 0..@lines.size {
+    pieces = @pairing.pieces[line]
+    if not pieces.any(piece => @has_guessed_place(piece)) { continue }
+    is_faithful = @spells(line, pieces) and pieces.all(piece => @has_speaker(line, piece))
+    if not is_faithful { @pairing.release(line) }
+  }
+}
+
 // Pairs the lines that are left with close runs anywhere, the best match first.
 fn Matcher.pair_moved(edit self) {
   homes = @homes()
@@ -80,8 +95,22 @@ fn Matcher.pair_moved(edit self) {
     }
   }
 
+  var waiting = List<Size>()
   for (line, _) in candidates.sorted_by(((_, move)) => move.demerits) {
     // A better match may have taken its balloons since.
+    move = @best_move(line, homes[line]) else continue
+
+    // Where places are guessed, a balloon's own speaker hasn't had first choice of it yet.
+    if move.balloons.any(
+      balloon => @has_guessed_place(balloon) and not @has_speaker(line, balloon)
+    ) {
+      waiting.push(line)
+    } else {
+      @pair_run(line, move.balloons, :close)
+    }
+  }
+
+  for line in waiting {
     if @best_move(line, homes[line]) is some(move) { @pair_run(line, move.balloons, :close) }
   }
 }

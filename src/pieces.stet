@@ -40,7 +40,7 @@ fn Matcher.keep_ends_in_place(edit self, line: Size) {
   wanted = @lines[line].wording.chars
   pieces = @pairing.pieces[line]
   [first, .., last] = pieces.sorted() else return
-  if breaks.says(pieces.flat_map(piece => copy @glyphs(piece)), wanted) { return }
+  if @spells(line, pieces) { return }
 
   opens = breaks.says_start(@glyphs(first), wanted)
   closes = breaks.says_end(@glyphs(last), wanted)

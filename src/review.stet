@@ -7,7 +7,7 @@ import ./pairing { Item, Pairing }
 import ./reading { Stop, Tangle }
 import ./rules
 import ./script { Line }
-import ./untangle
+import ./untangle { Untangled }
 
 // Lines, pages and balloons are known by their positions in `lines`, `pages` and `stops`.
 pub data Review {
@@ -118,9 +118,9 @@ pub fn check(lines: [Line], pages: [Page]) -> Review {
   }
 
   followed = reading.follow(pages)
-  stops = untangle.by_script(lines, followed.stops)
+  Untangled { stops, guessed } = untangle.by_script(lines, followed.stops)
   proof reading.reordering_reads_each_once(pages, followed.stops, stops)
-  pairing = matching.pair(lines, stops)
+  pairing = matching.pair(lines, stops, guessed)
   corrections = gather(lines, stops, pairing, followed.tangles)
   Review { lines, pages, stops, pairing, corrections }
 }

@@ -19,14 +19,17 @@ const lead_in_balloons = 4
 // And how many after it, to show where it ends.
 const lead_out_balloons = 2
 
+// `guessed` has the page and the group of each tangle that couldn't be compared with the script.
+pub data Untangled { stops: List<Stop>, guessed: Set<(Size, Size)> }
+
 // Reorders the panels of each tangle so that they're read as a stretch of the script, or as nearly
 // as they can be. Each panel's balloons stay in their order.
-pub fn by_script(lines: [Line], stops: [Stop]) -> List<Stop> {
-  claim is_permutation(result, stops)
+pub fn by_script(lines: [Line], stops: [Stop]) -> Untangled {
+  claim is_permutation(result.stops, stops)
 
   spots = lines_as_spots(lines)
   groups = stops.chunks_by(stop => (stop.page, stop.group))
-  var ordered = List<Stop>(), expected = 0
+  var ordered = List<Stop>(), guessed = Set<(Size, Size)>(), expected = 0
   for done, in_group in groups {
     invariant is_permutation(ordered, groups[..done].flat_map(group => group))
 
@@ -40,12 +43,13 @@ pub fn by_script(lines: [Line], stops: [Stop]) -> List<Stop> {
       )
       expected = fit.end
     } else {
+      if panels.size > 1 { _ = guessed.add((in_group[0].page, in_group[0].group)) }
       ordered.extend(in_group)
       expected = search.end_of(in_group, expected) else (expected + char_count(in_group))
     }
   }
 
-  ordered
+  Untangled { stops: ordered, guessed }
 }
 
 // How each of a group's panels begins. In a tangle, any of them may be read first.

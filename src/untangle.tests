@@ -11,7 +11,7 @@ fn order(script_lines: Str, balloons: [Str]) -> Text {
   }
 
   stops = reading.follow(lettering.read(file)).stops
-  by_script(script.read(samples.script_file(script_lines)), stops)
+  by_script(script.read(samples.script_file(script_lines)), stops).stops
     .map(stop => stop.balloon.name)
     .join(" ")
 }

@@ -95,3 +95,18 @@ awk '/lievable/ && ++count % 5 == 0 { sub(/liev/, "leiv") } { print }
   /^page / { print "panel behind 0 0 1000 800" }' broken > misspelled
 expect misspelled 1 "2,000 lettered, 0 lost. 650 corrections."
 [ "$(grep -c 'lettered: and needs [0-9]* \[un- be- leivable\] pages.$' out)" = 400 ]
+
+# Pages of 40 insets, too crowded to compare, each with a typo and eight people who say "...".
+awk 'BEGIN {
+  for (n = 0; n < 2000; n++) {
+    if (n % 40 == 0) print "page " (n / 40 + 1) "\npanel behind 0 0 1000 4000" > "crowded"
+    y = n * 17 % 40 * 100
+    said = n % 5 == 2 ? "Extra " n ": ..." : "Haru: Manuscript " n " needs " n " more pages."
+    print said > "script"
+    if (n % 40 == 9) sub(/pages/, "pagse", said)
+    print "panel p" n, 0, y, 1000, 90 > "crowded"
+    print "balloon a" n, 800, y, 100, 80, said > "crowded"
+  }
+}'
+expect crowded 1 "2,000 lettered, 0 lost. 100 corrections."
+[ "$(grep -c '^  wording ' out)" = 50 ]
