@@ -24,8 +24,8 @@ None.
 9. Words in `《》` go unchecked only where a bar, a kanji, a letter with case or a digit makes them a
    guide.
 10. In a book with no layout or placement flags, every way of obeying the printed corrections leaves
-    the dialogue in the script's order, with no second run. Lost lines that are neighbors go in the
-    order of their rows.
+    the dialogue in the script's order with no second run, if the balloons that stay keep their reading
+    order. Lost lines that are neighbors go in the order of their rows.
 11. The script never overrides a mark. A book passes only if its balloons, apart from the unscripted
     ones, give the script's words and speakers when they're read as marked.
 12. A book that passes still passes when any number of its balloons' words are broken. A break is a
@@ -91,6 +91,7 @@ Reading order
   is read first if it's wholly above it. Those that overlap are divided where they overlap least, and
   if that doesn't settle it, the one whose top right corner is nearer the page's goes first. Only two
   with the very same rectangle are read in the order that they're listed.
+- Deleting a balloon, moving it away or marking it unscripted can reverse how its neighbors are read.
 - A balloon belongs to the panel that holds most of it. It's flagged if it's split more evenly than
   60 to 40 and the other panel could change the order.
 - A balloon that's flagged for its placement is only judged against those on other pages.

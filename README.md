@@ -145,7 +145,8 @@ has to move too, or is a lost line, one more row says how they go together:
 
 A balloon is named by the page that it's on now. Lost lines that are neighbors go in the order of their
 rows. In a book with no layout or placement flags, making the corrections leaves the dialogue in the
-script's order, with no second run.
+script's order with no second run, if the balloons that stay keep their reading order. Taking a balloon
+out of a panel can reverse how its neighbors are read.
 
 A wording correction may divide a line anew. Unless a balloon beside it already says its share, a
 division never falls inside a word, or just before closing punctuation. It leaves each balloon some

@@ -52,6 +52,13 @@ test "staggered balloons are read in tiers, though such panels would be unclear"
   expect read_page(two_panels, under_wide).names() == "a b c"
 }
 
+test "taking out a tall balloon can reverse the two beside it" {
+  panel = "page 1\npanel A 0 0 1000 600"
+  balloons = ["1 800 320 150 250", "se 450 50 100 500", "2 50 40 150 250"]
+  expect read_page(panel, balloons).names() == "1 se 2"
+  expect read_page("{panel}\nunscripted se", balloons).names() == "2 1"
+}
+
 test "pages are read in the order of their numbers" {
   reading =
     read_page("page 2\npanel A 0 0 9 9\nballoon b 0 0 9 9 A: Hi\n{two_panels}", ["a 0 0 9 9"])
