@@ -22,9 +22,12 @@ pub fn cuts(line: Wording, pieces: [List<Glyph>]) -> List<Size> {
   var found: List<Size> = [0]
   for end in 1..=pieces.size {
     invariant 0 < found.size <= end and found[0] == 0 and found[found.size - 1] <= closest[end - 1]
+    invariant found.is_sorted()
 
     if end < pieces.size and not is_right[end - 1] and not is_right[end] { continue }
     for at in found.size - 1..end - 1 {
+      invariant found.size == at + 1 and found[at] <= closest[end] and found.is_sorted()
+
       found.push(neatest_cut(line, found[at], closest[end], pieces[at..end]))
     }
 
