@@ -26,7 +26,7 @@ pub fn reorder(drawn: [Group], rows: [Group]) -> List<Group> {
   for done, named in rows {
     // Each claim holds of the rows so far, since no later row names their panels.
     invariant is_permutation(members(order), members(drawn))
-    invariant settles_whole_groups(drawn, rows[..done], order)
+    invariant settles_whole_groups(drawn, rows[..done], order)  // A row takes its groups whole.
     invariant every earlier in 0..done { follows(order, rows[earlier]) }
 
     order = reorder_one(order, named)
