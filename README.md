@@ -164,7 +164,7 @@ The balloons in a panel are read in tiers too. A line may span any number of bal
 The proofs start from the two files as they were read, and end before printing. **They take two things
 on trust: the geometry, and the pairing,** which is the choice of balloons for each line and of their
 order within it. If either is wrong, a correction can be wrong or a flag missing while every rule below
-holds. [REVIEWS.md](REVIEWS.md) has a case of each.
+holds.
 
 Given those, these rules are proved for every run that finishes. The claims are on `apply` in
 src/marks.stet and `check` in src/review.stet, in terms that src/rules.stet defines.
@@ -210,9 +210,10 @@ These are only tested:
 - Finding the hyphens that could be breaks, and so that a broken word passes at all.
 - Which characters may take a guide, and which count as invisible or as accents.
 - Reading the files, which characters and names count as the same, printing, the exit codes and the
-  order that a layout flag advises.
+  order that a layout flag advises. Generated files check that no dialogue continues across a `#` row.
 - The geometry: the order of the panels, which of them are unclear, which panel a balloon is in and
-  how clearly, and the order of a panel's balloons.
+  how clearly, and the order of a panel's balloons. Generated grids check that staggered panels are
+  unclear and straight tiers aren't, with slanted gutters within and around them.
 - Which marks are refused, finding the panels and balloons that `read` and `attach` rows name, that a
   row's panels keep the stretch that they held, and the last row's count of unscripted balloons.
   Generated pages check against a plain model which `read` rows are refused, which balloons are astray
@@ -222,11 +223,15 @@ These are only tested:
   faithful lettering gets no corrections but the flags, and that one slip gets one correction. On a
   repeated line, that's only tested for a wrong speaker, and for a move on clear pages. They also check
   that the corrections give each line its words and speaker, and leave the unmoved balloons in order.
+- That a line's first and last balloons keep their places if they say its ends, and that a rewritten
+  line is divided where it could be lettered, both on generated lines. That one slip on a crowded
+  unclear page gets one correction is tested on one scene, with its panels in generated orders.
 - That breaks don't mislead those choices, so that a whole book that passes still does when its words
   are broken. Generated books check that, with lines that differ only in their hyphens. They also check
   that if the script has no hyphens, breaks change no correction.
 - Where a lost line or a moved balloon is said to belong, with its "put it" row. On generated books
-  with no flags, there's just one way to obey what's printed, and it gives the script.
+  with no flags, there's just one way to obey what's printed, and it gives the script. Their balloons
+  are in one tier, so those that stay keep their order.
 - That no correction is listed twice.
 - That as few balloons as possible are called out of order, which is compared with trying every
   choice. That each of them has to move is checked on every run, which would stop if one didn't.

@@ -1,5 +1,8 @@
 # Reviews
 
+Bugs 1 to 5 are fixed. The owner has settled that bug 6 is how the program works, and that the gaps
+remain limits.
+
 ## 2027-01-07, at 1673bd0
 
 Two bugs. Neither involves broken words.
