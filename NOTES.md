@@ -2,7 +2,9 @@
 
 ## Open questions about the spec
 
-None.
+- Should a wide panel that overlaps staggered panels by more than a fifth make one unclear group with
+  them all? That's too much for a slanted gutter. Today it's flagged with just the tier that it
+  overlaps, and the next tier is taken to be read after them.
 
 ## Rules that must always hold
 
