@@ -1,44 +1,34 @@
 # Notes
 
-## Open questions about the spec
-
-- Should a wide panel that overlaps staggered panels by more than a fifth make one unclear group with
-  them all? That's too much for a slanted gutter. Today it's flagged with just the tier that it
-  overlaps, and the next tier is taken to be read after them.
-
 ## Rules that must always hold
 
-1. A balloon is paired with at most one script line.
+1. Every balloon in the lettering list is exactly one of these: paired with a single script line,
+   reported as extra, or counted as unscripted. Marking it unscripted gives the same corrections as
+   deleting it, and any other balloon is read exactly once.
 2. Every script line is accounted for: it's reported lost, or all of it is shared among its balloons.
-3. A line passes without a correction only if its balloons have its words and its speaker.
-4. Adding a line break, or a guide that rule 9 allows, never changes the wording. So a row may end
-   with one of the script's own hyphens, as in `well-` above `known`. Where a row ends only matters to
-   a hyphen that the letterer added (rule 12).
-5. A balloon is called out of order only if it's surely read on the wrong side of another, and of any
-   two balloons that are, at least one is reported.
-6. Every unclear group of panels is either flagged or wholly ordered by one `read` row, and never both,
-   before any dialogue there is called misplaced.
-7. Lettering that follows the script gets no corrections but its flags, wherever the letterer divided
-   its lines.
-8. Every balloon in the lettering list is exactly one of paired, reported as extra, or counted as
-   unscripted. Marking it unscripted gives the same corrections as deleting it, and any other is read
-   exactly once.
-9. Words in `《》` go unchecked only where a bar, a kanji, a letter with case or a digit makes them a
+3. A line passes without a correction only if its balloons have its words and its speaker. So a wrong,
+   missing or added letter is reported, wherever its word is broken.
+4. How words are set never counts as a change to them. Adding a line break, or a guide that rule 5
+   allows, leaves the wording as it is, and a book that passes still passes when any number of its
+   balloons' words are broken. Where a row ends only matters to a hyphen that the letterer added.
+5. Words in `《》` go unchecked only where a bar, a kanji, a letter with case or a digit makes them a
    guide.
-10. In a book with no layout or placement flags, every way of obeying the printed corrections leaves
-    the dialogue in the script's order with no second run, if the balloons that stay keep their reading
-    order. Lost lines that are neighbors go in the order of their rows.
-11. The script never overrides a mark. A book passes only if its balloons, apart from the unscripted
+6. Lettering that follows the script gets no corrections but its flags, wherever the letterer divided
+   its lines.
+7. A balloon is called out of order only if it's surely read on the wrong side of another, and of any
+   two balloons that are, at least one is reported.
+8. Every unclear group of panels is either flagged or wholly ordered by one `read` row, and never both,
+   before any dialogue there is called misplaced.
+9. In a book with no layout or placement flags, every way of obeying the printed corrections leaves
+   the dialogue in the script's order with no second run, if the balloons that stay keep their reading
+   order. Lost lines that are neighbors go in the order of their rows.
+10. The script never overrides a mark. A book passes only if its balloons, apart from the unscripted
     ones, give the script's words and speakers when they're read as marked.
-12. A book that passes still passes when any number of its balloons' words are broken. A break is a
-    hyphen that the letterer adds at the end of a row of dialogue, between two letters that have case.
-13. A wrong, missing or added letter is still reported, wherever its word is broken.
-14. No dialogue continues across a `#` row.
+11. No dialogue continues across a `#` row.
 
 ## Other rules
 
 Files
-- Both are plain text, in the formats that README.md gives.
 - Rows end with LF or CR LF, or with CR alone in a file that has no others. A byte order mark may
   begin any row, so that chapters can be joined.
 - `NAME「words」` is refused if a second `「…」` follows it, on its row or on an indented one.
@@ -47,10 +37,9 @@ Files
 
 Wording
 - Full-width and half-width Latin letters, digits and signs are the same. Invisible characters and
-  bars (`｜`, `|`) are ignored. Every other difference counts, such as case, or `…` against `...`.
-- Half-width katakana differs from full-width, so `ﾀﾞﾒ` against `ダメ` gets a correction.
-- A space isn't wording, so "no where" passes for "nowhere". A hyphen is, unless it's a break.
-- Round brackets are wording, and so is the text in them.
+  bars (`｜`, `|`) are ignored. Every other difference counts, such as `…` against `...`, `ﾀﾞﾒ`
+  against `ダメ`, or words in round brackets.
+- A space isn't wording, so "no where" passes for "nowhere".
 - Speakers' names are compared in the same way, except that their case doesn't count.
 - A guide that isn't closed is refused, since it could hide dialogue. So is one straight after another.
 - A bar serves the next guide only, however far off, and marks no word if nothing is between them.
@@ -85,14 +74,14 @@ Reading order
   a fifth leaves them readable as either tiers or columns. A slanted gutter within or around them
   doesn't make them clear, and a wide panel beyond one keeps its own turn.
 - An even grid of panels is clear, and is read a row at a time unless a `read` row says otherwise.
-- "Flagged before" means both first and instead. The flag comes first on its page, and balloons in
-  different panels of an unclear group are never called out of order against each other. One that's
-  out of order however the panels are read is still reported, below the flag. That includes two that
-  are swapped inside one of those panels.
-- The balloons in one panel are never flagged as unclear. One that's higher and to the left of another
-  is read first if it's wholly above it. Those that overlap are divided where they overlap least, and
-  if that doesn't settle it, the one whose top right corner is nearer the page's goes first. Only two
-  with the very same rectangle are read in the order that they're listed.
+- A balloon in an unclear group that's out of order however the panels are read is reported, below
+  the flag. That includes one of two that are swapped inside one of those panels.
+- The balloons in one panel are never flagged as unclear. One that's wholly above another and to its
+  left is read first, unless a tall one reaches across both, as when it stands between them. They're
+  then read from the right.
+- Balloons that overlap are divided where they overlap least, and if that doesn't settle it, the one
+  whose top right corner is nearer the page's goes first. Only two with the very same rectangle are
+  read in the order that they're listed.
 - Deleting a balloon, moving it away or marking it unscripted can reverse how its neighbors are read.
 - A balloon belongs to the panel that holds most of it. It's flagged if it's split more evenly than
   60 to 40 and the other panel could change the order.

@@ -245,6 +245,9 @@ roughly 1,000 characters. Of the balloons there that have a line's exact words, 
 line's speaker. But if one person says the same thing twice, there or nearby, a correct balloon may still
 be called out of order. A `read` row settles it.
 
+A wide panel that overlaps staggered ones by more than a fifth is flagged with just the tier that it
+overlaps, and the next tier is taken to be read after them. A `read` row that names them all settles it.
+
 A volume of 2,000 lines takes under a tenth of a second, with or without marks, and about a second if
 every page is left unclear and has a slip, or six with the longer lines of an English edition. If no
 line matches, as with the wrong script or other names for all the speakers, it takes 1 to 12 seconds.
