@@ -8,6 +8,16 @@ import ./script
 // A script line or a balloon.
 pub data Said { speaker: Text, words: List<Char> }
 
+// As it's written in either file.
+pub fn Said.typed(self) -> Text { "{@speaker}: {Text.from_chars(@words)}" }
+
+pub fn script_of(lines: [Said]) -> Text { lines.map(line => "{line.typed()}\n").join("") }
+
+// What a reader hears from this dialogue, however its words are divided.
+pub fn heard(dialogue: [Said]) -> List<(Text, Char)> {
+  dialogue.flat_map(said => said.words.map(char => (said.speaker, char)))
+}
+
 // Few letters and speakers make lines that repeat, and that are pieces of one another.
 pub fn muddled_lines(edit rng: Rng) -> List<Said> {
   alphabet = "あいうえお".char_list()[..rng.between(1, 5)]
@@ -49,8 +59,8 @@ fn split(edit rng: Rng, line: Said) -> List<Said> {
 const row_end_hyphen: Char = '~'
 
 // Both files get their own line breaks and guides.
-fn typed(edit rng: Rng, said: Said) -> Text {
-  var text = "{said.speaker}: "
+fn set_in_rows(edit rng: Rng, said: Said) -> Said {
+  var text = ""
   for char in said.words {
     if char == row_end_hyphen {
       text.add("-\n  ")
@@ -64,7 +74,7 @@ fn typed(edit rng: Rng, said: Said) -> Text {
     })
   }
 
-  text + "\n"
+  Said { ..said, words: text.char_list() }
 }
 
 // Which pages are tangled.
@@ -95,7 +105,7 @@ fn lettering_file(edit rng: Rng, balloons: [Said], layout: Layout) -> Text {
     for at, balloon in on_page {
       (x, y) = corners[at / 2]
       rect = "{x + 300 - 250 * (at % 2)} {y + rng.below(100)} 150 300"
-      rows.push("balloon {8 * number + at} {rect} {typed(edit rng, balloon)}")
+      rows.push("balloon {8 * number + at} {rect} {set_in_rows(edit rng, balloon).typed()}\n")
     }
 
     rng.shuffle(edit rows)
@@ -115,7 +125,7 @@ data Outcome {
 }
 
 fn check(edit rng: Rng, lines: [Said], balloons: [Said], layout: Layout = :clear) -> Outcome {
-  script_lines = script.read(lines.map(line => typed(edit rng, line)).join(""))
+  script_lines = script.read(script_of(lines.map(line => set_in_rows(edit rng, line))))
   pages = lettering.read(lettering_file(edit rng, balloons, layout))
   book = review.check(script_lines, pages)
   Outcome {
@@ -136,11 +146,6 @@ fn Outcome.advice(self) -> List<List<Size>> {
   })
 }
 
-// What a reader hears from these balloons, however the words are split among them.
-fn heard(balloons: [Said], order: [Size]) -> List<(Text, Char)> {
-  order.flat_map(at => balloons[at].words.map(char => (balloons[at].speaker, char)))
-}
-
 // Each flag has to advise an order that a reader can follow, a panel at a time, and that says what
 // the intended order does. `extra` is a balloon that isn't in the script.
 fn expect_good_advice(outcome: Outcome, balloons: [Said], layout: Layout, extra: Size? = none) {
@@ -152,7 +157,7 @@ fn expect_good_advice(outcome: Outcome, balloons: [Said], layout: Layout, extra:
   expect advice.size == pages.size
   for number, order in advice {
     expect order.sorted() == pages[number]
-    expect heard(balloons, order) == heard(balloons, pages[number])
+    expect heard(order.map(at => balloons[at])) == heard(pages[number].map(at => balloons[at]))
 
     panels = order.chunks_by(at => at / 2)
     expect panels.size == pages[number].chunks_by(at => at / 2).size

@@ -1,9 +1,6 @@
 // Unclear pages that hold too much dialogue to compare the orders of their panels.
 import random
-import ./lettering
-import ./report
-import ./review
-import ./script
+import ./samples { printed }
 
 const scene = """
   Haru: The deadline is tonight. We still have three pages left!
@@ -76,12 +73,6 @@ fn crowded_page(cells: [(Int, Int)], dialogue: Str) -> Text {
   }
 
   file
-}
-
-fn printed(script_file: Str, lettering_file: Str) -> Text {
-  lines = script.read(script_file)
-  pages = lettering.read(lettering_file)
-  report.corrections(review.check(lines, pages))
 }
 
 const in_order = List.filled_by(36, at => "{at + 1}").join(", ")

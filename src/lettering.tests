@@ -1,3 +1,5 @@
+import ./samples { refusal }
+
 test "pages are sorted, and hold their panels and balloons" {
   pages =
     read("page 12\npanel A 0 -5 100.25 ５０\nballoon a 1 2 3 4 Old Man: Wait\n  for me\npage 3")
@@ -17,11 +19,6 @@ test "a balloon may still be blank" {
 test "names may be used again on another page" {
   page = "panel 1 0 0 9 9\nballoon 1 0 0 9 9 A: Hi"
   expect read("page 1\n{page}\npage 2\n{page}").size == 2
-}
-
-fn refusal(file: Str) -> Text {
-  _ = read(file) catch e { return "{e.row}: {e.message}" }
-  "accepted"
 }
 
 test "a mistake is refused with its row" {

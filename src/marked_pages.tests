@@ -1,13 +1,11 @@
 // Pages with panels and balloons anywhere, made up from a seed, and a plain model of their marks.
 // The model takes only the unmarked order of rectangles from the program.
 import random { Rng }
-import ./books { Said }
+import ./books { Said, heard }
 import ./gutters { Group }
 import ./lettering
 import ./rects { Rect }
-import ./report
-import ./review
-import ./script
+import ./samples
 
 // Panels are named by their positions.
 data Sketch { panels: List<Rect>, balloons: List<Drawn> = [], read_rows: List<Group> = [] }
@@ -56,13 +54,12 @@ fn Sketch.add_balloons(edit self, edit rng: Rng, dialogue: [Said], chance: F64) 
 }
 
 fn measures(rect: Rect) -> Text { "{rect.left} {rect.top} {rect.width} {rect.height}" }
-fn typed(said: Said) -> Text { "{said.speaker}: {Text.from_chars(said.words)}" }
 fn read_row(named: Group) -> Text { "read {named.map(at => "{at}").join(" ")}" }
 
 fn Sketch.file(self, edit rng: Rng) -> Text {
   var rows = @read_rows.map(named => read_row(named))
   for Drawn { name, rect, said, mark } in @balloons {
-    rows.push("balloon {name} {measures(rect)} {typed(said)}")
+    rows.push("balloon {name} {measures(rect)} {said.typed()}")
     match mark {
       :unmarked => {}
       :attached(panel) => rows.push("attach {name} {panel}")
@@ -78,9 +75,7 @@ fn Sketch.file(self, edit rng: Rng) -> Text {
 }
 
 fn Sketch.printed(self, edit rng: Rng, dialogue: [Said]) -> Text {
-  lines = script.read(dialogue.map(said => typed(said)).join("\n"))
-  pages = lettering.read(@file(edit rng))
-  report.corrections(review.check(lines, pages))
+  samples.printed(books.script_of(dialogue), @file(edit rng))
 }
 
 // Each row's panels are dealt into the places that they held.
@@ -145,10 +140,6 @@ fn Sketch.completed(self, named: Group) -> Group {
 // Reads a list of panels such as "2, 0", and sorts it.
 fn listed(names: Str) -> Group {
   names.split_text(", ").map(name => Size(name.to_int() else panic("it's a position"))).sorted()
-}
-
-fn heard(dialogue: [Said]) -> List<(Text, Char)> {
-  dialogue.flat_map(said => said.words.map(char => (said.speaker, char)))
 }
 
 fn ends(dialogue: [Said]) -> List<Int> {

@@ -1,18 +1,4 @@
-import ./report
-import ./review
-import ./samples
-import ./script
-
-fn printed(script_lines: Str, lettering_file: Str) -> Text {
-  lines = script.read(samples.script_file(script_lines))
-  pages = lettering.read(lettering_file)
-  report.corrections(review.check(lines, pages))
-}
-
-fn refusal(file: Str) -> Text {
-  _ = lettering.read(file) catch e { return "{e.row}: {e.message}" }
-  "accepted"
-}
+import ./samples { printed, refusal }
 
 // A mark that's added to this is on row 6.
 const two_panels = """

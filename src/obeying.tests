@@ -1,10 +1,7 @@
 // A letterer who has never seen the script, and does just what the printed corrections say.
 import random
-import ./books { Said }
-import ./lettering
-import ./report
-import ./review
-import ./script
+import ./books { Said, heard }
+import ./samples
 
 // Balloons and lost lines go by their full names, "balloon 2 on page 1" and "script row 5".
 type Letterer {
@@ -106,7 +103,7 @@ fn Letterer.letter(edit self, balloons: [Said]) -> Text {
   for page, on_page in balloons.chunks(6).list() {
     file.add("page {page + 1}\npanel A 0 0 100 100\n")
     for at, said in on_page {
-      file.add("balloon {at + 1} {90 - 10 * at} 0 9 50 {typed(said)}")
+      file.add("balloon {at + 1} {90 - 10 * at} 0 9 50 {said.typed()}\n")
       name = "balloon {at + 1} on page {page + 1}"
       @said[name] = said
       @staying.push(name)
@@ -114,12 +111,6 @@ fn Letterer.letter(edit self, balloons: [Said]) -> Text {
   }
 
   file
-}
-
-fn typed(said: Said) -> Text { "{said.speaker}: {Text.from_chars(said.words)}\n" }
-
-fn heard(dialogue: [Said]) -> List<(Text, Char)> {
-  dialogue.flat_map(said => said.words.map(char => (said.speaker, char)))
 }
 
 test "there's one way to obey the printed corrections, and it gives the script" (
@@ -132,9 +123,8 @@ test "there's one way to obey the printed corrections, and it gives the script" 
   rng.shuffle(edit balloons[rng.below(balloons.size + 1)..])
 
   var letterer = Letterer {}
-  script_lines = script.read(lines.map(line => typed(line)).join(""))
-  pages = lettering.read(letterer.letter(balloons))
-  letterer.read(report.corrections(review.check(script_lines, pages)))
+  pages = letterer.letter(balloons)
+  letterer.read(samples.printed(books.script_of(lines), pages))
 
   var names = List<Text>()
   for spot in 0..=letterer.staying.size {

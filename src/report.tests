@@ -1,12 +1,4 @@
-import ./lettering
-import ./samples
-import ./script
-
-fn printed(script_lines: Str, lettering_file: Str) -> Text {
-  lines = script.read(samples.script_file(script_lines))
-  pages = lettering.read(lettering_file)
-  corrections(review.check(lines, pages))
-}
+import ./samples { printed }
 
 const scene: List<Text> = [
   "ハル: 締切は今夜だよ",

@@ -1,4 +1,8 @@
-// Short ways to write the two files in a test.
+// Short ways for a test to write the two files, and to see what the program makes of them.
+import ./lettering
+import ./report
+import ./review
+import ./script
 
 // A slash separates the lines.
 pub fn script_file(lines: Str) -> Text { lines.replace("/", "\n") }
@@ -17,4 +21,17 @@ pub fn lettering_file(pages: Str) -> Text {
   }
 
   file
+}
+
+// What the program prints. A slash or a new row separates the script's lines.
+pub fn printed(script_lines: Str, lettering_list: Str) -> Text {
+  lines = script.read(script_file(script_lines))
+  pages = lettering.read(lettering_list)
+  report.corrections(review.check(lines, pages))
+}
+
+// The row and the message that a lettering list is refused with, or else "accepted".
+pub fn refusal(lettering_list: Str) -> Text {
+  _ = lettering.read(lettering_list) catch e { return "{e.row}: {e.message}" }
+  "accepted"
 }
