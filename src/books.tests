@@ -1,4 +1,4 @@
-// Whole books, made up from a seed, and checked from their files to their corrections.
+// Makes up whole books from a seed and checks them, for the tests in other files.
 import random { Rng }
 import ./lettering
 import ./report
@@ -43,7 +43,7 @@ pub fn natural_lines(edit rng: Rng) -> List<Said> {
 fn kanji(number: Int) -> Char { Char.of(u32(0x4e00 + number)) else panic("it's a kanji") }
 
 // Cuts a line into as many as three balloons.
-fn split(edit rng: Rng, line: Said) -> List<Said> {
+pub fn split(edit rng: Rng, line: Said) -> List<Said> {
   var balloons = List<Said>(), start = 0
   while start < line.words.size {
     is_last = balloons.size == 2 or rng.chance(0.5)
@@ -55,8 +55,25 @@ fn split(edit rng: Rng, line: Said) -> List<Said> {
   balloons
 }
 
+// Lettering with any number of slips.
+pub fn letter_carelessly(edit rng: Rng, lines: [Said]) -> List<Said> {
+  var balloons =
+    lines.flat_map(line => split(edit rng, line)) + muddled_lines(edit rng).first_items(3)
+  balloons.retain(_ => rng.chance(0.9))
+  for at in 0..balloons.size {
+    match rng.below(12) {
+      0 => balloons.swap(at, rng.below(balloons.size))
+      1 => balloons[at].speaker = "other"
+      2 => _ = balloons[at].words.pop()
+      else => {}
+    }
+  }
+
+  balloons
+}
+
 // Among a balloon's words, this stands for a hyphen at the end of a row.
-const row_end_hyphen: Char = '~'
+pub const row_end_hyphen: Char = '~'
 
 // Both files get their own line breaks and guides.
 fn set_in_rows(edit rng: Rng, said: Said) -> Said {
@@ -78,14 +95,14 @@ fn set_in_rows(edit rng: Rng, said: Said) -> Said {
 }
 
 // Which pages are tangled.
-type Layout = clear | tangled | mixed
+pub type Layout = clear | tangled | mixed
 
-fn Layout.is_tangled(self, page: Size) -> Bool {
+pub fn Layout.is_tangled(self, page: Size) -> Bool {
   self == :tangled or (self == :mixed and page % 2 == 1)
 }
 
 // Whether one balloon is read before another, however the tangled pages are read.
-fn Layout.surely_reads(self, first: Size, second: Size) -> Bool {
+pub fn Layout.surely_reads(self, first: Size, second: Size) -> Bool {
   is_open = first / 8 == second / 8 and first / 2 != second / 2 and @is_tangled(first / 8)
   first < second and not is_open
 }
@@ -117,14 +134,14 @@ fn lettering_file(edit rng: Rng, balloons: [Said], layout: Layout) -> Text {
 
 // `listed` has each balloon's position among those that were given to `check`, since unclear panels
 // may be read in another order.
-data Outcome {
+pub data Outcome {
   problems: List<Problem>,
   pieces: List<List<Size>>,
   listed: List<Size>,
   printed: Text,
 }
 
-fn check(edit rng: Rng, lines: [Said], balloons: [Said], layout: Layout = :clear) -> Outcome {
+pub fn check(edit rng: Rng, lines: [Said], balloons: [Said], layout: Layout = :clear) -> Outcome {
   script_lines = script.read(script_of(lines.map(line => set_in_rows(edit rng, line))))
   pages = lettering.read(lettering_file(edit rng, balloons, layout))
   book = review.check(script_lines, pages)
@@ -136,432 +153,8 @@ fn check(edit rng: Rng, lines: [Said], balloons: [Said], layout: Layout = :clear
   }
 }
 
-fn position(name: Str) -> Size { name.to_int() else panic("balloons are named by position") }
+pub fn position(name: Str) -> Size { name.to_int() else panic("balloons are named by position") }
 
-// The order that each layout flag advises, for the pages that have two paired balloons or more.
-fn Outcome.advice(self) -> List<List<Size>> {
-  @printed.lines().filter_map(row => {
-    names = try row.trim().strip_prefix("check by eye that their balloons read as ")
-    names.split_text(", ").map(name => position(name))
-  })
-}
-
-// Each flag has to advise an order that a reader can follow, a panel at a time, and that says what
-// the intended order does. `extra` is a balloon that isn't in the script.
-fn expect_good_advice(outcome: Outcome, balloons: [Said], layout: Layout, extra: Size? = none) {
-  intended = List.filled_by<Size>(balloons.size, at => at).filter(at => some(at) != extra)
-  pages = intended
-    .chunks_by(at => at / 8)
-    .filter(page => page.size > 1 and layout.is_tangled(page[0] / 8))
-  advice = outcome.advice()
-  expect advice.size == pages.size
-  for number, order in advice {
-    expect order.sorted() == pages[number]
-    expect heard(order.map(at => balloons[at])) == heard(pages[number].map(at => balloons[at]))
-
-    panels = order.chunks_by(at => at / 2)
-    expect panels.size == pages[number].chunks_by(at => at / 2).size
-    expect panels.all(panel => panel.is_sorted())
-  }
-}
-
-test "lettering that follows the script gets no corrections" (seed: u32) {
-  var rng = random.new(seed)
-  lines = muddled_lines(edit rng)
-  balloons = lines.flat_map(line => split(edit rng, line))
-  expect check(edit rng, lines, balloons).problems == []
-}
-
-test "on pages with no clear order, it gets only their flags" (seed: u32, is_muddled: Bool) {
-  var rng = random.new(seed)
-  lines = if is_muddled { muddled_lines(edit rng) } else { natural_lines(edit rng) }
-  balloons = lines.flat_map(line => split(edit rng, line))
-  outcome = check(edit rng, lines, balloons, :tangled)
-  expect outcome.besides_flags() == []
-  expect outcome.problems.size == balloons.size.ceil_div(8)
-  expect_good_advice(outcome, balloons, :tangled)
-}
-
-type Slip = lose_line | add_balloon | change_speaker | change_word | swap_balloons
-
-// Lettering with one slip, in the line `victim` and at the balloon `at`.
-data Slipped { balloons: List<Said>, victim: Size, at: Size }
-
-fn letter_with(edit rng: Rng, lines: [Said], slip: Slip) -> Slipped? {
-  var by_line = lines.map(line => split(edit rng, line))
-  victim = try lines.find_where(line => line.words.size > 2 and rng.chance(0.3))
-  first = by_line[..victim].sum(pieces => pieces.size)
-  at = first + rng.below(by_line[victim].size)
-  if slip == :lose_line { by_line[victim].clear() }
-
-  var balloons = by_line.flat_map(pieces => pieces)
-  match slip {
-    :lose_line => {}
-    :add_balloon => balloons.insert(at, Said { speaker: "S0", words: "にゃあ".char_list() })
-    :change_speaker => balloons[at].speaker = "other"
-    :change_word => balloons[at].words[0] = 'ぬ'
-    :swap_balloons => balloons.swap(at, if at == 0 { 1 } else { at - 1 })
-  }
-
-  Slipped { balloons, victim, at }
-}
-
-fn Outcome.corrects(self, problem: Problem, slip: Slip, slipped: Slipped) -> Bool {
-  at = slipped.at
-  match (slip, problem) {
-    (:lose_line, :lost(line, _)) => line == slipped.victim
-    (:add_balloon, :extra(balloon)) => @listed[balloon] == at
-    (:change_speaker, :wrong_speaker(balloon, line))
-      | (:change_word, :outdated(balloon, line, _, _)) =>
-        @listed[balloon] == at and line == slipped.victim
-    (:swap_balloons, :out_of_order(misplaced, _)) =>
-      (@listed[misplaced.mark().balloon] - at).abs() <= 1
-    else => false
-  }
-}
-
-test "one slip gets one correction, of its own kind" (seed: u32, slip: Slip) {
-  var rng = random.new(seed)
-  lines = natural_lines(edit rng)
-  slipped = letter_with(edit rng, lines, slip) else return
-  outcome = check(edit rng, lines, slipped.balloons)
-  expect outcome.problems.size == 1
-  expect outcome.corrects(outcome.problems[0], slip, slipped)
-}
-
-fn expect_one_slip_on_unclear_pages(seed: u32, slip: Slip, layout: Layout) {
-  var rng = random.new(seed)
-  lines = natural_lines(edit rng)
-  slipped = letter_with(edit rng, lines, slip) else return
-  outcome = check(edit rng, lines, slipped.balloons, layout)
-  problems = outcome.besides_flags()
-  expect problems.size == 1
-  expect outcome.corrects(problems[0], slip, slipped)
-
-  extra: Size? = if slip == :add_balloon { slipped.at } else { none }
-  expect_good_advice(outcome, slipped.balloons, layout, extra)
-}
-
-const slips_in_place: List<Slip> = [:lose_line, :add_balloon, :change_speaker, :change_word]
-
-test "on pages with no clear order, a slip gets one correction and changes no advice" (seed: u32) {
-  for slip in slips_in_place {
-    expect_one_slip_on_unclear_pages(seed, slip, :tangled)
-    expect_one_slip_on_unclear_pages(seed, slip, :mixed)
-  }
-}
-
-test "so it does in the books that once misled the search for the closest order" {
-  expect_one_slip_on_unclear_pages(
-    each(1, 2041, 2433, 2614, 6431, 6771, 14524, 19160, 19315, 61255, 2136285224),
-    each(slips_in_place),
-    :tangled,
-  )
-}
-
-// Lines that are unlike one another, with the same long phrase between many of them.
-fn lines_with_catchphrase(edit rng: Rng) -> List<Said> {
-  natural_lines(edit rng).map(line => {
-    is_repeat = line.words[0] == 'え' or rng.chance(0.2)
-    if is_repeat { Said { ..line, words: "ありがとうございます".char_list() } } else { line }
-  })
-}
-
-fn Outcome.besides_flags(self) -> List<Problem> {
+pub fn Outcome.besides_flags(self) -> List<Problem> {
   @problems.filter(problem => problem is not :unclear_layout(_))
-}
-
-fn expect_wrong_speaker_among_repeats(seed: u32, layout: Layout) {
-  var rng = random.new(seed)
-  lines = lines_with_catchphrase(edit rng)
-  var balloons = copy lines
-  at = rng.below(balloons.size)
-  balloons[at].speaker = if lines[at].speaker == "S0" { "S1" } else { "S0" }
-  outcome = check(edit rng, lines, balloons, layout)
-  expect outcome.besides_flags() is [:wrong_speaker(balloon, _)]
-    and balloons[outcome.listed[balloon]] == balloons[at]
-}
-
-test "a wrong speaker gets one correction, though its words are said again" (seed: u32) {
-  for layout in Layout.all { expect_wrong_speaker_among_repeats(seed, layout) }
-}
-
-fn expect_one_move_among_repeats(seed: u32) {
-  var rng = random.new(seed)
-
-  // With two speakers, a swap of the same words couldn't be told from two wrong speakers.
-  lines = lines_with_catchphrase(edit rng).map(line => Said { ..line, speaker: "S0" })
-  var balloons = copy lines
-  from = rng.below(balloons.size)
-  to = rng.below(lines.size)
-
-  // A short line is only looked for within a page of its place.
-  reach = if lines[from].words.size < 6 { 8 } else { lines.size }
-  balloons.remove(from)
-  balloons.insert(to.clamp(from - reach, from + reach), lines[from])
-  problems = check(edit rng, lines, balloons).problems
-  expect if balloons == lines { problems.is_empty() } else { problems is [:out_of_order(_, _)] }
-}
-
-test "one balloon that's moved gets one correction, however often its words are said" (seed: u32) {
-  expect_one_move_among_repeats(seed)
-}
-
-fn expect_lost_line_with_outdated_twin(seed: u32, layout: Layout) {
-  var rng = random.new(seed)
-  var lines = natural_lines(edit rng)
-  outdated = lines.find_where(line => line.words.size > 5 and rng.chance(0.3)) else return
-  by_line = lines.map(line => split(edit rng, line))
-  balloons = by_line.flat_map(pieces => pieces)
-
-  // The script has been revised since: one line is longer, and a new one has its old words.
-  added = Said { ..lines[outdated], speaker: "other" }
-  lines[outdated].words.push('ね')
-  lost = rng.below(lines.size + 1)
-  lines.insert(lost, added)
-
-  // If they can be read in the new line's place, they could as well be its, with the wrong speaker.
-  between = by_line[min(lost, outdated + 1)..max(lost, outdated)].sum(pieces => pieces.size)
-  if between < if layout == :clear { 1 } else { 8 } { return }
-
-  problems = check(edit rng, lines, balloons, layout).besides_flags()
-  expect problems.size == 2
-  expect problems.any(problem => problem is :lost(line, _) and line == lost)
-  expect problems.any(problem => problem is :outdated(_, _, _, _))
-}
-
-test "a lost line is reported, though another's outdated balloons have its words" (seed: u32) {
-  for layout in Layout.all { expect_lost_line_with_outdated_twin(seed, layout) }
-}
-
-fn expect_change_at_end_of_page(seed: u32, layout: Layout) {
-  var rng = random.new(seed)
-  lines = natural_lines(edit rng).filter(line => line.words[0] != 'え')
-  if lines.is_empty() { return }
-
-  // Each line's last character has a balloon of its own, so nothing but its place can pair it.
-  var balloons = lines.flat_map(line => {
-    cut = line.words.size - 1
-    split(edit rng, Said { ..line, words: line.words[..cut] })
-      + [Said { ..line, words: line.words[cut..] }]
-  })
-
-  at = min(8 * rng.below(balloons.size.ceil_div(8)) + 7, balloons.size - 1)
-  balloons[at].words[0] = 'ぬ'
-  outcome = check(edit rng, lines, balloons, layout)
-  expect outcome.besides_flags() is [:outdated(balloon, _, _, _)] and outcome.listed[balloon] == at
-  expect_good_advice(outcome, balloons, layout)
-}
-
-test "a change in a page's last balloon gets one correction" (seed: u32) {
-  for layout in Layout.all { expect_change_at_end_of_page(seed, layout) }
-}
-
-fn expect_swap_in_unclear_panel(seed: u32) {
-  var rng = random.new(seed)
-  lines = natural_lines(edit rng)
-  var balloons = lines.flat_map(line => split(edit rng, line))
-  first = 2 * rng.below(balloons.size / 2)
-  balloons.swap(first, first + 1)
-
-  // An interjection could be another one, from a panel that's read at some other time.
-  if balloons[first..first + 2].any(balloon => balloon.words[0] is 'え' | '？') { return }
-
-  outcome = check(edit rng, lines, balloons, :tangled)
-  problems = outcome.besides_flags()
-  expect problems is [:out_of_order(misplaced, _)]
-    and outcome.listed[misplaced.mark().balloon] / 2 == first / 2
-}
-
-test "two balloons that are swapped in an unclear panel get one correction" (seed: u32) {
-  expect_swap_in_unclear_panel(seed)
-}
-
-test "so they do in the books where another order of the panels once looked closer" {
-  expect_swap_in_unclear_panel(each(9088, 12232, 12540, 645413197))
-}
-
-// Lettering with any number of slips.
-pub fn letter_carelessly(edit rng: Rng, lines: [Said]) -> List<Said> {
-  var balloons =
-    lines.flat_map(line => split(edit rng, line)) + muddled_lines(edit rng).first_items(3)
-  balloons.retain(_ => rng.chance(0.9))
-  for at in 0..balloons.size {
-    match rng.below(12) {
-      0 => balloons.swap(at, rng.below(balloons.size))
-      1 => balloons[at].speaker = "other"
-      2 => _ = balloons[at].words.pop()
-      else => {}
-    }
-  }
-
-  balloons
-}
-
-test "whatever was lettered, making the corrections gives the script" (seed: u32, layout: Layout) {
-  var rng = random.new(seed)
-  lines = muddled_lines(edit rng)
-  var balloons = letter_carelessly(edit rng, lines)
-  outcome = check(edit rng, lines, balloons, layout)
-  listed = outcome.listed
-  var lost = Set<Size>(), removed = List<Size>(), moved = Set<Size>()
-  for problem in outcome.problems {
-    match problem {
-      :lost(line, _) => _ = lost.add(line)
-      :extra(balloon) => removed.push(listed[balloon])
-      :out_of_order(misplaced, _) => _ = moved.add(listed[misplaced.mark().balloon])
-      :wrong_speaker(balloon, line) => balloons[listed[balloon]].speaker = lines[line].speaker
-      :outdated(balloon, line, start, end) =>
-        balloons[listed[balloon]].words = lines[line].words[start..end]
-      :unclear_layout(tangle) => expect layout.is_tangled(tangle.page - 1)
-      :unclear_placement(_) => panic("every balloon is inside its panel")
-    }
-  }
-
-  for at, line in lines {
-    pieces = outcome.pieces[at].map(piece => balloons[listed[piece]])
-    expect lost.has(at) == pieces.is_empty()
-    expect lost.has(at) or pieces.flat_map(piece => piece.words) == line.words
-    expect pieces.all(piece => piece.speaker == line.speaker)
-  }
-
-  in_script_order = outcome.pieces.flat_map(pieces => pieces.map(piece => listed[piece]))
-  expect (in_script_order + removed).sorted() == List.filled_by<Size>(balloons.size, at => at)
-  staying = in_script_order.filter(balloon => not moved.has(balloon))
-  for at, balloon in in_script_order {
-    is_reversed = in_script_order[..at].any(
-      other => staying.has(other) and layout.surely_reads(balloon, other)
-    )
-      or in_script_order[at..].any(
-        other => staying.has(other) and layout.surely_reads(other, balloon)
-      )
-    expect moved.has(balloon) == is_reversed
-  }
-}
-
-// How a correction about one balloon begins, and that balloon's position in the list.
-fn Outcome.headline(self, problem: Problem) -> (Text, Size)? {
-  (label, balloon, rest): (Str, Size, Str) = match problem {
-    :extra(extra) => ("extra     ", extra, "pairs with no")
-    :wrong_speaker(wrong, _) => ("speaker   ", wrong, "should be spoken")
-    :outdated(outdated, _, _, _) => ("wording   ", outdated, "differs from")
-    :out_of_order(:too_early(mark, _), _) => ("order     ", mark.balloon, "is read too early")
-    :out_of_order(:too_late(mark, _), _) => ("order     ", mark.balloon, "is read too late")
-    :lost(_, _) | :unclear_layout(_) | :unclear_placement(_) => return none
-  }
-
-  ("  {label} balloon {@listed[balloon]} {rest}", @listed[balloon])
-}
-
-test "each correction is printed once, with its balloon's name and under its page" (
-  seed: u32,
-  layout: Layout,
-) {
-  var rng = random.new(seed)
-  lines = muddled_lines(edit rng)
-  outcome = check(edit rng, lines, letter_carelessly(edit rng, lines), layout)
-
-  var headings = List<Str>(), printed = List<(Str, Str)>()
-  for row in outcome.printed.lines() {
-    if row.starts_with("Page ") { headings.push(row) }
-    if row.starts_with("  ") and not row.starts_with("   ") {
-      printed.push((headings[headings.size - 1], row))
-    }
-  }
-
-  expect headings.is_sorted()
-    and Set.of(headings.map(heading => Text(heading))).size == headings.size
-  expect printed.size == outcome.problems.size
-  for at, (heading, row) in printed {
-    problem = outcome.problems[at]
-    expect row.starts_with("  lost ") == (problem is :lost(_, _))
-    expect row.starts_with("  layout ") == (problem is :unclear_layout(_))
-    if outcome.headline(problem) is some((start, balloon)) {
-      expect row.starts_with(start) and heading == "Page {balloon / 8 + 1}"
-    }
-  }
-}
-
-// Lines that repeat, or differ only in their hyphens. Some are long enough to be distinctive.
-fn hyphenated_lines(edit rng: Rng) -> List<Said> {
-  stems = List.filled_by(rng.between(1, 4), _ => {
-    List.filled_by<Char>(
-      rng.between(1, if rng.chance(0.5) { 4 } else { 22 }),
-      _ => if rng.chance(0.8) { 'a' } else { 'É' },
-    )
-  })
-
-  rate = rng.float() / 3.0
-  List.filled_by(rng.between(1, 16), _ => {
-    var words = List<Char>()
-    for letter in stems[rng.below(stems.size)] {
-      words.push(letter)
-      while rng.chance(rate) { words.push('-') }
-    }
-
-    Said { speaker: "S{rng.below(2)}", words }
-  })
-}
-
-// Breaks some of a balloon's words, and ends some rows with its own hyphens.
-fn break_words(edit rng: Rng, balloon: Said) -> Said {
-  rate = rng.float()
-  var words = List<Char>()
-  for at, char in balloon.words {
-    ends_row = at > 0 and balloon.words[at - 1] != '-' and rng.chance(rate)
-    if ends_row { words.push(row_end_hyphen) }
-    if not ends_row or char != '-' { words.push(char) }
-  }
-
-  Said { ..balloon, words }
-}
-
-test "breaking the words of faithful lettering adds no correction" (seed: u32, layout: Layout) {
-  var rng = random.new(seed)
-  lines = hyphenated_lines(edit rng)
-  balloons =
-    lines.flat_map(line => split(edit rng, line)).map(balloon => break_words(edit rng, balloon))
-  expect check(edit rng, lines, balloons, layout).besides_flags() == []
-}
-
-type Typo = wrong | missing | added
-
-test "a wrong, missing or added letter is reported, wherever words are broken" (
-  seed: u32,
-  typo: Typo,
-  layout: Layout,
-) {
-  var rng = random.new(seed)
-  lines = hyphenated_lines(edit rng)
-  var balloons = lines.flat_map(line => split(edit rng, line))
-  edit words = balloons[rng.below(balloons.size)].words
-  at = rng.below(words.size)
-  match typo {
-    :wrong => words[at] = if words[at] == 'a' { 'É' } else { 'a' }
-    :missing if words[at] == '-' => return  // That's no letter, and a break could put it back.
-    :missing => words.remove(at)
-    :added => words.insert(at, 'a')
-  }
-
-  broken = balloons.map(balloon => break_words(edit rng, balloon))
-  expect check(edit rng, lines, broken, layout).problems
-    .any(problem => problem is :outdated(_, _, _, _) | :lost(_, _) | :extra(_))
-}
-
-// The same words, in letters that have case.
-fn romanized(said: Said) -> Said {
-  Said { ..said, words: said.words.map(kana => Char(u8(Int(kana) - Int('あ') + Int('a')))) }
-}
-
-test "if the script has no hyphens, breaks change no correction" (seed: u32, layout: Layout) {
-  var rng = random.new(seed)
-  in_kana = muddled_lines(edit rng)
-  lines = in_kana.map(romanized)
-  balloons = letter_carelessly(edit rng, in_kana).map(romanized)
-  broken = balloons.map(balloon => break_words(edit rng, balloon))
-
-  // Both get the same pages.
-  var twin = copy rng
-  expect check(edit rng, lines, broken, layout).problems
-    == check(edit twin, lines, balloons, layout).problems
 }

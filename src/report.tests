@@ -1,3 +1,5 @@
+import random
+import ./books { Layout, Outcome }
 import ./samples { printed }
 
 const scene: List<Text> = [
@@ -214,4 +216,47 @@ test "a hyphen in the middle of a row or at the end of a balloon is corrected" {
 
     """
   expect printed(lines, samples.lettering_file(balloons)) == expected
+}
+
+// How a correction about one balloon begins, and that balloon's position in the list.
+fn Outcome.headline(self, problem: review.Problem) -> (Text, Size)? {
+  (label, balloon, rest): (Str, Size, Str) = match problem {
+    :extra(extra) => ("extra     ", extra, "pairs with no")
+    :wrong_speaker(wrong, _) => ("speaker   ", wrong, "should be spoken")
+    :outdated(outdated, _, _, _) => ("wording   ", outdated, "differs from")
+    :out_of_order(:too_early(mark, _), _) => ("order     ", mark.balloon, "is read too early")
+    :out_of_order(:too_late(mark, _), _) => ("order     ", mark.balloon, "is read too late")
+    :lost(_, _) | :unclear_layout(_) | :unclear_placement(_) => return none
+  }
+
+  ("  {label} balloon {@listed[balloon]} {rest}", @listed[balloon])
+}
+
+test "each correction is printed once, with its balloon's name and under its page" (
+  seed: u32,
+  layout: Layout,
+) {
+  var rng = random.new(seed)
+  lines = books.muddled_lines(edit rng)
+  outcome = books.check(edit rng, lines, books.letter_carelessly(edit rng, lines), layout)
+
+  var headings = List<Str>(), printed = List<(Str, Str)>()
+  for row in outcome.printed.lines() {
+    if row.starts_with("Page ") { headings.push(row) }
+    if row.starts_with("  ") and not row.starts_with("   ") {
+      printed.push((headings[headings.size - 1], row))
+    }
+  }
+
+  expect headings.is_sorted()
+    and Set.of(headings.map(heading => Text(heading))).size == headings.size
+  expect printed.size == outcome.problems.size
+  for at, (heading, row) in printed {
+    problem = outcome.problems[at]
+    expect row.starts_with("  lost ") == (problem is :lost(_, _))
+    expect row.starts_with("  layout ") == (problem is :unclear_layout(_))
+    if outcome.headline(problem) is some((start, balloon)) {
+      expect row.starts_with(start) and heading == "Page {balloon / 8 + 1}"
+    }
+  }
 }
