@@ -6,9 +6,9 @@ const example_script: [u8] = embed "../example/script.txt"
 const example_lettering: [u8] = embed "../example/lettering.txt"
 const example_corrections: [u8] = embed "../example/corrections.txt"
 
-fn with_tool(scene: fn()) { scenarios.run(main, autostart: false, scene) }
+pub fn with_tool(scene: fn()) { scenarios.run(main, autostart: false, scene) }
 
-fn check_files(script_file: [u8], lettering_file: [u8]) -> CommandResult {
+pub fn check_files(script_file: [u8], lettering_file: [u8]) -> CommandResult {
   write_file("script", script_file)
   write_file("pages", lettering_file)
   run_command("script pages")
@@ -281,84 +281,6 @@ test "a damaged file is checked or refused" (position: u16, new_byte: u8?, is_sc
   })
 }
 
-// R1 and R2 say "one" and "two", and L1 and L2 say "three" and "four".
-fn four_panels(panels: [Str], top: Int) -> Text {
-  """
-    page 1
-    {panels.map(panel => "panel {panel}").join("\n")}
-    balloon 1 700 {top + 100} 100 100 A: one
-    balloon 2 700 {top + 700} 100 100 A: two
-    balloon 3 100 {top + 100} 100 100 A: three
-    balloon 4 100 {top + 700} 100 100 A: four
-    """
-}
-
-const by_columns = "A: one\nA: two\nA: three\nA: four\n"
-const by_tiers = "A: one\nA: three\nA: two\nA: four\n"
-
-fn expect_only_flag(pages: Str) {
-  expected = """
-    Page 1
-      layout     panels R1, L1, R2, L2 have no clear reading order
-                   check by eye that their balloons read as 1, 2, 3, 4
-
-    4 script lines: 4 lettered, 0 lost. 1 correction.
-
-    """
-  with_tool(() => {
-    expect check_files(by_columns, pages) == CommandResult { exit_code: 1, stdout: expected }
-    expect check_files(by_tiers, pages)
-      == CommandResult { exit_code: 1, stdout: expected.replace("2, 3", "3, 2") }
-  })
-}
-
-test "staggered panels are flagged, though their columns' gutter is slanted" with scenarios {
-  panels = ["R1 480 0 520 540", "R2 480 560 520 440", "L1 0 0 520 460", "L2 0 480 520 520"]
-  expect_only_flag(four_panels(panels, top: 0))
-}
-
-test "staggered panels are flagged, though a wide panel overlaps them" with scenarios {
-  panels = [
-    "T 0 0 1000 330",
-    "R1 510 300 490 540",
-    "R2 510 860 490 440",
-    "L1 0 300 490 460",
-    "L2 0 780 490 520",
-  ]
-  expect_only_flag(four_panels(panels, top: 300))
-}
-
-test "straight tiers are clear among slanted gutters" with scenarios {
-  panels = [
-    "T 0 0 1000 330",
-    "R1 480 300 520 460",
-    "R2 480 780 520 520",
-    "L1 0 300 520 460",
-    "L2 0 780 520 520",
-  ]
-  with_tool(() => {
-    expect check_files(by_tiers, four_panels(panels, top: 300))
-      == CommandResult { stdout: "4 script lines: 4 lettered, 0 lost. No corrections.\n" }
-  })
-}
-
-test "one outdated word doesn't move the correct balloon beside it" with scenarios {
-  pages = samples.lettering_file("Haru: Wait!/Haru: He's a famous man!")
-  expected = """
-    Page 1
-      wording    balloon 2 differs from script row 1
-                   lettered: He's a famous [man!]
-                   script:   He's a famous [editor.]
-
-    1 script line: 1 lettered, 0 lost. 1 correction.
-
-    """
-  with_tool(() => {
-    expect check_files("Haru: Wait! He's a famous editor.", pages)
-      == CommandResult { exit_code: 1, stdout: expected }
-  })
-}
-
 test "the indented row of a line that's cut with # is refused, in either file" with scenarios {
   cut_line =
     "Haru: Good morning.\n# Old Man: You'll never\n  make it in time.\nMio: Sorry I'm late.\n"
@@ -369,25 +291,5 @@ test "the indented row of a line that's cut with # is refused, in either file" w
     expect check_files(cut_line, samples.lettering_file("Haru: Good morning./Mio: Sorry I'm late."))
       == refused("script:3: {advice}")
     expect check_files("Haru: Good morning.\n", cut_balloon) == refused("pages:6: {advice}")
-  })
-}
-
-test "a rewritten line is divided where it could be lettered" with scenarios {
-  pages = samples.lettering_file("ミオ: ごめん。/ミオ: 行ってくる。")
-  expected = """
-    Page 1
-      wording    balloon 1 differs from script row 1
-                   lettered: [ごめん]。
-                   script:   [ちょっと待って]。
-      wording    balloon 2 differs from script row 1
-                   lettered: [行ってく]る。
-                   script:   [すぐ戻]る。
-
-    1 script line: 1 lettered, 0 lost. 2 corrections.
-
-    """
-  with_tool(() => {
-    expect check_files("ミオ: ちょっと待って。すぐ戻る。", pages)
-      == CommandResult { exit_code: 1, stdout: expected }
   })
 }

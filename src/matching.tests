@@ -1,5 +1,7 @@
 import random { Rng }
+import server/scenarios { CommandResult }
 import ./lettering
+import ./main { check_files, with_tool }
 import ./samples
 
 // For each line, the names of its balloons, or a dash if it has none.
@@ -158,6 +160,23 @@ test "a reworded piece doesn't push a correct one out of the middle of its line"
     "A:Oh, hello? Who's drawing this background?",
     "A:Oh,/A:hello?/A:Who's drawing this editor.",
   ) == "1+2+3"
+}
+
+test "one outdated word doesn't move the correct balloon beside it" with scenarios {
+  pages = samples.lettering_file("Haru: Wait!/Haru: He's a famous man!")
+  expected = """
+    Page 1
+      wording    balloon 2 differs from script row 1
+                   lettered: He's a famous [man!]
+                   script:   He's a famous [editor.]
+
+    1 script line: 1 lettered, 0 lost. 1 correction.
+
+    """
+  with_tool(() => {
+    expect check_files("Haru: Wait! He's a famous editor.", pages)
+      == CommandResult { exit_code: 1, stdout: expected }
+  })
 }
 
 test "one outdated word never reorders a line's balloons" {

@@ -1,5 +1,8 @@
 import random { Rng }
 import unicode
+import server/scenarios { CommandResult }
+import ./main { check_files, with_tool }
+import ./samples
 
 // A slash separates the balloons, both in `lettered` and in the result.
 fn divide(line: Str, lettered: Str) -> Text {
@@ -126,4 +129,24 @@ fn expect_good_division(edit rng: Rng, is_japanese: Bool) {
 test "whatever the balloons say, a line is divided where it could be lettered" (seed: u32) {
   var rng = random.new(seed)
   for round in 0..20 { expect_good_division(edit rng, is_japanese: round % 2 == 0) }
+}
+
+test "a rewritten line is divided where it could be lettered" with scenarios {
+  pages = samples.lettering_file("ミオ: ごめん。/ミオ: 行ってくる。")
+  expected = """
+    Page 1
+      wording    balloon 1 differs from script row 1
+                   lettered: [ごめん]。
+                   script:   [ちょっと待って]。
+      wording    balloon 2 differs from script row 1
+                   lettered: [行ってく]る。
+                   script:   [すぐ戻]る。
+
+    1 script line: 1 lettered, 0 lost. 2 corrections.
+
+    """
+  with_tool(() => {
+    expect check_files("ミオ: ちょっと待って。すぐ戻る。", pages)
+      == CommandResult { exit_code: 1, stdout: expected }
+  })
 }
