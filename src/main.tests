@@ -28,6 +28,23 @@ test "lettering that follows the script exits with 0" with scenarios {
   })
 }
 
+test "files may be joined, and their characters and numbers typed in several ways" with scenarios {
+  script_file = "\u{feff}# Chapter 1\r\nOld Man: Only 2 pages left!\r\n"
+    + "\u{feff}# Chapter 2\r\nミオ：ありか\u{3099}とう\r\n"
+  pages = """
+    page １０
+    panel A 0 0 182.5 128.25
+    balloon 1 150.5 10 20 40 ミオ: ありがとう
+    page 9
+    panel A -3 -3 188 131
+    balloon 1 150 10 20 40 OLD MAN: Only ２ pages left！
+    """
+  with_tool(() => {
+    expect check_files(script_file, pages)
+      == CommandResult { stdout: "2 script lines: 2 lettered, 0 lost. No corrections.\n" }
+  })
+}
+
 test "the corrections that the example doesn't show" with scenarios {
   pages = """
     page 4
@@ -291,5 +308,13 @@ test "the indented row of a line that's cut with # is refused, in either file" w
     expect check_files(cut_line, samples.lettering_file("Haru: Good morning./Mio: Sorry I'm late."))
       == refused("script:3: {advice}")
     expect check_files("Haru: Good morning.\n", cut_balloon) == refused("pages:6: {advice}")
+  })
+}
+
+test "so is a second speech on an indented row" with scenarios {
+  pages = samples.lettering_file("ハル: 締切は今夜だよ/ミオ: 知ってる")
+  with_tool(() => {
+    expect check_files("# 第1話\nハル「締切は今夜だよ」\n　ミオ「知ってる」\n", pages)
+      == refused("script:2: each NAME「words」 needs a row of its own, with no indent")
   })
 }

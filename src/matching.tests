@@ -48,6 +48,35 @@ test "a balloon with two lines in it pairs with one" {
   expect paired("A:おはようございます/A:元気？", "A:おはようございます元気？") == "1 -"
 }
 
+test "its other line is lost, but a missing balloon's words go to the one beside it" {
+  lines = """
+    ハル「おはようございます」
+    ハル「元気？」
+    ミオ「ずっと前から描いてた、本当に」
+    """
+  pages = """
+    page 1
+    panel A 0 0 1200 600
+    balloon 1 1020 40 150 300 ハル: おはようございます元気？
+    balloon 2 820 40 150 300 ミオ: ずっと前から描いてた、
+    """
+  expected = """
+    Page 1
+      wording    balloon 1 differs from script row 1
+                   lettered: おはようございます[元気？]
+                   script:   おはようございます[]
+      lost       script row 2 has no balloon, and belongs after balloon 1 and before balloon 2
+                   ハル: 元気？
+      wording    balloon 2 differs from script row 3
+                   lettered: ずっと前から描いてた、[]
+                   script:   ずっと前から描いてた、[本当に]
+
+    3 script lines: 2 lettered, 1 lost. 3 corrections.
+
+    """
+  expect samples.printed(lines, pages) == expected
+}
+
 test "a balloon that interrupts a line isn't part of it" {
   expect paired("A:ずっと前から、好きでした", "A:ずっと前から、/B:え/A:好きでした") == "1+3"
 }
@@ -71,6 +100,49 @@ test "a long line is found pages away, even if it's changed and split" {
 test "a short line is only looked for within a page of its place" {
   expect paired("A:はい/{middle}", "{middle_pages}/A:はい") == "- 1 2 3"
   expect paired("A:はい/{middle}", middle_pages.replace("いた", "いた/A:はい")) == "3 1 2 4"
+}
+
+test "farther off it's lost and its balloon extra, while a long line is moved back" {
+  lines = """
+    ミオ「はい」
+    編集「原稿はどうなっていますか」
+    ハル「締切は今夜だよ」
+    先生「差し入れを持ってきた」
+    ハル「ありがとうございます」
+    先生「食べたら続きだぞ」
+    """
+  pages = """
+    page 1
+    panel A 0 0 1200 600
+    balloon 1 1020 40 150 300 ハル: 締切は今夜だよ
+    page 2
+    panel A 0 0 1200 600
+    balloon 1 1020 40 150 300 先生: 差し入れを持ってきた
+    page 3
+    panel A 0 0 1200 600
+    balloon 1 1020 40 150 300 ハル: ありがとうございます
+    page 4
+    panel A 0 0 1200 600
+    balloon 1 1020 40 150 300 先生: 食べたら続きだぞ
+    balloon 2 820 40 150 300 ミオ: はい
+    balloon 3 620 40 150 300 編集: 原稿はどうなっていますか
+    """
+  expected = """
+    Page 1
+      lost       script row 1 has no balloon, and belongs before balloon 1
+                   ミオ: はい
+
+    Page 4
+      extra      balloon 2 pairs with no script line
+                   ミオ: はい
+      order      balloon 3 is read too late, and belongs before balloon 1 on page 1
+                   編集: 原稿はどうなっていますか
+                   put it just after script row 1
+
+    6 script lines: 5 lettered, 1 lost. 3 corrections.
+
+    """
+  expect samples.printed(lines, pages) == expected
 }
 
 test "a lost line doesn't take a piece of a longer one" {

@@ -218,6 +218,62 @@ test "a hyphen in the middle of a row or at the end of a balloon is corrected" {
   expect printed(lines, samples.lettering_file(balloons)) == expected
 }
 
+test "the script's own hyphen at the end of a row stays outside the brackets" {
+  lines = """
+    Haru: She's a well-known editor.
+    Mio: Our teacher is well-known too.
+    """
+  pages = """
+    page 1
+    panel A 0 0 1200 600
+    balloon 1 1020 40 150 300 Haru: She's a well-
+      known edi-
+      tor.
+    balloon 2 820 40 150 300 Mio: Our teacher is well-
+      liked too.
+    """
+  expected = """
+    Page 1
+      wording    balloon 2 differs from script row 2
+                   lettered: Our teacher is well- [liked] too.
+                   script:   Our teacher is well-[known] too.
+
+    2 script lines: 2 lettered, 0 lost. 1 correction.
+
+    """
+  expect printed(lines, pages) == expected
+}
+
+test "a blank balloon is given its line, or else is extra" {
+  lines = """
+    Haru: Good morning.
+    Mio: Sorry I'm late.
+    Haru: Sit down.
+    """
+  pages = """
+    page 1
+    panel A 0 0 1200 600
+    balloon 1 1020 40 150 300 Haru: Good morning.
+    balloon 2 820 40 150 300 Mio:
+    balloon 3 620 40 150 300 Haru: Sit down.
+    balloon 4 100 700 150 300 Cat:
+    """
+  expected = """
+    Page 1
+      wording    balloon 2 differs from script row 2
+                   lettered: []
+                   script:   [Sorry I'm late.]
+      placement  balloon 4 isn't in any panel
+                   Cat: (blank)
+      extra      balloon 4 pairs with no script line
+                   Cat: (blank)
+
+    3 script lines: 3 lettered, 0 lost. 3 corrections.
+
+    """
+  expect printed(lines, pages) == expected
+}
+
 // How a correction about one balloon begins, and that balloon's position in the list.
 fn Outcome.headline(self, problem: review.Problem) -> (Text, Size)? {
   (label, balloon, rest): (Str, Size, Str) = match problem {

@@ -150,3 +150,37 @@ test "a rewritten line is divided where it could be lettered" with scenarios {
       == CommandResult { exit_code: 1, stdout: expected }
   })
 }
+
+test "an English word is kept whole, and a Japanese balloon keeps its first character" {
+  lines = """
+    Mio: She didn't come.
+    ハル「締切は今夜だよ」
+    """
+  pages = """
+    page 1
+    panel A 0 0 1200 600
+    balloon 1 1020 40 150 300 Mio: This is bad.
+    balloon 2 820 40 150 300 Mio: That's not what I meant.
+    balloon 3 620 40 150 300 ハル: 締切が
+    balloon 4 420 40 150 300 ハル: 今晩だよ
+    """
+  expected = """
+    Page 1
+      wording    balloon 1 differs from script row 1
+                   lettered: [This is bad.]
+                   script:   [She didn't]
+      wording    balloon 2 differs from script row 1
+                   lettered: [That's not what I meant].
+                   script:   [come].
+      wording    balloon 3 differs from script row 2
+                   lettered: 締切[が]
+                   script:   締切[は]
+      wording    balloon 4 differs from script row 2
+                   lettered: 今[晩]だよ
+                   script:   今[夜]だよ
+
+    2 script lines: 2 lettered, 0 lost. 4 corrections.
+
+    """
+  expect samples.printed(lines, pages) == expected
+}

@@ -62,3 +62,29 @@ test "straight tiers are clear among slanted gutters" with scenarios {
       == CommandResult { stdout: "4 script lines: 4 lettered, 0 lost. No corrections.\n" }
   })
 }
+
+// On page 2, the tall balloon has the other two read from the right.
+test "a read row settles a wide panel that overlaps them by more than a fifth" with scenarios {
+  pages = """
+    page 1
+    panel T 0 0 1000 420
+    panel R1 510 300 490 540
+    panel R2 510 860 490 440
+    panel L1 0 300 490 460
+    panel L2 0 780 490 520
+    read T R1 R2 L1 L2
+    balloon 1 700 500 100 100 A: one
+    balloon 2 700 1000 100 100 A: two
+    balloon 3 100 500 100 100 A: three
+    balloon 4 100 1000 100 100 A: four
+    page 2
+    panel A 0 0 1000 600
+    balloon 1 800 320 150 250 A: five
+    balloon 2 450 50 100 500 A: six
+    balloon 3 50 40 150 250 A: seven
+    """
+  with_tool(() => {
+    expect check_files(by_columns + "A: five\nA: six\nA: seven\n", pages)
+      == CommandResult { stdout: "7 script lines: 7 lettered, 0 lost. No corrections.\n" }
+  })
+}
