@@ -3,6 +3,18 @@
 // balloon is compared as glyphs, which say a text with or without each such hyphen.
 import ./wording { Wording }
 
+// What a balloon says: as it's shown, with every hyphen, and as it's compared.
+pub type BalloonText { pub readonly wording: Wording, pub readonly glyphs: List<Glyph> }
+  // A row may end with the script's own hyphen, so a balloon always says just what's typed in it.
+  claim reads_as(@glyphs, @wording.chars)
+
+pub fn BalloonText.new(take lettered: Wording) -> BalloonText {
+  claim result.wording == lettered
+
+  glyphs = find(lettered)
+  BalloonText { wording: lettered, glyphs }
+}
+
 // A character of a balloon, and any hyphen just before it that could be a break.
 pub data Glyph { char: Char, hyphen: Char? = none }
   where hyphen is not some(mark) or (is_hyphen(mark) and not is_hyphen(char))
@@ -10,12 +22,18 @@ pub data Glyph { char: Char, hyphen: Char? = none }
 // A Wording has already turned the full-width hyphen into the first of these.
 pub fn is_hyphen(char: Char) -> Bool { char is '-' | '\u{2010}' }
 
-pub fn could_be_break(lettered: Wording, at: Size) -> Bool {
-  is_hyphen(lettered.chars[at]) and lettered.ends_row_between_letters(at)
+// A hyphen that ends a row straight after a letter with case, if the next row begins with another.
+fn could_be_break(lettered: Wording, at: Size) -> Bool {
+  is_hyphen(lettered.chars[at])
+    and at + 1 < lettered.size()
+    and lettered.spacing_before(at) == :nothing
+    and lettered.spacing_before(at + 1) == :line_break
+    and wording.last_base(lettered.chars[..at]) is some(before)
+    and wording.has_case(before)
+    and wording.has_case(lettered.chars[at + 1])
 }
 
-pub fn find(lettered: Wording) -> List<Glyph> {
-  // A row may end with the script's own hyphen, so a balloon always says just what's typed in it.
+fn find(lettered: Wording) -> List<Glyph> {
   claim reads_as(result, lettered.chars)
 
   var glyphs = List<Glyph>(), hyphen: Char? = none
@@ -57,6 +75,19 @@ pub fn joined(glyphs: [Glyph]) -> List<Char> { glyphs.map(glyph => glyph.char) }
 // How many characters they say if none is.
 pub fn full_size(glyphs: [Glyph]) -> Size {
   glyphs.size + glyphs.count(glyph => glyph.hyphen is not none)
+}
+
+// Where each glyph's character is among those, and then where they end.
+pub fn offsets(glyphs: [Glyph]) -> List<Size> {
+  var found = List<Size>(), at = 0
+  for glyph in glyphs {
+    if glyph.hyphen is not none { at += 1 }
+    found.push(at)
+    at += 1
+  }
+
+  found.push(at)
+  found
 }
 
 // Whether the glyphs say just this text.
@@ -110,11 +141,13 @@ spec fn without_hyphens(text: [Char]) -> [Char] {
 }
 
 // A balloon never passes with a wrong, missing or added character, other than a hyphen.
-pub proof fn breaks_hide_no_letter(lettered: Wording, text: [Char]) {
-  claim if says(find(lettered), text) { without_hyphens(lettered.chars) == without_hyphens(text) }
+pub proof fn breaks_hide_no_letter(lettered: BalloonText, text: [Char]) {
+  claim if says(lettered.glyphs, text) {
+    without_hyphens(lettered.wording.chars) == without_hyphens(text)
+  }
 
-  keeps_letters(find(lettered), lettered.chars)
-  keeps_letters(find(lettered), text)  // So both have the letters of the same glyphs.
+  keeps_letters(lettered.glyphs, lettered.wording.chars)
+  keeps_letters(lettered.glyphs, text)  // So both have the letters of the same glyphs.
 }
 
 proof fn keeps_letters(glyphs: [Glyph], text: [Char]) {

@@ -1,5 +1,7 @@
+import ./samples
+
 fn passes(lettered: Str, line: Str) -> Bool {
-  says(find(Wording.read(lettered)), Wording.read(line).chars)
+  says(samples.glyphs(lettered), Wording.read(line).chars)
 }
 
 test "a word may be broken anywhere, and more than once, with any of the three hyphens" {

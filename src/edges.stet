@@ -14,7 +14,7 @@ pub fn before(line: Wording, at: Size) -> Edge {
 
   (previous, next) = (line.chars[at - 1], line.chars[at])
   if is_opening(previous) or trails(line, at) { return :joined }
-  if line.has_gap_before(at) { return :visible }
+  if is_spaced(line, at) { return :visible }
 
   // These may be part of the word after them, as in "didn't" and "$5".
   could_lead = previous is '\'' | '’' | '"' or unicode.category(previous) == :currency_symbol
@@ -27,6 +27,8 @@ pub fn before(line: Wording, at: Size) -> Edge {
 
 pub fn is_sign(char: Char) -> Bool { unicode.is_punctuation_or_symbol(char) }
 
+fn is_spaced(line: Wording, at: Size) -> Bool { line.spacing_before(at) != :nothing }
+
 // Whether the character at `at` belongs with what comes before it.
 fn trails(line: Wording, at: Size) -> Bool {
   char = line.chars[at]
@@ -36,12 +38,12 @@ fn trails(line: Wording, at: Size) -> Bool {
 // Whether the signs from `at` on open a word, as in `Get 'em`, `No. ...Yes.` or `いや。……はい`.
 fn signs_lead(line: Wording, at: Size) -> Bool {
   char = line.chars[at]
-  is_apart = line.has_gap_before(at) or (is_closing(line.chars[at - 1]) and char is '…' | '‥' | '―')
+  is_apart = is_spaced(line, at) or (is_closing(line.chars[at - 1]) and char is '…' | '‥' | '―')
   is_ellipsis = char == '.' and line.chars.get(at + 1) == some(char)
   if not is_apart or (is_closing(char) and not is_ellipsis) { return false }
 
   for next in at + 1..line.size() {
-    if line.has_gap_before(next) { break }
+    if is_spaced(line, next) { break }
     if not is_sign(line.chars[next]) { return true }
   }
 
@@ -51,7 +53,7 @@ fn signs_lead(line: Wording, at: Size) -> Bool {
 // Whether the signs just before `at` end a word, as in `Wait—what`, but not `...and` or `1,000`.
 fn signs_end_word(line: Wording, at: Size) -> Bool {
   for last in reverse 0..at - 1 {
-    if line.has_gap_before(last + 1) { break }
+    if is_spaced(line, last + 1) { break }
     if not is_sign(line.chars[last]) {
       return is_japanese(line.chars[last]) or last < at - 2 or ends_word_alone(line.chars[at - 1])
     }

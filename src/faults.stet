@@ -23,7 +23,7 @@ pub fn of_line(line: Line, balloons: [Balloon]) -> List<Fault> {
   // Wording is corrected just when the balloons, read one after another, don't spell the line.
   claim if not balloons.is_empty() {
     result.any(fault => fault is :outdated(_, _, _)) == not breaks.reads_as(
-      balloons.map(balloon => balloon.glyphs).flat_map(glyphs => glyphs),
+      balloons.map(balloon => balloon.text.glyphs).flat_map(glyphs => glyphs),
       line.wording.chars,
     )
   }
@@ -34,19 +34,20 @@ pub fn of_line(line: Line, balloons: [Balloon]) -> List<Fault> {
       :lost => true
       :wrong_speaker(piece) => piece < balloons.size
       :outdated(piece, start, end) =>
-        piece < balloons.size and differs(line, start, end, balloons[piece].glyphs)
+        piece < balloons.size and differs(line, start, end, balloons[piece].text.glyphs)
     }
   }
 
   // Each balloon that doesn't say its share of the line is told to say just that.
   claim if result.any(fault => fault is :outdated(_, _, _)) {
     any cuts: List<Size> {
-      corrects_shares(result, line, balloons.map(balloon => balloon.glyphs), cuts)
+      corrects_shares(result, line, balloons.map(balloon => balloon.text.glyphs), cuts)
     }
   }
 
   if balloons.is_empty() { return [:lost] }
-  speaker_faults(line, balloons) + wording_faults(line, balloons.map(balloon => balloon.glyphs))
+  speaker_faults(line, balloons)
+    + wording_faults(line, balloons.map(balloon => balloon.text.glyphs))
 }
 
 spec fn differs(line: Line, start: Size, end: Size, lettered: [Glyph]) -> Bool {

@@ -1,6 +1,6 @@
 fn marked(lettered: Str, line: Str) -> Text {
   wanted = Wording.read(line)
-  both = differences(Wording.read(lettered), wanted, 0, wanted.size())
+  both = differences(BalloonText(Wording.read(lettered)), wanted, 0, wanted.size())
   "{both.lettered} / {both.wanted}"
 }
 
@@ -21,8 +21,12 @@ test "line breaks and guides are never marked" {
 }
 
 test "only the balloon's share of the line is shown" {
-  expect differences(Wording.read("Go home."), Wording.read("Wait. Go back. Now."), 5, 12)
-    == Highlighted { lettered: "Go [home].", wanted: "Go [back]." }
+  expect differences(
+    BalloonText(Wording.read("Go home.")),
+    Wording.read("Wait. Go back. Now."),
+    5,
+    12,
+  ) == Highlighted { lettered: "Go [home].", wanted: "Go [back]." }
 }
 
 test "a broken word that differs is marked whole" {

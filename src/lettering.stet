@@ -1,11 +1,10 @@
 // The lettering list: each page's panels, balloons and marks, in any order.
 import unicode
-import ./breaks { Glyph }
+import ./breaks { BalloonText }
 import ./entries { Mistake, Speaker }
 import ./gutters { Group }
 import ./marks { Mark, MarkRow }
 import ./rects { Length, Position, Rect }
-import ./wording { Wording }
 
 pub data Page {
   number: Int,
@@ -21,8 +20,7 @@ pub data Balloon {
   name: Text,
   rect: Rect,
   speaker: Speaker,
-  wording: Wording,           // Its text as it's shown, with every hyphen.
-  glyphs: List<Glyph>,        // Its text as it's compared.
+  text: BalloonText,
   attached_to: Size? = none,  // The position of the panel that its `attach` row names.
 }
 
@@ -79,8 +77,8 @@ fn Page.add_balloon(edit self, edit fields: Fields) {
     fail fields.mistake("page {@number} already has a balloon {name}")
   }
 
-  glyphs = breaks.find(speech.wording)
-  @balloons.push(Balloon { name, rect, speaker: speech.speaker, wording: speech.wording, glyphs })
+  text = BalloonText(speech.wording)
+  @balloons.push(Balloon { name, rect, speaker: speech.speaker, text })
 }
 
 // The part of an entry that hasn't been read yet.

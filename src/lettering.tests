@@ -9,11 +9,11 @@ test "pages are sorted, and hold their panels and balloons" {
 
   balloon = pages[1].balloons[0]
   expect (balloon.name, balloon.speaker.name) == ("a", "Old Man")
-  expect balloon.wording.show_all() == "Wait for me"
+  expect balloon.text.wording.show_all() == "Wait for me"
 }
 
 test "a balloon may still be blank" {
-  expect read("page 1\nballoon a 1 2 3 4 ハル:")[0].balloons[0].wording.size() == 0
+  expect read("page 1\nballoon a 1 2 3 4 ハル:")[0].balloons[0].text.wording.size() == 0
 }
 
 test "names may be used again on another page" {

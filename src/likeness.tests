@@ -1,4 +1,5 @@
 import random
+import ./samples
 import ./wording { Wording }
 
 // The textbook table, a row at a time.
@@ -43,7 +44,7 @@ test "only equal texts are 100 percent alike" {
 }
 
 test "a hyphen at the end of a row only counts if the line has it" {
-  lettered = breaks.find(Wording.read("we-\nll-\nkno-\nwn"))
+  lettered = samples.glyphs("we-\nll-\nkno-\nwn")
   expect of("wellknown".char_list(), lettered)
     == Likeness { common: 9, line_size: 9, lettered_size: 9 }
   expect of("well-known!".char_list(), lettered)
@@ -52,8 +53,8 @@ test "a hyphen at the end of a row only counts if the line has it" {
 
 test "and only if it's beside the same letter there" {
   line = "well-known".char_list()
-  expect of(line, breaks.find(Wording.read("ca-\nt"))).common == 0
-  expect of(line, breaks.find(Wording.read(each("cal-\nt", "ca-\nkt")))).common == 2
+  expect of(line, samples.glyphs("ca-\nt")).common == 0
+  expect of(line, samples.glyphs(each("cal-\nt", "ca-\nkt"))).common == 2
 }
 
 test "broken lettering is exactly like a line just when it says it" {
@@ -62,7 +63,7 @@ test "broken lettering is exactly like a line just when it says it" {
   for line in texts {
     var comparison = Comparison(line.chars)
     for text in texts {
-      lettered = breaks.find(text)
+      lettered = breaks.BalloonText(text).glyphs
       comparison.restart()
       comparison.add(lettered)
       expect comparison.likeness().is_exact() == breaks.says(lettered, line.chars)

@@ -30,7 +30,7 @@ type Matcher { lines: [Line], stops: [Stop], guessed: Set<(Size, Size)>, pairing
 
 fn Matcher.is_unpaired(self, line: Size) -> Bool { @pairing.pieces[line].is_empty() }
 
-fn Matcher.glyphs(self, balloon: Size) -> [Glyph] { @stops[balloon].balloon.glyphs }
+fn Matcher.glyphs(self, balloon: Size) -> [Glyph] { @stops[balloon].balloon.text.glyphs }
 
 fn Matcher.has_speaker(self, line: Size, balloon: Size) -> Bool {
   @lines[line].speaker.key == @stops[balloon].balloon.speaker.key

@@ -201,7 +201,7 @@ fn expect_ends_keep_their_places(edit rng: Rng) {
   file = samples.lettering_file(parts.map(words => "A:{words.join(" ")}").join("/"))
   stops = reading.follow(lettering.read(file)).stops
   pieces = pair(lines, stops).pieces[0]
-  said = stops.map(stop => Text.from_chars(stop.balloon.wording.chars))
+  said = stops.map(stop => Text.from_chars(stop.balloon.text.wording.chars))
   line = Text.from_chars(lines[0].wording.chars)
   if pieces.map(at => said[at]).join("") == line { return }
 

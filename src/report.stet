@@ -134,7 +134,7 @@ fn speaker_note(book: Review, balloon: Size, line: Size) -> Note {
 
 fn wording_note(book: Review, balloon: Size, line: Size, start: Size, end: Size) -> Note {
   wanted = book.lines[line]
-  marked = highlight.differences(book.stops[balloon].balloon.wording, wanted.wording, start, end)
+  marked = highlight.differences(book.stops[balloon].balloon.text, wanted.wording, start, end)
   Note {
     label: "wording",
     headline: "{name(book, balloon)} differs from script row {wanted.row}",
@@ -160,6 +160,7 @@ fn item_from(book: Review, page: Size, item: Item) -> Text {
 
 fn speech(book: Review, balloon: Size) -> Text {
   lettered = book.stops[balloon].balloon
-  words: Text = if lettered.wording.size() == 0 { "(blank)" } else { lettered.wording.show_all() }
+  wording = lettered.text.wording
+  words: Text = if wording.size() == 0 { "(blank)" } else { wording.show_all() }
   "{lettered.speaker.name}: {words}"
 }

@@ -229,14 +229,14 @@ fn of_line(
 
   pieces = pairing.pieces[line]
   balloons = pieces.map(balloon => stops[balloon].balloon)
-  prove balloons.map(balloon => balloon.glyphs) == pieces.map(at => rules.words(stops, at))
+  prove balloons.map(balloon => balloon.text.glyphs) == pieces.map(at => rules.words(stops, at))
   line_faults = faults.of_line(lines[line], balloons)
   found = line_faults.map(fault => locate(stops, line, pieces, around, fault))
   prove every cuts: List<Size> {
     if faults.corrects_shares(
       line_faults,
       lines[line],
-      balloons.map(balloon => balloon.glyphs),
+      balloons.map(balloon => balloon.text.glyphs),
       cuts,
     ) {
       rules.restores_by(cuts, found, stops, line, lines[line], pieces)

@@ -217,5 +217,5 @@ pub spec fn spells(stops: [Stop], balloons: [Size], line: Line) -> Bool {
 }
 
 pub spec fn words(stops: [Stop], balloon: Size) -> [Glyph] {
-  if balloon < stops.size { stops[balloon].balloon.glyphs } else { [] }
+  if balloon < stops.size { stops[balloon].balloon.text.glyphs } else { [] }
 }

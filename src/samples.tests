@@ -1,8 +1,10 @@
 // Short ways for a test to write the two files, and to see what the program makes of them.
+import ./breaks { BalloonText, Glyph }
 import ./lettering
 import ./report
 import ./review
 import ./script
+import ./wording { Wording }
 
 // A slash separates the lines.
 pub fn script_file(lines: Str) -> Text { lines.replace("/", "\n") }
@@ -22,6 +24,8 @@ pub fn lettering_file(pages: Str) -> Text {
 
   file
 }
+
+pub fn glyphs(lettered: Str) -> List<Glyph> { BalloonText(Wording.read(lettered)).glyphs }
 
 // What the program prints. A slash or a new row separates the script's lines.
 pub fn printed(script_lines: Str, lettering_list: Str) -> Text {

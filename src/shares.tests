@@ -7,7 +7,7 @@ import ./samples
 // A slash separates the balloons, both in `lettered` and in the result.
 fn divide(line: Str, lettered: Str) -> Text {
   wanted = Wording.read(line)
-  found = cuts(wanted, lettered.split('/').map(piece => breaks.find(Wording.read(piece))))
+  found = cuts(wanted, lettered.split('/').map(piece => samples.glyphs(piece)))
   List.filled_by(found.size - 1, at => wanted.show(found[at], found[at + 1])).join("/")
 }
 
@@ -96,7 +96,7 @@ fn expect_good_division(edit rng: Rng, is_japanese: Bool) {
   line = Wording.read(parts.join(""))
   edges = List.filled_by(parts.size + 1, count => Wording.read(parts[..count].join("")).size())
   pieces = List.filled_by(rng.between(2, 4), _ => {
-    breaks.find(Wording.read(any_parts(edit rng, language, 3).join("")))
+    samples.glyphs(any_parts(edit rng, language, 3).join(""))
   })
 
   found = cuts(line, pieces)

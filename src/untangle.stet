@@ -3,11 +3,9 @@
 // lettering that's right would get corrections.
 import ./breaks
 import ./closest { Fit, Sound, Speech }
-import ./entries { Speaker }
 import ./lettering { Balloon }
 import ./reading { Stop }
 import ./script { Line }
-import ./wording { Wording }
 
 // Panels with nearly the same text can fit in very many orders. After trying this many panels, the
 // search for an exact fit gives up.
@@ -58,7 +56,7 @@ fn openings(group: [Stop]) -> List<[Stop]> {
 }
 
 // This leaves out the hyphens that could be breaks, so the script may have a few more.
-fn char_count(stops: [Stop]) -> Size { stops.sum(stop => stop.balloon.glyphs.size) }
+fn char_count(stops: [Stop]) -> Size { stops.sum(stop => stop.balloon.text.glyphs.size) }
 
 // One character of the script.
 data Spot { line: Size, offset: Size }
@@ -97,7 +95,7 @@ fn Search.best_fit(edit self, expected: Int, lead_in: [Stop]) -> Fit? {
 
 fn Search.leads_to(self, lead_in: [Stop], start: Int) -> Bool {
   if lead_in.is_empty() { return start == 0 }
-  longest = lead_in.sum(stop => breaks.full_size(stop.balloon.glyphs))
+  longest = lead_in.sum(stop => breaks.full_size(stop.balloon.text.glyphs))
   for size in char_count(lead_in)..=min(longest, start) {
     if @end_of(lead_in, start - size) == start { return true }
   }
@@ -113,7 +111,7 @@ fn Search.closest_fit(self, middle: Int, lead_in: [Stop]) -> Fit? {
   start = max(middle - reach, 0)
   first = try @spots.get(start)
   last = @spots[min(middle + reach, @spots.size - 1)]
-  script = @lines[first.line..last.line + 1].map(line => sounds(line.speaker, line.wording))
+  script = @lines[first.line..last.line + 1].map(line => line_sounds(line))
   fit = try closest.fit(
     script,
     sounds_of(lead_in),
@@ -123,26 +121,30 @@ fn Search.closest_fit(self, middle: Int, lead_in: [Stop]) -> Fit? {
   Fit { ..fit, end: start - first.offset + fit.end }
 }
 
-fn sounds(speaker: Speaker, wording: Wording) -> Speech {
+fn line_sounds(line: Line) -> Speech {
   var found = Speech()
-  for char in wording.chars { found.push(Sound { char, speaker: speaker.key }) }
+  for char in line.wording.chars { found.push(Sound { char, speaker: line.speaker.key }) }
   found
 }
 
-fn sounds_of(stops: [Stop]) -> List<Speech> {
-  stops.map(stop => {
-    lettered = stop.balloon.wording
-    var found = sounds(stop.balloon.speaker, lettered)
-    for at in 0..found.size { found[at].is_optional = breaks.could_be_break(lettered, at) }
-    found
-  })
+fn balloon_sounds(balloon: Balloon) -> Speech {
+  speaker: Str = balloon.speaker.key
+  var found = Speech()
+  for glyph in balloon.text.glyphs {
+    if glyph.hyphen is some(char) { found.push(Sound { char, speaker, is_optional: true }) }
+    found.push(Sound { char: glyph.char, speaker })
+  }
+
+  found
 }
+
+fn sounds_of(stops: [Stop]) -> List<Speech> { stops.map(stop => balloon_sounds(stop.balloon)) }
 
 // Where the script has the longest balloon that it has at all. Slips on earlier pages may have put
 // `expected` far out.
 fn Search.landmark(self, expected: Int) -> Int? {
   stops = @panels.flat_map(panel => panel)
-  for stop in stops.sorted_by(stop => -stop.balloon.wording.size()) {
+  for stop in stops.sorted_by(stop => -stop.balloon.text.wording.size()) {
     panels: List<List<Stop>> = [[stop]]
     var alone = Search { lines: @lines, spots: @spots, panels }
     if alone.nearest_start(expected) is some(start) { return start }
@@ -184,7 +186,7 @@ fn Search.end_of(self, panel: [Stop], start: Size) -> Size? {
   for stop in panel {
     spot = try @spots.get(at)
     line = @lines[spot.line]
-    size = try breaks.end_in(stop.balloon.glyphs, line.wording.chars[spot.offset..])
+    size = try breaks.end_in(stop.balloon.text.glyphs, line.wording.chars[spot.offset..])
     if line.speaker.key != stop.balloon.speaker.key { return none }
     at += size
   }

@@ -8,8 +8,10 @@ const guide_end: Char = '》'
 pub type Wording { pub readonly chars: List<Char>, written: List<Letter> }
   where chars.size == written.size
 
-data Letter { char: Char, gap_before: Gap }
-type Gap = nothing | space | line_break
+data Letter { char: Char, spacing: Spacing }
+
+// What was typed between a character and the one before it.
+pub type Spacing = nothing | space | line_break
 
 const needs_word = "a guide in 《…》 must follow a kanji, a letter with case or a digit:"
   + " put ｜ before its word, or use 〈…〉 for a quotation"
@@ -27,32 +29,32 @@ pub fn Wording.read(text: Str) -> Wording {
 
   typed = scan(text.char_list())
   chars = composed(typed.chars)
-  Wording { chars: chars.map(half_width), written: with_gaps(chars, typed) }
+  Wording { chars: chars.map(half_width), written: with_spacing(chars, typed) }
 }
 
 // This way, が is one character even if an editor saved it as か and a voicing mark.
 fn composed(chars: [Char]) -> List<Char> { unicode.nfc(Text.from_chars(chars)).char_list() }
 
 // `chars` are the typed ones, composed. The two line up when both are taken apart.
-fn with_gaps(chars: [Char], typed: Scanned) -> List<Letter> {
-  var gaps = List<Gap>(), parts = List<Int>(), letters = List<Letter>()
+fn with_spacing(chars: [Char], typed: Scanned) -> List<Letter> {
+  var spacings = List<Spacing>(), parts = List<Int>(), letters = List<Letter>()
   for at, char in typed.chars {
-    gaps.push(typed.gaps[at])
+    spacings.push(typed.spacings[at])
     unicode.push_nfd_codes(edit parts, char)
-    gaps.grow_to(parts.size, :nothing)
+    spacings.grow_to(parts.size, :nothing)
   }
 
   parts.clear()
   for char in chars {
-    letters.push(Letter { char, gap_before: gaps[parts.size] })
+    letters.push(Letter { char, spacing: spacings[parts.size] })
     unicode.push_nfd_codes(edit parts, char)
   }
 
   letters
 }
 
-// The characters that are wording, and the gap before each.
-data Scanned { chars: List<Char>, gaps: List<Gap> }
+// The characters that are wording, and the spacing before each.
+data Scanned { chars: List<Char>, spacings: List<Spacing> }
 
 fn scan(text: [Char]) -> Scanned {
   claim if succeeds { result.chars == spoken(text) }
@@ -61,7 +63,10 @@ fn scan(text: [Char]) -> Scanned {
   claim succeeds
     == (not ends_in_guide(text) and every at, char in text { may_follow(text[..at], char) })
 
-  var chars = List<Char>(), gaps = List<Gap>(), gap = Gap.nothing, is_in_guide = false
+  var chars = List<Char>()
+  var spacings = List<Spacing>()
+  var spacing = Spacing.nothing
+  var is_in_guide = false
 
   // The positions in `chars` of the last guide, and of the first bar after it.
   var last_guide = 0, bar: Size? = none
@@ -89,22 +94,22 @@ fn scan(text: [Char]) -> Scanned {
     } else if is_in_guide {
       continue
     } else if char.is_space() {
-      gap = if char == '\n' or gap == :line_break { :line_break } else { :space }
+      spacing = if char == '\n' or spacing == :line_break { :line_break } else { :space }
     } else if is_bar(char) {
       bar = bar else chars.size
     } else if not is_unprinted(char) {
       chars.push(char)
-      gaps.push(gap)
-      gap = :nothing
+      spacings.push(spacing)
+      spacing = :nothing
     }
   }
 
   if is_in_guide { fail GuideError.unclosed }
-  Scanned { chars, gaps }
+  Scanned { chars, spacings }
 }
 
 fn ends_in_word(chars: [Char]) -> Bool {
-  chars.last_where(char => not is_accent(char)) is some(last) and takes_guide(half_width(last))
+  last_base(chars) is some(last) and takes_guide(half_width(last))
 }
 
 // A kanji, a letter that has case or a digit. After anything else, 《…》 is likelier a quotation.
@@ -113,12 +118,15 @@ fn takes_guide(char: Char) -> Bool {
   unicode.script(char) == :han or char is '〆' | '0'..='9' or has_case(char)
 }
 
-fn has_case(char: Char) -> Bool {
+pub fn has_case(char: Char) -> Bool {
   unicode.category(char) is :uppercase_letter | :lowercase_letter | :titlecase_letter
 }
 
 // An accent or a voicing mark is part of the character before it.
 pub fn is_accent(char: Char) -> Bool { unicode.category(char) == :nonspacing_mark }
+
+// The last character, apart from its accents.
+pub fn last_base(chars: [Char]) -> Char? { chars.last_where(char => not is_accent(char)) }
 
 // A bar marks where a guide's word begins.
 fn is_bar(char: Char) -> Bool { char is '｜' | '|' }
@@ -158,13 +166,12 @@ pub fn Wording.show(self, start: Size, end: Size) -> Text {
 
 pub fn Wording.show_all(self) -> Text { @show(0, @size()) }
 
-// Whether a space or a line break was typed before the character at `at`.
-pub fn Wording.has_gap_before(self, at: Size) -> Bool { @written[at].gap_before != :nothing }
+pub fn Wording.spacing_before(self, at: Size) -> Spacing { @written[at].spacing }
 
 // A line break stands for a space between English words, and for nothing in Japanese.
 pub fn Wording.has_space_before(self, at: Size) -> Bool {
   if at == 0 or at == @size() { return false }
-  match @written[at].gap_before {
+  match @written[at].spacing {
     :nothing => false
     :space => true
     :line_break => @written[at - 1..at + 1].all(letter => unicode.char_width(letter.char) < 2)
@@ -176,17 +183,6 @@ pub fn Wording.is_inside_word(self, at: Size) -> Bool {
   0 < at < @size()
     and not @has_space_before(at)
     and @chars[at - 1..at + 1].all(char => unicode.is_upper(char) or unicode.is_lower(char))
-}
-
-// Whether the character at `at` ends a row, straight after a letter that has case, and the next row
-// begins with another.
-pub fn Wording.ends_row_between_letters(self, at: Size) -> Bool {
-  at + 1 < @size()
-    and @written[at].gap_before == :nothing
-    and @written[at + 1].gap_before == :line_break
-    and @chars[..at].last_where(char => not is_accent(char)) is some(before)
-    and has_case(before)
-    and has_case(@chars[at + 1])
 }
 
 // Whether a new balloon could begin at `at` without breaking into a phrase.
