@@ -1,6 +1,6 @@
 // Works out which balloons letter which script line. Each pass pairs some of what the passes before
 // it left, so the surest evidence goes first.
-part runs, in_order, moves, pieces, repeats
+part runs, homes, unique, in_order, moves, pieces, repeats
 
 import ./breaks { Glyph }
 import ./likeness { Comparison, Likeness }
@@ -45,6 +45,17 @@ fn Matcher.compare(self, edit comparison: Comparison, balloons: [Size]) -> Liken
   comparison.restart()
   for balloon in balloons { comparison.add(@glyphs(balloon)) }
   comparison.likeness()
+}
+
+// Six Japanese characters or about four English words. Anything shorter may well be said twice.
+const distinctive_bytes = 18
+
+fn is_distinctive(chars: [Char]) -> Bool {
+  chars.sum(char => char.utf8_size()) >= distinctive_bytes
+}
+
+fn Matcher.has_distinctive_text(self, balloon: Size) -> Bool {
+  @glyphs(balloon).sum(glyph => glyph.char.utf8_size()) >= distinctive_bytes
 }
 
 fn numbers(start: Size, end: Size) -> List<Size> { List.filled_by(end - start, n => start + n) }
