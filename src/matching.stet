@@ -1,24 +1,23 @@
 // Works out which balloons letter which script line. Each pass pairs some of what the passes before
 // it left, so the surest evidence goes first.
-part runs, homes, unique, in_order, moves, pieces, repeats
+part runs, homes, unique, in_order, moves, crowded, pieces, repeats
 
 import ./breaks { Glyph }
 import ./likeness { Comparison, Likeness }
 import ./pairing { Pairing }
-import ./reading { Stop }
+import ./reading { GroupId, Stop }
 import ./rising
 import ./script { Line }
 import ./shares
 
-// `guessed` has the page and the group of any panels whose order among the stops is only a guess.
-pub fn pair(lines: [Line], stops: [Stop], take guessed: Set<(Size, Size)> = Set()) -> Pairing {
+// `guessed` has the groups of panels whose order among the stops is only a guess.
+pub fn pair(lines: [Line], stops: [Stop], guessed: Set<GroupId> = Set()) -> Pairing {
   claim result.pieces.size == lines.size and result.line_of.size == stops.size
 
-  var matcher = Matcher { lines, stops, guessed, pairing: Pairing(lines.size, stops.size) }
+  var matcher = Matcher { lines, stops, pairing: Pairing(lines.size, stops.size) }
   matcher.pair_unique()
   matcher.pair_in_order(:close)
-  matcher.release_guesses()
-  matcher.pair_moved()
+  matcher.pair_moved_or_guessed(guessed)
   matcher.gather_pieces(:close)
   matcher.pair_in_order(:rewritten)
   matcher.gather_pieces(:rewritten)
@@ -26,7 +25,7 @@ pub fn pair(lines: [Line], stops: [Stop], take guessed: Set<(Size, Size)> = Set(
   take matcher.pairing
 }
 
-type Matcher { lines: [Line], stops: [Stop], guessed: Set<(Size, Size)>, pairing: Pairing }
+type Matcher { lines: [Line], stops: [Stop], pairing: Pairing }
 
 fn Matcher.is_unpaired(self, line: Size) -> Bool { @pairing.pieces[line].is_empty() }
 

@@ -20,6 +20,11 @@ pub data Stop {
   placement: Placement,
 }
 
+// Tells a group of panels from every other in the book.
+pub data GroupId { page: Size, group: Size }
+
+pub fn Stop.group_id(self) -> GroupId { GroupId { page: @page, group: @group } }
+
 pub type Placement =
   | inside(panel: Text)
   | in_tangle                          // split between two of its panels, so its flag covers this

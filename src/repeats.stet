@@ -29,13 +29,11 @@ fn Matcher.uncross_repeats(edit self) {
 // The heirs of some trades that are in reading order. Unclear panels aren't judged against one
 // another, so repeats that crossed between them could hide a swap.
 fn Matcher.sorted_within_tangles(self, trades: [Trade]) -> List<Size> {
-  trades
-    .chunks_by(trade => (@first_stop(trade.owner).page, @first_stop(trade.owner).group))
-    .flat_map(in_group => {
-      heirs = in_group.map(trade => trade.heir)
-      panels = Set.of(in_group.map(trade => @first_stop(trade.owner).panel))
-      if panels.size > 1 { heirs.sorted() } else { heirs }
-    })
+  trades.chunks_by(trade => @first_stop(trade.owner).group_id()).flat_map(in_group => {
+    heirs = in_group.map(trade => trade.heir)
+    panels = Set.of(in_group.map(trade => @first_stop(trade.owner).panel))
+    if panels.size > 1 { heirs.sorted() } else { heirs }
+  })
 }
 
 fn Matcher.first_stop(self, line: Size) -> read Stop { @stops[@pairing.pieces[line][0]] }

@@ -4,7 +4,7 @@
 import ./breaks
 import ./closest { Fit, Sound, Speech }
 import ./lettering { Balloon }
-import ./reading { Stop }
+import ./reading { GroupId, Stop }
 import ./script { Line }
 
 // Panels with nearly the same text can fit in very many orders. After trying this many panels, the
@@ -17,8 +17,9 @@ const lead_in_balloons = 4
 // And how many after it, to show where it ends.
 const lead_out_balloons = 2
 
-// `guessed` has the page and the group of each tangle that couldn't be compared with the script.
-pub data Untangled { stops: List<Stop>, guessed: Set<(Size, Size)> }
+// `guessed` has the tangles that couldn't be compared with the script. crowded.stet deals with
+// them.
+pub data Untangled { stops: List<Stop>, guessed: Set<GroupId> }
 
 // Reorders the panels of each tangle so that they're read as a stretch of the script, or as nearly
 // as they can be. Each panel's balloons stay in their order.
@@ -26,8 +27,8 @@ pub fn by_script(lines: [Line], stops: [Stop]) -> Untangled {
   claim is_permutation(result.stops, stops)
 
   spots = lines_as_spots(lines)
-  groups = stops.chunks_by(stop => (stop.page, stop.group))
-  var ordered = List<Stop>(), guessed = Set<(Size, Size)>(), expected = 0
+  groups = stops.chunks_by(stop => stop.group_id())
+  var ordered = List<Stop>(), guessed = Set<GroupId>(), expected = 0
   for done, in_group in groups {
     invariant is_permutation(ordered, groups[..done].flat_map(group => group))
 
@@ -41,7 +42,7 @@ pub fn by_script(lines: [Line], stops: [Stop]) -> Untangled {
       )
       expected = fit.end
     } else {
-      if panels.size > 1 { _ = guessed.add((in_group[0].page, in_group[0].group)) }
+      if panels.size > 1 { _ = guessed.add(in_group[0].group_id()) }
       ordered.extend(in_group)
       expected = search.end_of(in_group, expected) else (expected + char_count(in_group))
     }
