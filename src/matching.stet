@@ -1,6 +1,6 @@
 // Works out which balloons letter which script line. Each pass pairs some of what the passes before
 // it left, so the surest evidence goes first.
-part runs, homes, unique, in_order, moves, crowded, pieces, repeats
+part runs, homes, unique, in_order, moves, crowded, pieces, piece_order, repeats
 
 import ./breaks { Glyph }
 import ./likeness { Comparison, Likeness }
@@ -15,12 +15,25 @@ pub fn pair(lines: [Line], stops: [Stop], guessed: Set<GroupId> = Set()) -> Pair
   claim result.pieces.size == lines.size and result.line_of.size == stops.size
 
   var matcher = Matcher { lines, stops, pairing: Pairing(lines.size, stops.size) }
+
+  // This settles most lines, and leaves gaps between them for the next pass.
   matcher.pair_unique()
+
+  // These go by the words. The first leaves the lines with no close run in their own gap, and the
+  // second those with none elsewhere either. The third adds balloons from outside a line's run, and
+  // may leave a correct one pushed off its end of the line, which the fourth puts back.
   matcher.pair_in_order(:close)
   matcher.pair_moved_or_guessed(guessed)
   matcher.gather_pieces(:close)
+  matcher.keep_ends_in_place()
+
+  // The balloons that are still free have to go by their places and speakers too, so no moves are
+  // looked for. After these, a line with no balloon is lost, and a free balloon is extra.
   matcher.pair_in_order(:rewritten)
   matcher.gather_pieces(:rewritten)
+  matcher.keep_ends_in_place()
+
+  // This pairs nothing new. It only trades balloons between lines that are the same.
   matcher.uncross_repeats()
   take matcher.pairing
 }

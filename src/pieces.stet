@@ -2,59 +2,34 @@
 // they're swapped, or one of them was rewritten.
 part of matching
 
-// A free balloon, and where it would go among a line's pieces. Lower demerits are better.
-data Piece { balloon: Size, position: Size, demerits: (Int, Int, Int) }
+// A free balloon that could join a line, with a slot for each position among the line's pieces.
+// Lower demerits are better.
+data Piece { balloon: Size, slots: List<Slot>, demerits: (Int, Int, Int) }
+
+data Slot {
+  position: Size,
+  gain: Int,        // How many more characters the pieces would have in common with the line.
+  inversions: Int,  // How many of them would be on the other side of it from where they're read.
+  fits: Bool,       // Whether it would look like a part of the line there.
+}
 
 fn Matcher.gather_pieces(edit self, standard: Standard) {
   homes = @homes()
   free = numbers(0, @stops.size).filter(balloon => @pairing.is_free(balloon))
   for line in 0..@lines.size {
     while @best_piece(line, homes[line], free, standard) is some(piece) {
-      @pairing.insert(line, @position_for(line, piece), piece.balloon)
+      @pairing.insert(line, piece.position_among(@pairing.pieces[line]), piece.balloon)
     }
-
-    @keep_ends_in_place(line)
   }
 }
 
-// A reworded piece may be more like its share on the wrong side of a correct one, just because the
-// share is smaller there. So it goes where it's read, unless that has less in common with the line.
-fn Matcher.position_for(self, line: Size, piece: Piece) -> Size {
-  pieces = @pairing.pieces[line]
-  as_read = pieces.count(other => other < piece.balloon)
-  if as_read == piece.position or not pieces.is_sorted() { return piece.position }
-
-  var comparison = Comparison(@lines[line].wording.chars)
-  if_left = @compare(edit comparison, with_piece(pieces, as_read, piece.balloon))
-  if_moved = @compare(edit comparison, with_piece(pieces, piece.position, piece.balloon))
-  if if_left.common < if_moved.common { piece.position } else { as_read }
-}
-
-fn with_piece(pieces: [Size], position: Size, balloon: Size) -> List<Size> {
-  pieces[..position] + [balloon] + pieces[position..]
-}
-
-// Unless the pieces spell the line, the one that's read first stays first if it says the line's
-// start, and likewise the last.
-fn Matcher.keep_ends_in_place(edit self, line: Size) {
-  wanted = @lines[line].wording.chars
-  pieces = @pairing.pieces[line]
-  [first, .., last] = pieces.sorted() else return
-  if @spells(line, pieces) { return }
-
-  opens = breaks.says_start(@glyphs(first), wanted)
-  closes = breaks.says_end(@glyphs(last), wanted)
-  in_order = pieces.sorted_by(piece => (not (opens and piece == first), closes and piece == last))
-  @pairing.release(line)
-  @pairing.append(line, in_order)
-}
-
+// The balloon that fits the line best in any slot. piece_order.stet decides where it goes.
 fn Matcher.best_piece(self, line: Size, home: Home, free: [Size], standard: Standard) -> Piece? {
-  pieces = @pairing.pieces[line]
   var comparison = Comparison(@lines[line].wording.chars), best: Piece? = none
-  so_far = @compare(edit comparison, pieces)
+  so_far = @compare(edit comparison, @pairing.pieces[line])
   if so_far.common == so_far.line_size { return none }
 
+  var slots = List<Slot>()
   for balloon in free {
     if not @pairing.is_free(balloon) { continue }
     is_likely = @is_likely_piece(line, home, balloon)
@@ -66,23 +41,34 @@ fn Matcher.best_piece(self, line: Size, home: Home, free: [Size], standard: Stan
       close_percent
     }
 
-    for position in 0..=pieces.size {
-      extended = with_piece(pieces, position, balloon)
-      gain = @compare(edit comparison, extended).common - so_far.common
-      fits = @adds_words(line, extended, position, gain, needed_percent)
-        or (standard == :rewritten and @fills_room(line, extended, position, so_far))
-      if not fits { continue }
+    slots.clear()
+    var pieces = [balloon] + @pairing.pieces[line]
+    for position in 0..pieces.size {
+      if position > 0 { pieces.swap(position - 1, position) }
+      gain = @compare(edit comparison, pieces).common - so_far.common
+      fits = @adds_words(line, pieces, position, gain, needed_percent)
+        or (standard == :rewritten and @fills_room(line, pieces, position, so_far))
+      slots.push(Slot { position, gain, inversions: inversions(pieces, position), fits })
+    }
 
-      inversions = pieces[..position].count(other => other > balloon)
-        + pieces[position..].count(other => other < balloon)
-      demerits = (-gain, inversions, home.distance(balloon))
-      if best is not some(rival) or demerits < rival.demerits {
-        best = Piece { balloon, position, demerits }
-      }
+    slot = best_slot(slots, each => each.fits) else continue
+    demerits = (-slot.gain, slot.inversions, home.distance(balloon))
+    if best is not some(rival) or demerits < rival.demerits {
+      best = Piece { balloon, slots, demerits }
     }
   }
 
   best
+}
+
+fn inversions(pieces: [Size], position: Size) -> Int {
+  balloon = pieces[position]
+  pieces[..position].count(other => other > balloon)
+    + pieces[position..].count(other => other < balloon)
+}
+
+fn best_slot(slots: [Slot], is_allowed: fn(Slot) -> Bool) -> Slot? {
+  slots.filter(is_allowed).min_by(slot => (-slot.gain, slot.inversions))
 }
 
 // A few characters prove little, unless the balloon's place or its speaker backs them up.
