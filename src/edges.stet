@@ -1,28 +1,50 @@
-// Where in a line one balloon could end and the next begin.
+// Where words end. That depends on what it's asked for.
+//
+// To compare two texts, a word is just a run of letters, so that a difference is kept small.
+// "didn't" is then two words, and "well-liked" differs from "well-known" only in its second.
+//
+// To divide a line among balloons, a word has its digits and signs too, since nobody would letter
+// "didn'" in one balloon and "t" in the next.
 import unicode
-import ./breaks
 import ./wording { Wording }
 
+// Japanese has no case, so it's compared a character at a time.
+pub fn is_inside_compared_word(text: Wording, at: Size) -> Bool {
+  0 < at < text.size()
+    and not text.has_space_before(at)
+    and text.chars[at - 1..at + 1].all(char => unicode.is_upper(char) or unicode.is_lower(char))
+}
+
+// Of two cuts that are otherwise as good, one at a space or a pause in the speech is preferred.
+// This only breaks ties, and doesn't say that a line may be divided there.
+pub fn is_preferred_cut(line: Wording, at: Size) -> Bool {
+  if at == 0 or at == line.size() { return false }
+  line.has_space_before(at)
+    or (line.chars[at - 1] is '、' | '。' | ',' | '.' | '!' | '?' | '…'
+      and unicode.is_letter(line.chars[at]))
+}
+
+// Whether one balloon could end at some place in a line, and the next begin.
 pub type Edge =
-  | visible  // After a space, a line break or punctuation.
-  | hidden   // In Japanese, where a word may end or may not.
-  | joined   // Inside a word, or between a word and a sign that belongs with it.
+  | visible    // After a space, a line break or punctuation.
+  | hidden     // In Japanese, where a word may end or may not.
+  | forbidden  // Inside a word, or between a word and a sign that belongs with it.
 
 // The edge between the character at `at` and the one before it.
-pub fn before(line: Wording, at: Size) -> Edge {
+pub fn for_dividing(line: Wording, at: Size) -> Edge {
   require 0 < at < line.chars.size
 
   (previous, next) = (line.chars[at - 1], line.chars[at])
-  if is_opening(previous) or trails(line, at) { return :joined }
+  if is_opening(previous) or trails(line, at) { return :forbidden }
   if is_spaced(line, at) { return :visible }
 
   // These may be part of the word after them, as in "didn't" and "$5".
   could_lead = previous is '\'' | '’' | '"' or unicode.category(previous) == :currency_symbol
   if not is_sign(previous) or could_lead {
-    return if is_japanese(previous) or is_japanese(next) { :hidden } else { :joined }
+    return if is_japanese(previous) or is_japanese(next) { :hidden } else { :forbidden }
   }
 
-  if is_japanese(next) or signs_end_word(line, at) { :visible } else { :joined }
+  if is_japanese(next) or signs_end_word(line, at) { :visible } else { :forbidden }
 }
 
 pub fn is_sign(char: Char) -> Bool { unicode.is_punctuation_or_symbol(char) }

@@ -3,8 +3,8 @@ fn marked(text: Str) -> Text {
   line = Wording.read(text)
   var shown = ""
   for at, char in line.chars {
-    if at > 0 and before(line, at) == :visible { shown.push('/') }
-    if at > 0 and before(line, at) == :hidden { shown.push('+') }
+    if at > 0 and for_dividing(line, at) == :visible { shown.push('/') }
+    if at > 0 and for_dividing(line, at) == :hidden { shown.push('+') }
     shown.push_char(char)
   }
 
@@ -31,4 +31,12 @@ test "Japanese only shows an edge after a space, a line break or punctuation" {
   expect marked("あ　い\nう、え，Ａ！？お") == "あ/い/う、/え,/A!?/お"
   expect marked("彼は「ルー。」とDNAを") == "彼+は+「ル+ー。」/と+DNA+を"
   expect marked("え。……あ♪ね\n。") == "え。/……/あ♪/ね。"
+}
+
+test "an apostrophe or a hyphen ends a word for comparing, but not for dividing" {
+  line = Wording.read(each("didn't", "well-known"))
+  expect is_inside_compared_word(line, 3)
+  for at in [4, 5] {
+    expect not is_inside_compared_word(line, at) and for_dividing(line, at) == :forbidden
+  }
 }

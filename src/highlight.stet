@@ -1,6 +1,7 @@
 // Marks what differs between a balloon and its share of the line, character by character.
 import diff
 import ./breaks { BalloonText, Glyph }
+import ./edges
 import ./wording { Wording }
 
 pub data Highlighted { lettered: Text, wanted: Text }
@@ -25,7 +26,8 @@ pub fn differences(balloon: BalloonText, line: Wording, start: Size, end: Size) 
 
   // Any hyphen that could still be a break is one, so its word goes on across it.
   found = differing_words(glyphs, share, at => {
-    hyphen_before(glyphs, at) is not none or balloon.wording.is_inside_word(offsets[at])
+    hyphen_before(glyphs, at) is not none
+      or edges.is_inside_compared_word(balloon.wording, offsets[at])
   })
 
   in_balloon = found.map(each => (offsets[each.start.lettered], offsets[each.end.lettered]))
@@ -44,7 +46,11 @@ fn with_own_hyphens(balloon: BalloonText, share: Share) -> List<Glyph> {
 
   // Any of them may yet be the script's own, so here each ends a word, as in "well-" above "liked".
   offsets = breaks.offsets(glyphs)
-  found = differing_words(glyphs, share, at => balloon.wording.is_inside_word(offsets[at]))
+  found = differing_words(
+    glyphs,
+    share,
+    at => edges.is_inside_compared_word(balloon.wording, offsets[at]),
+  )
 
   var own = Set<Size>()
   for Difference { start, end } in found {
@@ -112,7 +118,7 @@ fn common_stretches(lettered: [Char], share: Share) -> List<Common> {
 fn whole_words(common: Common, line: Wording, is_in_lettered_word: fn(Size) -> Bool) -> Common? {
   word_ends = List.filled_by(common.size + 1, offset => offset).filter(offset => {
     not is_in_lettered_word(common.lettered + offset)
-      and not line.is_inside_word(common.wanted + offset)
+      and not edges.is_inside_compared_word(line, common.wanted + offset)
   })
 
   [first, .., last] = word_ends else return none

@@ -1,4 +1,6 @@
 // Divides a line among the balloons that it spans, so that each can be told what it should say.
+// `closest_cuts` compares the balloons with the line, and `cuts` mends its answer for the letterer,
+// so each ends words in its own way (edges.stet).
 import ./breaks { Glyph }
 import ./edges
 import ./likeness
@@ -37,6 +39,18 @@ pub fn cuts(line: Wording, pieces: [List<Glyph>]) -> List<Size> {
   found
 }
 
+// How well a cut suits the letterer. Each field outranks those below it, and more is better.
+data Neatness {
+  both_sides_have_words: Bool,
+  every_balloon_has_words: Bool,
+  kept: Int,               // How many lettered characters stay.
+  spares_a_balloon: Bool,  // One of the two beside the cut could stay as it is.
+  is_preferred: Bool,
+  cut: Size,  // Words that could go in either balloon go in the first.
+}
+
+Neatness is Ordered
+
 // Where the first piece's share should end, if they all have to change to say `start..end`.
 fn neatest_cut(line: Wording, start: Size, end: Size, pieces: [List<Glyph>]) -> Size {
   require start <= end
@@ -50,15 +64,15 @@ fn neatest_cut(line: Wording, start: Size, end: Size, pieces: [List<Glyph>]) -> 
 
   best = choices.max_by(cut => {
     (share, left) = (line.chars[start..cut], line.chars[cut..end])
-    both_have_words = is_enough(share, pieces[0]) and is_enough(left, rest)
-    (
-      both_have_words,
-      both_have_words and cut <= latest,
-      kept[cut - start],
-      breaks.says(pieces[0], share) or breaks.says_start(pieces[1], left),
-      line.is_pause(cut),
+    both_sides_have_words = is_enough(share, pieces[0]) and is_enough(left, rest)
+    Neatness {
+      both_sides_have_words,
+      every_balloon_has_words: both_sides_have_words and cut <= latest,
+      kept: kept[cut - start],
+      spares_a_balloon: breaks.says(pieces[0], share) or breaks.says_start(pieces[1], left),
+      is_preferred: edges.is_preferred_cut(line, cut),
       cut,
-    )
+    }
   })
 
   best else panic("there's always a cut to choose")
@@ -80,9 +94,9 @@ fn latest_cut(line: Wording, start: Size, end: Size, pieces: [List<Glyph>]) -> S
 }
 
 fn may_divide(line: Wording, cut: Size, before: [Glyph], after: [Glyph]) -> Bool {
-  match edges.before(line, cut) {
+  match edges.for_dividing(line, cut) {
     :visible => true
-    :joined => false
+    :forbidden => false
     // The letterer has already ended or begun a balloon with that character.
     :hidden => before.last()?.char == line.chars[cut - 1] or after.first()?.char == line.chars[cut]
   }
@@ -115,6 +129,18 @@ pub fn closest_cuts(line: Wording, pieces: [List<Glyph>]) -> List<Size> {
   found
 }
 
+// How close a cut is to the lettering. Each field outranks those below it, and more is better. The
+// last three decide where words go that are missing between two balloons.
+data Closeness {
+  keeps_words_whole: Bool,  // Or it splits one just where the letterer did.
+  kept: Int,                // How many lettered characters stay.
+  leaves_one_side: Bool,    // All that's before the cut, or all that's after it, is right as it is.
+  is_preferred: Bool,
+  cut: Size,
+}
+
+Closeness is Ordered
+
 // Where the share of `piece` should end, if it begins at `start` and `rest` is lettered after it.
 fn closest_cut(line: Wording, start: Size, piece: [Glyph], rest: [Glyph]) -> Size {
   claim start <= result <= line.chars.size
@@ -124,14 +150,18 @@ fn closest_cut(line: Wording, start: Size, piece: [Glyph], rest: [Glyph]) -> Siz
   piece_end = breaks.end_in(piece, remaining)
   longest_rest = breaks.full_size(rest)
 
-  // Words that are missing between two balloons could go in either. So prefer the cut that leaves
-  // one side as it is, then one at a pause, and then the latest.
   size = List.filled_by(remaining.size + 1, size => size).find_max_by(size => {
     leaves_one_side = piece_end == size
       or (rest.size <= remaining.size - size <= longest_rest
         and breaks.says(rest, remaining[size..]))
-    breaks_word = line.is_inside_word(start + size) and not leaves_one_side
-    (not breaks_word, kept[size], leaves_one_side, line.is_pause(start + size), size)
+    cut = start + size
+    Closeness {
+      keeps_words_whole: leaves_one_side or not edges.is_inside_compared_word(line, cut),
+      kept: kept[size],
+      leaves_one_side,
+      is_preferred: edges.is_preferred_cut(line, cut),
+      cut,
+    }
   })
 
   start + (size else panic("there's always a cut to choose"))

@@ -178,21 +178,6 @@ pub fn Wording.has_space_before(self, at: Size) -> Bool {
   }
 }
 
-// Whether `at` is between two letters of a word in an alphabet. Japanese doesn't mark its words.
-pub fn Wording.is_inside_word(self, at: Size) -> Bool {
-  0 < at < @size()
-    and not @has_space_before(at)
-    and @chars[at - 1..at + 1].all(char => unicode.is_upper(char) or unicode.is_lower(char))
-}
-
-// Whether a new balloon could begin at `at` without breaking into a phrase.
-pub fn Wording.is_pause(self, at: Size) -> Bool {
-  if at == 0 or at == @size() { return false }
-  @has_space_before(at)
-    or (@chars[at - 1] is '、' | '。' | ',' | '.' | '!' | '?' | '…'
-      and unicode.is_letter(@chars[at]))
-}
-
 spec fn ends_in_guide(text: [Char]) -> Bool {
   last = text.last() else return false
   last == '《' or (last != '》' and ends_in_guide(text[..text.size - 1]))
