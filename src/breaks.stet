@@ -17,7 +17,7 @@ pub fn BalloonText.new(take lettered: Wording) -> BalloonText {
 
 // A character of a balloon, and any hyphen just before it that could be a break.
 pub data Glyph { char: Char, hyphen: Char? = none }
-  where hyphen is not some(mark) or (is_hyphen(mark) and not is_hyphen(char))
+  where hyphen is not some(typed) or (is_hyphen(typed) and not is_hyphen(char))
 
 // A Wording has already turned the full-width hyphen into the first of these.
 pub fn is_hyphen(char: Char) -> Bool { char is '-' | '\u{2010}' }
@@ -40,9 +40,9 @@ fn find(lettered: Wording) -> List<Glyph> {
   spec var done = 0
   for at, char in lettered.chars {
     invariant 0 <= done <= at and reads_as(glyphs, lettered.chars[..done])
-    invariant if hyphen is some(mark) {
+    invariant if hyphen is some(typed) {
       done == at - 1
-        and mark == lettered.chars[done]
+        and typed == lettered.chars[done]
         and at < lettered.chars.size
         and not is_hyphen(lettered.chars[at])
     } else {

@@ -9,8 +9,8 @@ import ./samples
 
 // Panels are named by their positions.
 data Sketch { panels: List<Rect>, balloons: List<Drawn> = [], read_rows: List<Group> = [] }
-data Drawn { name: Size, rect: Rect, said: Said, mark: Mark = :unmarked }
-type Mark = unmarked | attached(panel: Size) | unscripted
+data Drawn { name: Size, rect: Rect, said: Said, mark: ModelMark = :unmarked }
+type ModelMark = unmarked | attached(panel: Size) | unscripted
 
 fn numbers(count: Size) -> Group { List.filled_by(count, at => at) }
 
@@ -41,7 +41,7 @@ fn Sketch.add_balloons(edit self, edit rng: Rng, dialogue: [Said], chance: F64) 
     // No two are the same height, so the order of the rows makes no difference.
     rect = Rect { left: 25 * rng.below(20), top: 25 * rng.below(28), width: 50, height: 50 + name }
     touched = numbers(@panels.size).filter(at => @panels[at].shared_area(rect) > 0)
-    mark: Mark = if rng.chance(0.2) {
+    mark: ModelMark = if rng.chance(0.2) {
       :unscripted
     } else if rng.chance(chance) {
       :attached(rng.choice(touched) else rng.below(@panels.size))

@@ -1,17 +1,17 @@
 import random { Rng }
 
 // The balloons are given by their turns, in the script's order.
-fn marks_at(turns: [Turn]) -> List<Mark> {
-  List.filled_by(turns.size, at => Mark { balloon: at, turn: turns[at], rank: at })
+fn ranked_at(turns: [Turn]) -> List<RankedBalloon> {
+  List.filled_by(turns.size, at => RankedBalloon { balloon: at, turn: turns[at], rank: at })
 }
 
 // Each balloon is in a panel of its own, and is given by that panel's group.
 fn reports(groups: [Size]) -> List<Text> {
   turns =
     List.filled_by(groups.size, at => Turn { page: 0, group: groups[at], panel: at, position: 0 })
-  find(marks_at(turns)).map(each => match each {
-    :too_early(mark, after) => "{mark.balloon} after {after.balloon}"
-    :too_late(mark, before) => "{mark.balloon} before {before.balloon}"
+  find(ranked_at(turns)).map(each => match each {
+    :too_early(mover, after) => "{mover.balloon} after {after.balloon}"
+    :too_late(mover, before) => "{mover.balloon} before {before.balloon}"
   })
 }
 
@@ -32,11 +32,11 @@ test "any groups can be judged" (groups: List<GroupNumber>) {
 }
 
 // Up to ten balloons, on two pages of two tangles of two panels.
-fn random_marks(edit rng: Rng) -> List<Mark> {
+fn random_balloons(edit rng: Rng) -> List<RankedBalloon> {
   var positions = List.filled_by<Size>(rng.below(11), at => at)
   rng.shuffle(edit positions)
   page_count = rng.between(1, 2)
-  marks_at(positions.map(position => {
+  ranked_at(positions.map(position => {
     group: Size? = if rng.chance(0.15) { none } else { rng.below(2) }
     panel: Size? = if group is none or rng.chance(0.15) { none } else { rng.below(2) }
     Turn { page: rng.below(page_count), group, panel, position }
@@ -44,16 +44,16 @@ fn random_marks(edit rng: Rng) -> List<Mark> {
 }
 
 // Tries it with and without each balloon.
-fn most_that_can_stay(marks: [Mark]) -> Int {
-  first = marks.first() else return 0
-  compatible = marks[1..].filter(later => not later.turn.is_before(first.turn))
-  max(most_that_can_stay(marks[1..]), 1 + most_that_can_stay(compatible))
+fn most_that_can_stay(balloons: [RankedBalloon]) -> Int {
+  first = balloons.first() else return 0
+  compatible = balloons[1..].filter(later => not later.turn.is_before(first.turn))
+  max(most_that_can_stay(balloons[1..]), 1 + most_that_can_stay(compatible))
 }
 
 test "no fewer balloons could be blamed" (seed: u32) {
   var rng = random.new(seed)
   for _ in 0..20 {
-    marks = random_marks(edit rng)
-    expect find(marks).size == marks.size - most_that_can_stay(marks)
+    balloons = random_balloons(edit rng)
+    expect find(balloons).size == balloons.size - most_that_can_stay(balloons)
   }
 }

@@ -97,7 +97,7 @@ fn placement_note(book: Review, balloon: Size) -> Note {
 }
 
 fn order_note(book: Review, page: Size, misplaced: Misplaced, companions: Companions) -> Note {
-  balloon = misplaced.mark().balloon
+  balloon = misplaced.mover().balloon
   problem = match misplaced {
     :too_early(_, after) => "too early, and belongs after {name_from(book, page, after.balloon)}"
     :too_late(_, before) => "too late, and belongs before {name_from(book, page, before.balloon)}"
@@ -134,11 +134,11 @@ fn speaker_note(book: Review, balloon: Size, line: Size) -> Note {
 
 fn wording_note(book: Review, balloon: Size, line: Size, start: Size, end: Size) -> Note {
   wanted = book.lines[line]
-  marked = highlight.differences(book.stops[balloon].balloon.text, wanted.wording, start, end)
+  shown = highlight.differences(book.stops[balloon].balloon.text, wanted.wording, start, end)
   Note {
     label: "wording",
     headline: "{name(book, balloon)} differs from script row {wanted.row}",
-    details: ["lettered: {marked.lettered}", "script:   {marked.wanted}"],
+    details: ["lettered: {shown.lettered}", "script:   {shown.wanted}"],
   }
 }
 

@@ -280,8 +280,8 @@ fn Outcome.headline(self, problem: review.Problem) -> (Text, Size)? {
     :extra(extra) => ("extra     ", extra, "pairs with no")
     :wrong_speaker(wrong, _) => ("speaker   ", wrong, "should be spoken")
     :outdated(outdated, _, _, _) => ("wording   ", outdated, "differs from")
-    :out_of_order(:too_early(mark, _), _) => ("order     ", mark.balloon, "is read too early")
-    :out_of_order(:too_late(mark, _), _) => ("order     ", mark.balloon, "is read too late")
+    :out_of_order(:too_early(mover, _), _) => ("order     ", mover.balloon, "is read too early")
+    :out_of_order(:too_late(mover, _), _) => ("order     ", mover.balloon, "is read too late")
     :lost(_, _) | :unclear_layout(_) | :unclear_placement(_) => return none
   }
 

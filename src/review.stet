@@ -2,7 +2,7 @@
 import ./faults { Fault }
 import ./lettering { Balloon, Page }
 import ./matching
-import ./misplacement { Mark, Misplaced }
+import ./misplacement { RankedBalloon, Misplaced }
 import ./pairing { Item, Pairing }
 import ./reading { Stop, Tangle }
 import ./rules
@@ -147,9 +147,9 @@ fn gather(lines: [Line], stops: [Stop], pairing: Pairing, tangles: [Tangle]) -> 
   })
 
   items = pairing.items()
-  moving = Set.of(misplaced.map(each => each.mark().balloon))
+  moving = Set.of(misplaced.map(each => each.mover().balloon))
   orders = misplaced.map(each => {
-    balloon = each.mark().balloon
+    balloon = each.mover().balloon
     at_balloon(stops, balloon, :out_of_order(each, companions(items, moving, balloon)))
   })
 
@@ -160,7 +160,7 @@ fn gather(lines: [Line], stops: [Stop], pairing: Pairing, tangles: [Tangle]) -> 
       + of_lines(lines, stops, pairing, neighbors(pairing, moving))
   )
 
-  prove every each in misplaced { rules.moves(found, each.mark().balloon) }
+  prove every each in misplaced { rules.moves(found, each.mover().balloon) }
   found
 }
 
@@ -252,30 +252,30 @@ fn find_misplaced(stops: [Stop], pairing: Pairing) -> List<Misplaced> {
   claim every first in 0..stops.size {
     every second in 0..stops.size {
       if rules.is_reversed(stops, pairing, first, second) {
-        result.any(each => each.mark().balloon == first or each.mark().balloon == second)
+        result.any(each => each.mover().balloon == first or each.mover().balloon == second)
       }
     }
   }
 
-  misplacement.find(marks(stops, pairing))
+  misplacement.find(ranked_balloons(stops, pairing))
 }
 
-fn marks(stops: [Stop], pairing: Pairing) -> List<Mark> {
+fn ranked_balloons(stops: [Stop], pairing: Pairing) -> List<RankedBalloon> {
   proved require pairing.line_of.size == stops.size
-  claim every mark in result {
-    mark.balloon < stops.size
-      and mark.turn == stops[mark.balloon].turn()
-      and pairing.rank(mark.balloon) == some(mark.rank)
+  claim every ranked in result {
+    ranked.balloon < stops.size
+      and ranked.turn == stops[ranked.balloon].turn()
+      and pairing.rank(ranked.balloon) == some(ranked.rank)
   }
 
   claim every balloon in 0..stops.size {
-    pairing.rank(balloon) is none or result.any(mark => mark.balloon == balloon)
+    pairing.rank(balloon) is none or result.any(ranked => ranked.balloon == balloon)
   }
 
-  var found = List<Mark>()
+  var found = List<RankedBalloon>()
   for balloon, script_rank in pairing.script_ranks() {
     if script_rank is some(rank) {
-      found.push(Mark { balloon, turn: stops[balloon].turn(), rank })
+      found.push(RankedBalloon { balloon, turn: stops[balloon].turn(), rank })
     }
   }
 

@@ -54,8 +54,10 @@ test "a line that's said twice isn't paired crosswise because of an unclear layo
 }
 
 test "dialogue that's misplaced however the layout is read comes after the flag" {
-  expect problems("A:四/A:一/A:二/A:三", inset_page)
-    is [(1, :unclear_layout(_)), (1, :out_of_order(:too_late(Mark { balloon: 3, .. }, _), _))]
+  expect problems("A:四/A:一/A:二/A:三", inset_page) is [
+    (1, :unclear_layout(_)),
+    (1, :out_of_order(:too_late(RankedBalloon { balloon: 3, .. }, _), _)),
+  ]
 }
 
 test "so does a swap inside one of the unclear panels" {
@@ -117,7 +119,13 @@ test "a balloon outside the panels is out of order if it's on the wrong page" {
   file = samples.lettering_file("A:二/A:三//A:四") + "balloon stray 0 500 9 9 A:一"
   expect problems("A:一/A:二/A:三/A:四", file) is [
     (2, :unclear_placement(3)),
-    (2, :out_of_order(:too_late(Mark { balloon: 3, .. }, Mark { balloon: 0, .. }), _)),
+    (
+      2,
+      :out_of_order(
+        :too_late(RankedBalloon { balloon: 3, .. }, RankedBalloon { balloon: 0, .. }),
+        _,
+      ),
+    ),
   ]
 }
 

@@ -21,7 +21,7 @@ pub spec fn is_true(
   match correction.problem {
     :unclear_layout(tangle) => tangle.page == page
     :out_of_order(misplaced, _) =>
-      is_on(stops, misplaced.mark().balloon, page) and is_misplaced(stops, pairing, misplaced)
+      is_on(stops, misplaced.mover().balloon, page) and is_misplaced(stops, pairing, misplaced)
     :unclear_placement(balloon) => is_on(stops, balloon, page) and is_astray(stops[balloon])
     :extra(balloon) => is_on(stops, balloon, page) and pairing.line_of.get(balloon) is some(none)
     :lost(line, _) => line < pairing.pieces.size and pairing.pieces[line].is_empty()
@@ -121,21 +121,21 @@ pub spec fn agrees_with_read_rows(stops: [Stop], pairing: Pairing, at: Int, page
 
 pub spec fn moves(corrections: [Correction], balloon: Int) -> Bool {
   corrections.any(
-    each => each.problem is :out_of_order(misplaced, _) and misplaced.mark().balloon == balloon
+    each => each.problem is :out_of_order(misplaced, _) and misplaced.mover().balloon == balloon
   )
 }
 
 pub spec fn is_misplaced(stops: [Stop], pairing: Pairing, misplaced: Misplaced) -> Bool {
   match misplaced {
-    :too_early(mark, after) => is_reversed(stops, pairing, mark.balloon, after.balloon)
-    :too_late(mark, before) => is_reversed(stops, pairing, before.balloon, mark.balloon)
+    :too_early(mover, after) => is_reversed(stops, pairing, mover.balloon, after.balloon)
+    :too_late(mover, before) => is_reversed(stops, pairing, before.balloon, mover.balloon)
   }
 }
 
 // Whether the balloon to move and the one to move it past are in different panels of the tangle.
 pub spec fn crosses(tangle: Tangle, stops: [Stop], misplaced: Misplaced) -> Bool {
   match misplaced {
-    :too_early(mark, other) | :too_late(mark, other) => stops.get(mark.balloon) is some(first)
+    :too_early(mover, other) | :too_late(mover, other) => stops.get(mover.balloon) is some(first)
       and stops.get(other.balloon) is some(second)
       and reading.is_in(tangle, first)
       and reading.is_in(tangle, second)

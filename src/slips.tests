@@ -80,7 +80,7 @@ fn Outcome.corrects(self, problem: Problem, slip: Slip, slipped: Slipped) -> Boo
       | (:change_word, :outdated(balloon, line, _, _)) =>
         @listed[balloon] == at and line == slipped.victim
     (:swap_balloons, :out_of_order(misplaced, _)) =>
-      (@listed[misplaced.mark().balloon] - at).abs() <= 1
+      (@listed[misplaced.mover().balloon] - at).abs() <= 1
     else => false
   }
 }
@@ -231,7 +231,7 @@ fn expect_swap_in_unclear_panel(seed: u32) {
   outcome = check(edit rng, lines, balloons, :tangled)
   problems = outcome.besides_flags()
   expect problems is [:out_of_order(misplaced, _)]
-    and outcome.listed[misplaced.mark().balloon] / 2 == first / 2
+    and outcome.listed[misplaced.mover().balloon] / 2 == first / 2
 }
 
 test "two balloons that are swapped in an unclear panel get one correction" (seed: u32) {
@@ -253,7 +253,7 @@ test "whatever was lettered, making the corrections gives the script" (seed: u32
     match problem {
       :lost(line, _) => _ = lost.add(line)
       :extra(balloon) => removed.push(listed[balloon])
-      :out_of_order(misplaced, _) => _ = moved.add(listed[misplaced.mark().balloon])
+      :out_of_order(misplaced, _) => _ = moved.add(listed[misplaced.mover().balloon])
       :wrong_speaker(balloon, line) => balloons[listed[balloon]].speaker = lines[line].speaker
       :outdated(balloon, line, start, end) =>
         balloons[listed[balloon]].words = lines[line].words[start..end]

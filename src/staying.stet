@@ -3,19 +3,19 @@
 //
 // The balloons divide into *blocks*, which are surely read one after another. A block with several
 // balloons divides into *strands*, which may be read in any order, and each of those into blocks.
-import ./misplacement { Mark }
+import ./misplacement { RankedBalloon }
 
-pub fn most(marks: [Mark]) -> List<Mark> {
-  most_of_sorted(marks.sorted_by(mark => {
-    turn = mark.turn
+pub fn most(balloons: [RankedBalloon]) -> List<RankedBalloon> {
+  most_of_sorted(balloons.sorted_by(ranked => {
+    turn = ranked.turn
     (turn.page, turn.group else -1, turn.panel else -1, turn.position)
   }))
 }
 
-fn most_of_sorted(marks: [Mark]) -> List<Mark> {
-  blocks = blocks_of(marks)
+fn most_of_sorted(balloons: [RankedBalloon]) -> List<RankedBalloon> {
+  blocks = blocks_of(balloons)
   search = Search(blocks)
-  var kept = List<Mark>(), next: Size? = search.ends.last()
+  var kept = List<RankedBalloon>(), next: Size? = search.ends.last()
   while next is some(at) {
     choice = search.choices[at]
     block = blocks[choice.block]
@@ -23,7 +23,9 @@ fn most_of_sorted(marks: [Mark]) -> List<Mark> {
       kept.extend(block)
     } else {
       for strand in strands_of(block) {
-        kept.append(most_of_sorted(strand.filter(mark => choice.low <= mark.rank <= choice.high)))
+        kept.append(
+          most_of_sorted(strand.filter(ranked => choice.low <= ranked.rank <= choice.high))
+        )
       }
     }
 
@@ -34,17 +36,17 @@ fn most_of_sorted(marks: [Mark]) -> List<Mark> {
 }
 
 // A block is a page that has a stray balloon, a tangle of panels, or just one balloon.
-fn blocks_of(marks: [Mark]) -> List<[Mark]> {
-  var blocks = List<[Mark]>()
-  for on_page in marks.chunks_by(mark => mark.turn.page) {
-    if on_page.any(mark => mark.turn.group is none) {
+fn blocks_of(balloons: [RankedBalloon]) -> List<[RankedBalloon]> {
+  var blocks = List<[RankedBalloon]>()
+  for on_page in balloons.chunks_by(ranked => ranked.turn.page) {
+    if on_page.any(ranked => ranked.turn.group is none) {
       blocks.push(on_page)
       continue
     }
 
-    for in_group in on_page.chunks_by(mark => mark.turn.group) {
+    for in_group in on_page.chunks_by(ranked => ranked.turn.group) {
       panel = in_group[0].turn.panel
-      if panel is none or in_group.any(mark => mark.turn.panel != panel) {
+      if panel is none or in_group.any(ranked => ranked.turn.panel != panel) {
         blocks.push(in_group)
       } else {
         blocks.append(in_group.chunks(1).list())
@@ -56,12 +58,12 @@ fn blocks_of(marks: [Mark]) -> List<[Mark]> {
 }
 
 // A balloon whose place is unsure is a strand by itself. Those are sorted first.
-fn strands_of(block: [Mark]) -> List<[Mark]> {
-  strays = block.count(mark => mark.turn.group is none)
+fn strands_of(block: [RankedBalloon]) -> List<[RankedBalloon]> {
+  strays = block.count(ranked => ranked.turn.group is none)
   if strays > 0 { return block[..strays].chunks(1).list() + [block[strays..]] }
 
-  split = block.count(mark => mark.turn.panel is none)
-  block[..split].chunks(1).list() + block[split..].chunks_by(mark => mark.turn.panel)
+  split = block.count(ranked => ranked.turn.panel is none)
+  block[..split].chunks(1).list() + block[split..].chunks_by(ranked => ranked.turn.panel)
 }
 
 // To keep all that can be kept of a block's ranks from `low` to `high`, after an earlier choice.
@@ -70,14 +72,14 @@ data Choice { block: Size, low: Int, high: Int, previous: Size? }
 // `ends[n]` is the choice that keeps n + 1 balloons with the lowest last rank.
 type Search { choices: List<Choice> = [], ends: List<Size> = [] }
 
-fn Search.new(blocks: [[Mark]]) -> Search {
+fn Search.new(blocks: [[RankedBalloon]]) -> Search {
   var search = Search {}
   for at, block in blocks { search.add(at, block) }
   search
 }
 
-fn Search.add(edit self, block_at: Size, block: [Mark]) {
-  var starts = block.map(mark => (@most_below(mark.rank), mark.rank))
+fn Search.add(edit self, block_at: Size, block: [RankedBalloon]) {
+  var starts = block.map(ranked => (@most_below(ranked.rank), ranked.rank))
   starts.sort()
   starts.dedup_by(((size, _)) => size)
 
@@ -108,13 +110,13 @@ fn Search.offer(edit self, end: Size, choice: Choice) {
 
 // Item n is the lowest last rank of n + 1 balloons in the block that can stay, with none below
 // `low`.
-fn last_ranks(block: [Mark], low: Int) -> List<Int> {
+fn last_ranks(block: [RankedBalloon], low: Int) -> List<Int> {
   if block is [only] { return [only.rank] }
 
   strands_of(block)
     .flat_map(strand => {
-      marks = strand.filter(mark => mark.rank >= low)
-      search = Search(blocks_of(marks))
+      balloons = strand.filter(ranked => ranked.rank >= low)
+      search = Search(blocks_of(balloons))
       search.ends.map(end => search.choices[end].high)
     })
     .sorted()

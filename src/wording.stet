@@ -83,8 +83,8 @@ fn scan(text: [Char]) -> Scanned {
 
     if char == guide_start {
       if is_in_guide { fail GuideError.unclosed }
-      is_marked = bar is some(start) and start < chars.size
-      if not is_marked and not ends_in_word(chars[last_guide..]) { fail GuideError.without_word }
+      has_bar = bar is some(start) and start < chars.size
+      if not has_bar and not ends_in_word(chars[last_guide..]) { fail GuideError.without_word }
       is_in_guide = true
       last_guide = chars.size
       bar = none
