@@ -70,7 +70,7 @@ fn find(lettered: Wording) -> List<Glyph> {
 pub fn unbroken(text: [Char]) -> List<Glyph> { text.map(char => Glyph { char }) }
 
 // What the glyphs say if every hyphen that could be a break is one.
-pub fn joined(glyphs: [Glyph]) -> List<Char> { glyphs.map(glyph => glyph.char) }
+pub fn without_breaks(glyphs: [Glyph]) -> List<Char> { glyphs.map(glyph => glyph.char) }
 
 // How many characters they say if none is.
 pub fn full_size(glyphs: [Glyph]) -> Size {

@@ -6,7 +6,7 @@
 pub data Sound { char: Char, speaker: Str, is_optional: Bool = false }
 
 // A script line or a balloon.
-pub type Speech = List<Sound>
+pub type Sounds = List<Sound>
 
 // `order` has positions in the list of panels, and `end` is where their dialogue ends in the
 // script.
@@ -17,7 +17,7 @@ pub data Fit { order: List<Size>, end: Size, cost: Int }
 const lost_line_cost = 2
 const swap_cost = 3
 const speaker_cost = 3
-const gap_cost = 4  // for a character that only one side has
+const unmatched_cost = 4  // for a character that only one side has
 const change_cost = 5
 
 // After comparing this many pairs of characters, the search settles for the best order so far.
@@ -28,10 +28,10 @@ const max_comparisons = 10_000_000
 // read just before the panels. Any one of `lead_outs` may be read just after them. There's no fit
 // if they're too many or too long to try even one order.
 pub fn fit(
-  script: [Speech],
-  lead_in: [Speech],
-  panels: [List<Speech>],
-  lead_outs: [List<Speech>],
+  script: [Sounds],
+  lead_in: [Sounds],
+  panels: [List<Sounds>],
+  lead_outs: [List<Sounds>],
 ) -> Fit? {
   var search = Search { script, panels, closing: try closing_costs(script, lead_outs) }
   anywhere = no_costs(script)
@@ -50,10 +50,10 @@ pub fn fit(
 }
 
 // When the panels open the book, any line that comes before them is lost.
-fn opening_costs(script: [Speech]) -> Costs {
+fn opening_costs(script: [Sounds]) -> Costs {
   var costs = Costs()
   for lost, line in script {
-    for offset in 0..line.size { costs.push(lost * lost_line_cost + offset * gap_cost) }
+    for offset in 0..line.size { costs.push(lost * lost_line_cost + offset * unmatched_cost) }
   }
 
   costs + [script.size * lost_line_cost]
@@ -61,10 +61,11 @@ fn opening_costs(script: [Speech]) -> Costs {
 
 // Item n is what it costs the dialogue after the panels if they end after n characters. Without
 // that, an order could run on into the next page's lines, or stop short in the middle of one.
-fn closing_costs(script: [Speech], lead_outs: [List<Speech>]) -> Costs? {
+fn closing_costs(script: [Sounds], lead_outs: [List<Sounds>]) -> Costs? {
   if lead_outs.is_empty() {
-    return [0]
-      + script.flat_map(line => List.filled_by(line.size, at => (line.size - 1 - at) * gap_cost))
+    return [0] + script.flat_map(
+      line => List.filled_by(line.size, at => (line.size - 1 - at) * unmatched_cost)
+    )
   }
 
   backward_script = backward(script)
@@ -78,15 +79,15 @@ fn closing_costs(script: [Speech], lead_outs: [List<Speech>]) -> Costs? {
   closing.map(cost => cost - unavoidable)
 }
 
-fn backward(speeches: [Speech]) -> List<Speech> {
-  speeches.reversed().map(speech => speech.reversed())
+fn backward(dialogue: [Sounds]) -> List<Sounds> {
+  dialogue.reversed().map(sounds => sounds.reversed())
 }
 
-fn no_costs(script: [Speech]) -> Costs { List.filled(script.sum(line => line.size) + 1, 0) }
+fn no_costs(script: [Sounds]) -> Costs { List.filled(script.sum(line => line.size) + 1, 0) }
 
 type Search {
-  script: [Speech],
-  panels: [List<Speech>] = [],
+  script: [Sounds],
+  panels: [List<Sounds>] = [],
   closing: Costs = [],
   // What each panel costs where it fits best, and so at least in any order.
   own_costs: List<Int> = [],
@@ -130,7 +131,7 @@ fn Search.try_orders(edit self, costs: Costs, to_come: Int) {
 }
 
 // The costs once `balloons` are read as well, or none if the search has to stop.
-fn Search.read_on(edit self, before: Costs, balloons: [Speech]) -> Costs? {
+fn Search.read_on(edit self, before: Costs, balloons: [Sounds]) -> Costs? {
   var after: List<Costs> = [before]
   for at, balloon in balloons {
     var costs = try @read_balloon(after[at], balloon)
@@ -145,7 +146,7 @@ fn Search.read_on(edit self, before: Costs, balloons: [Speech]) -> Costs? {
   after.pop()
 }
 
-fn Search.read_balloon(edit self, before: Costs, balloon: Speech) -> Costs? {
+fn Search.read_balloon(edit self, before: Costs, balloon: Sounds) -> Costs? {
   @comparisons += (balloon.count(sound => not sound.is_optional) + 1) * before.size
   if @comparisons > max_comparisons { return none }
 
@@ -157,13 +158,13 @@ fn Search.read_balloon(edit self, before: Costs, balloon: Speech) -> Costs? {
     }
 
     var diagonal = costs[0], at = 0
-    costs[0] += gap_cost
+    costs[0] += unmatched_cost
     for line in @script {
       for wanted in line {
         at += 1
         paired = diagonal + difference(sound, wanted, opens_balloon: offset == 0)
         diagonal = costs[at]
-        costs[at] = min(paired, min(diagonal, costs[at - 1]) + gap_cost)
+        costs[at] = min(paired, min(diagonal, costs[at - 1]) + unmatched_cost)
       }
 
       costs[at] = min(costs[at], costs[at - line.size] + lost_line_cost)

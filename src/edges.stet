@@ -11,7 +11,7 @@ import ./wording { Wording }
 // Japanese has no case, so it's compared a character at a time.
 pub fn is_inside_compared_word(text: Wording, at: Size) -> Bool {
   0 < at < text.size()
-    and not text.has_space_before(at)
+    and not text.shows_space_before(at)
     and text.chars[at - 1..at + 1].all(char => unicode.is_upper(char) or unicode.is_lower(char))
 }
 
@@ -19,7 +19,7 @@ pub fn is_inside_compared_word(text: Wording, at: Size) -> Bool {
 // This only breaks ties, and doesn't say that a line may be divided there.
 pub fn is_preferred_cut(line: Wording, at: Size) -> Bool {
   if at == 0 or at == line.size() { return false }
-  line.has_space_before(at)
+  line.shows_space_before(at)
     or (line.chars[at - 1] is '、' | '。' | ',' | '.' | '!' | '?' | '…'
       and unicode.is_letter(line.chars[at]))
 }

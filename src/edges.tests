@@ -1,5 +1,5 @@
 // The line without its spaces, with a slash at each visible edge and a plus at each hidden one.
-fn marked(text: Str) -> Text {
+fn with_edges(text: Str) -> Text {
   line = Wording.read(text)
   var shown = ""
   for at, char in line.chars {
@@ -12,25 +12,25 @@ fn marked(text: Str) -> Text {
 }
 
 test "a spelled word or a number is whole, with the signs that are in it" {
-  expect marked("She didn't, won’t") == "She/didn't,/won’t"
-  expect marked("well-known U.S. 1,000 $3.50") == "well-known/U.S./1,000/$3.50"
-  expect marked("아버지가\n방에") == "아버지가/방에"
+  expect with_edges("She didn't, won’t") == "She/didn't,/won’t"
+  expect with_edges("well-known U.S. 1,000 $3.50") == "well-known/U.S./1,000/$3.50"
+  expect with_edges("아버지가\n방에") == "아버지가/방에"
 }
 
 test "signs stay with the word that they open or close" {
-  expect marked("Get 'em goin' \"now!\" (Go.)") == "Get/'em/goin'/\"now!\"/(Go.)"
-  expect marked("Quoi ? No ,no\n!") == "Quoi?/No,no!"
-  expect marked("No. ...Yes ... ¿Qué?") == "No./...Yes.../¿Qué?"
+  expect with_edges("Get 'em goin' \"now!\" (Go.)") == "Get/'em/goin'/\"now!\"/(Go.)"
+  expect with_edges("Quoi ? No ,no\n!") == "Quoi?/No,no!"
+  expect with_edges("No. ...Yes ... ¿Qué?") == "No./...Yes.../¿Qué?"
 }
 
 test "a dash or an ellipsis ends a word without a space" {
-  expect marked("Wait—what...no--go") == "Wait—/what.../no--/go"
+  expect with_edges("Wait—what...no--go") == "Wait—/what.../no--/go"
 }
 
 test "Japanese only shows an edge after a space, a line break or punctuation" {
-  expect marked("あ　い\nう、え，Ａ！？お") == "あ/い/う、/え,/A!?/お"
-  expect marked("彼は「ルー。」とDNAを") == "彼+は+「ル+ー。」/と+DNA+を"
-  expect marked("え。……あ♪ね\n。") == "え。/……/あ♪/ね。"
+  expect with_edges("あ　い\nう、え，Ａ！？お") == "あ/い/う、/え,/A!?/お"
+  expect with_edges("彼は「ルー。」とDNAを") == "彼+は+「ル+ー。」/と+DNA+を"
+  expect with_edges("え。……あ♪ね\n。") == "え。/……/あ♪/ね。"
 }
 
 test "an apostrophe or a hyphen ends a word for comparing, but not for dividing" {

@@ -11,7 +11,7 @@ pub type Group = List<Size>
 table Gutter | percent: Int {
   straight   | 2
   slanted    | 20
-  joined     | 40
+  overlapped | 40
   sunken     | 60
   buried     | 80
 }
@@ -73,7 +73,7 @@ fn add_parts(edit order: List<Group>, boxes: [Rect], parts: [Group], aim: Aim) {
 fn likeliest_order(boxes: [Rect], group: Group) -> Group {
   claim is_permutation(result, group)
 
-  for gutter in [Gutter.slanted, :joined, :sunken, :buried] {
+  for gutter in [Gutter.slanted, :overlapped, :sunken, :buried] {
     across = tiers(boxes, group, gutter)
     down = columns(boxes, group, gutter)
     if across.size > 1 and down.size > 1 and disagree(across, down) { break }

@@ -1,4 +1,4 @@
-// Marks what differs between a balloon and its share of the line, character by character.
+// Brackets what differs between a balloon and its share of the line, character by character.
 import diff
 import ./breaks { BalloonText, Glyph }
 import ./edges
@@ -84,7 +84,7 @@ fn differing_words(
   share: Share,
   is_in_lettered_word: fn(Size) -> Bool,
 ) -> List<Difference> {
-  words = common_stretches(breaks.joined(glyphs), share)
+  words = common_stretches(breaks.without_breaks(glyphs), share)
     .filter_map(common => whole_words(common, share.line, is_in_lettered_word))
 
   var found = List<Difference>(), start = Point { lettered: 0, wanted: share.start }
@@ -139,7 +139,7 @@ fn bracketed(source: Wording, start: Size, end: Size, stretches: [(Size, Size)])
 }
 
 fn add(edit text: Text, source: Wording, start: Size, end: Size, is_changed: Bool) {
-  if start < end and not text.is_empty() and source.has_space_before(start) { text.push(' ') }
+  if start < end and not text.is_empty() and source.shows_space_before(start) { text.push(' ') }
   shown = source.show(start, end)
   text.add(if is_changed { "[{shown}]" } else { shown })
 }

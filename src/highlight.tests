@@ -1,22 +1,22 @@
-fn marked(lettered: Str, line: Str) -> Text {
+fn highlighted(lettered: Str, line: Str) -> Text {
   wanted = Wording.read(line)
   both = differences(BalloonText(Wording.read(lettered)), wanted, 0, wanted.size())
   "{both.lettered} / {both.wanted}"
 }
 
 test "Japanese is marked by the character" {
-  expect marked("今日は晴れ", "明日は晴れ！") == "[今]日は晴れ[] / [明]日は晴れ[！]"
-  expect marked("", "はい") == "[] / [はい]"
-  expect marked("はい", "うん") == "[はい] / [うん]"
+  expect highlighted("今日は晴れ", "明日は晴れ！") == "[今]日は晴れ[] / [明]日は晴れ[！]"
+  expect highlighted("", "はい") == "[] / [はい]"
+  expect highlighted("はい", "うん") == "[はい] / [うん]"
 }
 
 test "English is marked by the word" {
-  expect marked("Turn left at the gate.", "Turn right at the gates.")
+  expect highlighted("Turn left at the gate.", "Turn right at the gates.")
     == "Turn [left] at the [gate]. / Turn [right] at the [gates]."
 }
 
 test "line breaks and guides are never marked" {
-  expect marked("今日《きょう》は\n晴れだ", "今日は晴《は》れよ")
+  expect highlighted("今日《きょう》は\n晴れだ", "今日は晴《は》れよ")
     == "今日は晴れ[だ] / 今日は晴れ[よ]"
 }
 
@@ -30,26 +30,26 @@ test "only the balloon's share of the line is shown" {
 }
 
 test "a broken word that differs is marked whole" {
-  expect marked("It's un-\nbe-\nleivable!", "It's unbelievable!")
+  expect highlighted("It's un-\nbe-\nleivable!", "It's unbelievable!")
     == "It's [un- be- leivable]! / It's [unbelievable]!"
-  expect marked("the dead-\nline", "the dead") == "the [dead- line] / the [dead]"
-  expect marked("a dead-\nline", "a line") == "a [dead- line] / a [line]"
-  expect marked("ＩＭＰＯＳ－\nＩＢＬＥ！", "IMPOSSIBLE!")
+  expect highlighted("the dead-\nline", "the dead") == "the [dead- line] / the [dead]"
+  expect highlighted("a dead-\nline", "a line") == "a [dead- line] / a [line]"
+  expect highlighted("ＩＭＰＯＳ－\nＩＢＬＥ！", "IMPOSSIBLE!")
     == "[ＩＭＰＯＳ－ＩＢＬＥ]！ / [IMPOSSIBLE]!"
 }
 
 test "the script's own hyphen ends a word, even at the end of a row" {
-  expect marked("well-\nliked", "well-known") == "well- [liked] / well-[known]"
-  expect marked("half-\nkno-\nwn", "well-known") == "[half]- kno- wn / [well]-known"
-  expect marked("we-\nll-\nkno-\nwn?", "well-known!") == "we- ll- kno- wn[?] / well-known[!]"
-  expect marked("re-\nsign or re-\nsign?", "resign or re-sign!")
+  expect highlighted("well-\nliked", "well-known") == "well- [liked] / well-[known]"
+  expect highlighted("half-\nkno-\nwn", "well-known") == "[half]- kno- wn / [well]-known"
+  expect highlighted("we-\nll-\nkno-\nwn?", "well-known!") == "we- ll- kno- wn[?] / well-known[!]"
+  expect highlighted("re-\nsign or re-\nsign?", "resign or re-sign!")
     == "re- sign or re- sign[?] / resign or re-sign[!]"
 }
 
 test "a break isn't taken for a hyphen that the script has nearby" {
-  expect marked("wel-\nlknown", "well-known") == "[wel- lknown] / [well-known]"
-  expect marked("ca-\nrt", "x-ray") == "[ca- rt] / [x-ray]"
-  expect marked("mother-\ns-in-law", "mother-in-law") == "[mother- s]-in-law / [mother]-in-law"
+  expect highlighted("wel-\nlknown", "well-known") == "[wel- lknown] / [well-known]"
+  expect highlighted("ca-\nrt", "x-ray") == "[ca- rt] / [x-ray]"
+  expect highlighted("mother-\ns-in-law", "mother-in-law") == "[mother- s]-in-law / [mother]-in-law"
 }
 
 type Typed = a | b | broken_a | broken_b | space | comma
@@ -71,5 +71,6 @@ fn typed(pieces: [Typed], word_break: Str) -> Text {
 
 test "breaks move no brackets" (lettered: List<Typed>, wanted: List<Typed>) {
   line = typed(wanted, "")
-  expect marked(typed(lettered, "-\n"), line).replace("- ", "") == marked(typed(lettered, ""), line)
+  expect highlighted(typed(lettered, "-\n"), line).replace("- ", "")
+    == highlighted(typed(lettered, ""), line)
 }

@@ -4,7 +4,7 @@ import ./entries { Mistake }
 import ./gutters { Group }
 import ./lettering { Balloon, Page }
 import ./reading
-import ./stretches
+import ./read_rows
 
 pub data MarkRow { row: Int, mark: Mark }
 
@@ -68,7 +68,7 @@ fn panels_to_read(page: Page, drawn: [Group], row: Int, names: [Text]) -> Group 
     named.push(panel)
   }
 
-  missing = stretches.left_out(drawn, named).map(panel => page.panels[panel].name)
+  missing = read_rows.left_out(drawn, named).map(panel => page.panels[panel].name)
   if not missing.is_empty() {
     rule = "a read row can't skip a panel, or name only part of an unclear group"
     fail Mistake { row, message: "{rule}: add {missing.join(", ")}" }

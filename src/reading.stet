@@ -3,7 +3,7 @@ import ./gutters { Group, members }
 import ./lettering { Balloon, Page }
 import ./orders
 import ./rects { Rect }
-import ./stretches
+import ./read_rows
 import ./turns { Turn }
 
 pub data Reading { stops: List<Stop> = [], tangles: List<Tangle> = [] }
@@ -77,14 +77,14 @@ pub fn follow(pages: [Page]) -> Reading {
     every panels in drawn_groups(page) {
       if panels.size > 1 {
         result.tangles.any(tangle => tangle.page == at and tangle.panels == panels)
-          or any named in page.read_rows { stretches.names_all(named, panels) }
+          or any named in page.read_rows { read_rows.names_all(named, panels) }
       }
     }
   }
 
   claim every tangle in result.tangles {
     tangle.page < pages.size
-      and every named in pages[tangle.page].read_rows { stretches.names_none(named, tangle.panels) }
+      and every named in pages[tangle.page].read_rows { read_rows.names_none(named, tangle.panels) }
   }
 
   var reading = Reading {}
@@ -105,10 +105,10 @@ pub fn follow(pages: [Page]) -> Reading {
 // The page's panels in reading order. Those with no clear order among themselves share a group.
 pub fn panel_groups(page: Page) -> List<Group> {
   claim is_permutation(members(result), range_list(0, page.panels.size))
-  claim stretches.settles_whole_groups(drawn_groups(page), page.read_rows, result)
-  claim every named in page.read_rows { stretches.follows(result, named) }
+  claim read_rows.settles_whole_groups(drawn_groups(page), page.read_rows, result)
+  claim every named in page.read_rows { read_rows.follows(result, named) }
 
-  stretches.reorder(drawn_groups(page), page.read_rows)
+  read_rows.reorder(drawn_groups(page), page.read_rows)
 }
 
 // The order that they have with no marks.
@@ -170,7 +170,7 @@ pub spec fn is_marked_before(at: Int, page: Page, first: Stop, second: Stop) -> 
     and second.page == at
     and first.panel is some(one)
     and second.panel is some(other)
-    and any named in page.read_rows { stretches.puts_before(named, one, other) }
+    and any named in page.read_rows { read_rows.puts_before(named, one, other) }
 }
 
 pub proof fn reordering_reads_each_once(pages: [Page], stops: [Stop], reordered: [Stop]) {

@@ -8,7 +8,7 @@ import ./pairing { Pairing }
 import ./reading { Stop, Tangle }
 import ./review { Correction }
 import ./script { Line }
-import ./stretches
+import ./read_rows
 
 // Whether a correction says something that's so, under the right page.
 pub spec fn is_true(
@@ -170,9 +170,9 @@ pub spec fn is_flagged_or_ordered(
   )
 
   if is_flagged {
-    every named in page.read_rows { stretches.names_none(named, panels) }
+    every named in page.read_rows { read_rows.names_none(named, panels) }
   } else {
-    any named in page.read_rows { stretches.names_all(named, panels) }
+    any named in page.read_rows { read_rows.names_all(named, panels) }
   }
 }
 

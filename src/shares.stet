@@ -170,7 +170,7 @@ fn closest_cut(line: Wording, start: Size, piece: [Glyph], rest: [Glyph]) -> Siz
 // Item n is how many lettered characters stay if `piece` is to say `text[..n]`, and `rest` the
 // rest.
 fn kept_by_cut(text: [Char], piece: [Glyph], rest: [Glyph]) -> List<Int> {
-  before = likeness.common_by_prefix(text, breaks.joined(piece))
-  after = likeness.common_by_prefix(text.reversed(), breaks.joined(rest).reversed())
+  before = likeness.common_by_prefix(text, breaks.without_breaks(piece))
+  after = likeness.common_by_prefix(text.reversed(), breaks.without_breaks(rest).reversed())
   List.filled_by(text.size + 1, size => before[size] + after[text.size - size])
 }

@@ -2,7 +2,7 @@
 // mind. With a wrong guess, a line that's said twice could be paired with the other's balloons, and
 // lettering that's right would get corrections.
 import ./breaks
-import ./closest { Fit, Sound, Speech }
+import ./closest { Fit, Sound, Sounds }
 import ./lettering { Balloon }
 import ./reading { GroupId, Stop }
 import ./script { Line }
@@ -122,15 +122,15 @@ fn Search.closest_fit(self, middle: Int, lead_in: [Stop]) -> Fit? {
   Fit { ..fit, end: start - first.offset + fit.end }
 }
 
-fn line_sounds(line: Line) -> Speech {
-  var found = Speech()
+fn line_sounds(line: Line) -> Sounds {
+  var found = Sounds()
   for char in line.wording.chars { found.push(Sound { char, speaker: line.speaker.key }) }
   found
 }
 
-fn balloon_sounds(balloon: Balloon) -> Speech {
+fn balloon_sounds(balloon: Balloon) -> Sounds {
   speaker: Str = balloon.speaker.key
-  var found = Speech()
+  var found = Sounds()
   for glyph in balloon.text.glyphs {
     if glyph.hyphen is some(char) { found.push(Sound { char, speaker, is_optional: true }) }
     found.push(Sound { char: glyph.char, speaker })
@@ -139,7 +139,7 @@ fn balloon_sounds(balloon: Balloon) -> Speech {
   found
 }
 
-fn sounds_of(stops: [Stop]) -> List<Speech> { stops.map(stop => balloon_sounds(stop.balloon)) }
+fn sounds_of(stops: [Stop]) -> List<Sounds> { stops.map(stop => balloon_sounds(stop.balloon)) }
 
 // Where the script has the longest balloon that it has at all. Slips on earlier pages may have put
 // `expected` far out.

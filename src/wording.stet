@@ -157,7 +157,7 @@ pub fn Wording.size(self) -> Size { @chars.size }
 pub fn Wording.show(self, start: Size, end: Size) -> Text {
   var text = ""
   for at in start..end {
-    if at > start and @has_space_before(at) { text.push(' ') }
+    if at > start and @shows_space_before(at) { text.push(' ') }
     text.push_char(@written[at].char)
   }
 
@@ -169,7 +169,7 @@ pub fn Wording.show_all(self) -> Text { @show(0, @size()) }
 pub fn Wording.spacing_before(self, at: Size) -> Spacing { @written[at].spacing }
 
 // A line break stands for a space between English words, and for nothing in Japanese.
-pub fn Wording.has_space_before(self, at: Size) -> Bool {
+pub fn Wording.shows_space_before(self, at: Size) -> Bool {
   if at == 0 or at == @size() { return false }
   match @written[at].spacing {
     :nothing => false
