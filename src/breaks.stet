@@ -77,7 +77,7 @@ pub fn full_size(glyphs: [Glyph]) -> Size {
   glyphs.size + glyphs.count(glyph => glyph.hyphen is not none)
 }
 
-// Where each glyph's character is among those, and then where they end.
+// Where each glyph's character is in the wording, which has every hyphen, and then where that ends.
 pub fn offsets(glyphs: [Glyph]) -> List<Size> {
   var found = List<Size>(), at = 0
   for glyph in glyphs {

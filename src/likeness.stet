@@ -93,13 +93,9 @@ fn advance(edit steps: [u64], places: [u64]) {
 fn common_count(steps: [u64]) -> Size { steps.sum(word => (~word).count_ones()) }
 
 pub fn Comparison.likeness(self) -> Likeness {
-  without_hyphens = common_count(@steps)
-  common = if @hyphen_steps.is_empty() { without_hyphens } else { common_count(@hyphen_steps) }
-  Likeness {
-    common,
-    line_size: @line_size,
-    lettered_size: @lettered_size + common - without_hyphens,
-  }
+  if_breaks = common_count(@steps)
+  common = if @hyphen_steps.is_empty() { if_breaks } else { common_count(@hyphen_steps) }
+  Likeness { common, line_size: @line_size, lettered_size: @lettered_size + common - if_breaks }
 }
 
 pub fn of(line: [Char], lettered: [Glyph]) -> Likeness {

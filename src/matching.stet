@@ -19,11 +19,13 @@ pub fn pair(lines: [Line], stops: [Stop], guessed: Set<GroupId> = Set()) -> Pair
   // This settles most lines, and leaves gaps between them for the next pass.
   matcher.pair_unique()
 
-  // These go by the words. The first leaves the lines with no close run in their own gap, and the
-  // second those with none elsewhere either. The third adds balloons from outside a line's run, and
-  // may leave a correct one pushed off its end of the line, which the fourth puts back.
+  // This pairs close runs within each gap, and leaves the lines that have none in their own place.
   matcher.pair_in_order(:close)
+
+  // This looks for those elsewhere. It leaves any balloons of a line that are outside its one run.
   matcher.pair_moved_or_guessed(guessed)
+
+  // Adding a line's other balloons can push a correct one off its end, so that's then put back.
   matcher.gather_pieces(:close)
   matcher.keep_ends_in_place()
 

@@ -17,8 +17,7 @@ const lead_in_balloons = 4
 // And how many after it, to show where it ends.
 const lead_out_balloons = 2
 
-// `guessed` has the tangles that couldn't be compared with the script. crowded.stet deals with
-// them.
+// `guessed` has the tangles that couldn't be compared with the script (crowded.stet).
 pub data Untangled { stops: List<Stop>, guessed: Set<GroupId> }
 
 // Reorders the panels of each tangle so that they're read as a stretch of the script, or as nearly

@@ -63,10 +63,8 @@ fn scan(text: [Char]) -> Scanned {
   claim succeeds
     == (not ends_in_guide(text) and every at, char in text { may_follow(text[..at], char) })
 
-  var chars = List<Char>()
-  var spacings = List<Spacing>()
-  var spacing = Spacing.nothing
-  var is_in_guide = false
+  var chars = List<Char>(), spacings = List<Spacing>()
+  var spacing = Spacing.nothing, is_in_guide = false
 
   // The positions in `chars` of the last guide, and of the first bar after it.
   var last_guide = 0, bar: Size? = none
