@@ -1,5 +1,7 @@
 # Notes
 
+There are no open questions about the spec.
+
 ## Rules that must always hold
 
 1. Every balloon in the lettering list is exactly one of these: paired with a single script line,
@@ -36,10 +38,9 @@ Files
   continues nothing, so it's refused by its own number.
 
 Wording
-- Full-width and half-width Latin letters, digits and signs are the same. Invisible characters and
-  bars (`｜`, `|`) are ignored. Every other difference counts, such as `…` against `...`, `ﾀﾞﾒ`
+- Full-width and half-width Latin letters, digits and signs are the same. Spaces, invisible characters
+  and bars (`｜`, `|`) are ignored. Every other difference counts, such as `…` against `...`, `ﾀﾞﾒ`
   against `ダメ`, or words in round brackets.
-- A space isn't wording, so "no where" passes for "nowhere".
 - Speakers' names are compared in the same way, except that their case doesn't count.
 - A guide that isn't closed is refused, since it could hide dialogue. So is one straight after another.
 - A bar serves the next guide only, however far off, and marks no word if nothing is between them.
@@ -77,19 +78,15 @@ Reading order
 - A balloon in an unclear group that's out of order however the panels are read is reported, below
   the flag. That includes one of two that are swapped inside one of those panels.
 - The balloons in one panel are never flagged as unclear. One that's wholly above another and to its
-  left is read first, unless a tall one reaches across both, as when it stands between them. They're
-  then read from the right.
+  left is read first, unless a tall one stands between them. The three are then read from the right.
 - Balloons that overlap are divided where they overlap least, and if that doesn't settle it, the one
   whose top right corner is nearer the page's goes first. Only two with the very same rectangle are
   read in the order that they're listed.
-- Deleting a balloon, moving it away or marking it unscripted can reverse how its neighbors are read.
 - A balloon belongs to the panel that holds most of it. It's flagged if it's split more evenly than
   60 to 40 and the other panel could change the order.
-- A balloon that's flagged for its placement is only judged against those on other pages.
-- One that's split in that way between two panels of an unclear group has only the group's flag, and
-  isn't judged against the group's other balloons. An inset's own balloons don't count as split.
+- One that's split in that way between two panels of an unclear group has only the group's flag. An
+  inset's own balloons don't count as split.
 - If the script goes back and forth between two unclear panels, only the flag's advice shows it.
-- As few balloons as possible are called out of order.
 
 Marks
 - A mark has to spell a name just as its panel or balloon does, so `a` isn't `A`, and `１` isn't `1`.
